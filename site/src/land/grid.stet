@@ -1,0 +1,116 @@
+// The country is an endless grid of square cells. x runs east and y runs south.
+import json { Json }
+
+// A cell is 100 meters on a side, so counting cells gives an area in hectares.
+pub const cell_meters = 100
+
+pub data Cell { x: Int, y: Int }
+Cell is Json
+
+pub const sides = [
+  Cell { x: 1, y: 0 },
+  Cell { x: 0, y: 1 },
+  Cell { x: -1, y: 0 },
+  Cell { x: 0, y: -1 },
+]
+
+// These go clockwise from the east, so the step opposite each is four places on.
+pub const sides_and_corners = [
+  Cell { x: 1, y: 0 },
+  Cell { x: 1, y: 1 },
+  Cell { x: 0, y: 1 },
+  Cell { x: -1, y: 1 },
+  Cell { x: -1, y: 0 },
+  Cell { x: -1, y: -1 },
+  Cell { x: 0, y: -1 },
+  Cell { x: 1, y: -1 },
+]
+
+// One step along each of the four straight lines that run through a cell.
+pub const axes = [
+  Cell { x: 1, y: 0 },
+  Cell { x: 0, y: 1 },
+  Cell { x: 1, y: 1 },
+  Cell { x: -1, y: 1 },
+]
+
+pub fn Cell.moved(self, step: Cell, times: Int = 1) -> Cell {
+  Cell { x: @x + step.x * times, y: @y + step.y * times }
+}
+
+pub fn Cell.to_north(self) -> Cell { Cell { x: @x, y: @y - 1 } }
+
+// The same step, turned through a right angle.
+pub fn Cell.turned(self) -> Cell { Cell { x: -@y, y: @x } }
+
+// Reading order, which settles every tie between two cells.
+pub fn Cell.is_before(self, other: Cell) -> Bool {
+  @y < other.y or (@y == other.y and @x < other.x)
+}
+
+// A rectangle of cells, which includes all four of its edges.
+pub data Area { left: Int, top: Int, right: Int, bottom: Int }
+Area is Json
+
+pub fn Area.around(cell: Cell, radius: Int) -> Area {
+  Area {
+    left: cell.x - radius,
+    top: cell.y - radius,
+    right: cell.x + radius,
+    bottom: cell.y + radius,
+  }
+}
+
+pub fn Area.width(self) -> Int { @right - @left + 1 }
+pub fn Area.height(self) -> Int { @bottom - @top + 1 }
+pub fn Area.span(self) -> Int { max(@width(), @height()) }
+
+pub fn Area.middle(self) -> Cell {
+  Cell { x: (@left + @right).floor_div(2), y: (@top + @bottom).floor_div(2) }
+}
+
+pub fn Area.has(self, cell: Cell) -> Bool {
+  @left <= cell.x <= @right and @top <= cell.y <= @bottom
+}
+
+pub fn Area.covers(self, other: Area) -> Bool {
+  claim if result {
+    every cell: Cell {
+      if other.has(cell) { @has(cell) }
+    }
+  }
+
+  @left <= other.left and other.right <= @right and @top <= other.top and other.bottom <= @bottom
+}
+
+pub fn Area.grown(self, margin: Int) -> Area {
+  Area {
+    left: @left - margin,
+    top: @top - margin,
+    right: @right + margin,
+    bottom: @bottom + margin,
+  }
+}
+
+pub fn Area.including(self, cell: Cell) -> Area {
+  Area {
+    left: min(@left, cell.x),
+    top: min(@top, cell.y),
+    right: max(@right, cell.x),
+    bottom: max(@bottom, cell.y),
+  }
+}
+
+// Every cell, in reading order.
+pub fn Area.cells(self) -> List<Cell> {
+  var cells = List<Cell>()
+  for y in @top..=@bottom {
+    for x in @left..=@right { cells.push(Cell { x, y }) }
+  }
+
+  cells
+}
+
+expect Area.around(Cell { x: -3, y: 5 }, 2).middle() == Cell { x: -3, y: 5 }
+expect Area { left: 0, top: 0, right: 3, bottom: 1 }.cells().size == 8
+expect Area { left: 0, top: 0, right: 3, bottom: 1 }.span() == 4
