@@ -8,7 +8,14 @@ pub fn Ground.new(area: Area, height_at: fn(Cell) -> Int) -> Ground {
   Ground { area, heights: area.cells().map(cell => height_at(cell)) }
 }
 
+// Claims use this in place of `height`, since it can't panic.
+pub spec fn Ground.level(self, cell: Cell) -> Int {
+  @heights.get((cell.y - @area.top) * (@area.right - @area.left + 1) + cell.x - @area.left) else 0
+}
+
 pub fn Ground.height(self, cell: Cell) -> Int {
+  claim result == @level(cell)
+
   if not @area.has(cell) { panic("a cell was read from beyond the ground that's known") }
   @heights[(cell.y - @area.top) * @area.width() + cell.x - @area.left]
 }

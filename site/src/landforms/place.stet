@@ -1,0 +1,43 @@
+import json { Json }
+import ../land/grid { Area, Cell }
+
+// A place's size is the one figure by which it's compared with others of its kind.
+pub table Measure | unit: Str | more: Str | most: Str | less: Str   | least: Str {
+  area            | "ha"      | "larger"  | "largest" | "smaller"   | "smallest"
+  height          | "m"       | "higher"  | "highest" | "lower"     | "lowest"
+  depth           | "m"       | "deeper"  | "deepest" | "shallower" | "shallowest"
+}
+
+pub fn Measure.amount(self, size: Int) -> Text { "{size.with_commas()} {@unit}" }
+
+// These run roughly from the commonest to the rarest.
+pub table Kind | article: Str | noun: Str         | plural: Str        | measure: Measure {
+  peak         | "a"          | "peak"            | "peaks"            | :height
+  lake         | "a"          | "lake"            | "lakes"            | :area
+  peninsula    | "a"          | "peninsula"       | "peninsulas"       | :area
+  pass         | "a"          | "pass"            | "passes"           | :height
+  island       | "an"         | "offshore island" | "offshore islands" | :area
+  gorge        | "a"          | "gorge"           | "gorges"           | :depth
+  lake_island  | "a"          | "lake island"     | "lake islands"     | :area
+  crater       | "a"          | "crater"          | "craters"          | :depth
+  nested_pond  | "a"          | "nested pond"     | "nested ponds"     | :area
+}
+
+Kind is Json
+
+pub fn Kind.one(self) -> Text { "{@article} {@noun}" }
+
+pub data Place {
+  kind: Kind,
+  anchor: Cell,  // The one cell at which its test passes, which is what identifies it.
+  spot: Cell,    // Where it's marked on a map.
+  bounds: Area,  // All of this has to be in view before it's mentioned.
+  size: Int,
+  facing: Cell = Cell { x: 0, y: 0 },  // The way over a pass, or out along a peninsula.
+}
+
+Place is Json
+
+pub fn Place.is_same(self, other: Place) -> Bool { @kind == other.kind and @anchor == other.anchor }
+
+pub fn Place.amount(self) -> Text { @kind.measure.amount(@size) }

@@ -1,0 +1,54 @@
+// The tests for lakes and islands, and for the ways that they lie inside one another.
+import ../land/grid { Area, Cell }
+import ../land/ground { Ground }
+import ./place { Kind, Place }
+import ./region { Region, flood }
+
+// Anything wider is open water or mainland. In endless country the search for a far shore has to
+// stop somewhere, and this much fits on a phone's screen.
+pub const max_span = 28
+pub const min_lake_area = 12
+pub const min_island_area = 3
+
+// The lake, island or nested pond whose first cell, in reading order, is `anchor`.
+pub fn body_at(ground: Ground, anchor: Cell) -> Place? {
+  is_wet = ground.is_wet(anchor)
+  if ground.is_wet(anchor.to_north()) == is_wet { return none }
+  if ground.is_wet(Cell { ..anchor, x: anchor.x - 1 }) == is_wet { return none }
+
+  body = try trace_body(ground, anchor)
+  if body.first() != anchor { return none }
+  (kind, outermost) = try if is_wet {
+    classify_water(ground, body)
+  } else {
+    classify_land(ground, body)
+  }
+
+  Place { kind, anchor, spot: body.heart(), bounds: outermost.grown(1), size: body.cells.size }
+}
+
+pub fn trace_body(ground: Ground, start: Cell) -> Region? {
+  flood(ground, start, max_span, Area.around(start, 0))
+}
+
+// The water round an island, or the land round a lake, unless that's too wide to have an end.
+fn surrounding(ground: Ground, body: Region) -> Region? {
+  flood(ground, body.first().to_north(), max_span, body.bounds)
+}
+
+// These two also return the bounds of the outermost body that the answer depends on.
+fn classify_water(ground: Ground, water: Region) -> (Kind, Area)? {
+  if surrounding(ground, water) is some(island) and surrounding(ground, island) is some(lake) {
+    return (:nested_pond, lake.bounds)
+  }
+
+  if water.cells.size < min_lake_area { return none }
+  (:lake, water.bounds)
+}
+
+fn classify_land(ground: Ground, land: Region) -> (Kind, Area)? {
+  if land.cells.size < min_island_area { return none }
+  lake = surrounding(ground, land) else return (:island, land.bounds)
+  if lake.cells.size < min_lake_area { return none }
+  (:lake_island, lake.bounds)
+}
