@@ -7,14 +7,7 @@ pub const cell_meters = 100
 pub data Cell { x: Int, y: Int }
 Cell is Json
 
-pub const sides = [
-  Cell { x: 1, y: 0 },
-  Cell { x: 0, y: 1 },
-  Cell { x: -1, y: 0 },
-  Cell { x: 0, y: -1 },
-]
-
-// These go clockwise from the east, so the step opposite each is four places on.
+// The steps to a cell's eight neighbors.
 pub const sides_and_corners = [
   Cell { x: 1, y: 0 },
   Cell { x: 1, y: 1 },
@@ -99,6 +92,30 @@ pub fn Area.including(self, cell: Cell) -> Area {
     right: max(@right, cell.x),
     bottom: max(@bottom, cell.y),
   }
+}
+
+pub fn Area.all(self, holds: pure fn(Cell) -> Bool) -> Bool {
+  claim if result {
+    every cell: Cell {
+      if @has(cell) { holds(cell) }
+    }
+  }
+
+  for y in @top..=@bottom {
+    invariant every cell: Cell {
+      if @has(cell) and cell.y < y { holds(cell) }
+    }
+
+    for x in @left..=@right {
+      invariant every cell: Cell {
+        if @has(cell) and cell.y == y and cell.x < x { holds(cell) }
+      }
+
+      if not holds(Cell { x, y }) { return false }
+    }
+  }
+
+  true
 }
 
 // Every cell, in reading order.

@@ -1,0 +1,75 @@
+import ./sketches { at, paper, sketch }
+
+fn found(ground: Ground, examine: fn(Ground, Cell) -> Place?) -> List<(Cell, Int)> {
+  paper.cells().filter_map(cell => examine(ground, cell)).map(place => (place.anchor, place.size))
+}
+
+// Cones on a plain, each of which falls 40 m with every cell from its summit.
+fn cones(summits: [(Cell, Int)]) -> Ground {
+  Ground(paper.grown(32), cell => {
+    var height = 10
+    for (summit, top) in summits {
+      distance = F64(cell.x - summit.x).hypot(F64(cell.y - summit.y))
+      height = max(height, top - (40.0 * distance).to_int_clamped())
+    }
+
+    height
+  })
+}
+
+test "a peak has to reach 400 m" {
+  expect found(cones([(at(5, 5), 400), (at(25, 5), 399)]), peak_at) == [(at(5, 5), 400)]
+}
+
+test "a lesser summit beside a peak isn't another, and nor is its twin" {
+  expect found(cones([(at(5, 5), 800), (at(10, 5), 850)]), peak_at) == [(at(10, 5), 850)]
+  expect found(cones([(at(5, 5), 800), (at(8, 5), 800)]), peak_at) == [(at(5, 5), 800)]
+}
+
+test "a bump on a plateau isn't a peak until it stands 80 m clear" {
+  (bump, count) = each((79, 0), (80, 1))
+  plateau = Ground(paper.grown(32), cell => if cell == at(5, 5) { 900 + bump } else { 900 })
+  expect found(plateau, peak_at).size == count
+}
+
+const notch = """
+  ...595...
+  ...484...
+  ...373...
+  ...252...
+  ..12321..
+  ...252...
+  ...373...
+  ...484...
+  ...595...
+  """
+
+test "a notch in a ridge is a pass, and the way over crosses the ridge" {
+  expect found(sketch(notch), pass_at) == [(at(4, 4), 300)]
+  expect pass_at(sketch(notch), at(4, 4))?.facing == at(1, 0)
+}
+
+test "a notch isn't a pass if the way over is blocked, or if one side never falls" {
+  blocked = sketch(notch.replace("..12321..", each("..12324..", "..1233333")))
+  expect pass_at(blocked, at(4, 4)) is none
+}
+
+test "a lone mountain has no pass" { expect found(cones([(at(10, 10), 900)]), pass_at) == [] }
+
+const bowl = """
+  .......
+  .55555.
+  .53335.
+  .53134.
+  .53335.
+  .55555.
+  .......
+  """
+
+test "a crater is as deep as the lowest gap in its rim" {
+  expect found(sketch(bowl), crater_at) == [(at(3, 3), 300)]
+}
+
+test "a hollow that's breached or flooded isn't a crater" {
+  expect found(sketch(bowl.replace("53134", each("53111", "53~34"))), crater_at) == []
+}
