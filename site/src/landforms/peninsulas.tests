@@ -1,0 +1,58 @@
+import ./sketches { at, paper, sketch }
+
+fn found(drawing: Str) -> List<(Cell, Cell, Int)> {
+  peninsulas_in(sketch(drawing), paper).map(place => (place.anchor, place.facing, place.size))
+}
+
+const paddle = """
+  ..~~~~~~~~~~
+  ..~~~.....~~
+  ..........~~
+  ..~~~.....~~
+  ..~~~~~~~~~~
+  """
+
+test "a peninsula is found once, and is cut where that severs the most land" {
+  expect found(paddle) == [(at(2, 2), east, 17)]
+}
+
+test "its head can be traced again from the place alone" {
+  ground = sketch(paddle)
+  head = trace_head(ground, peninsulas_in(ground, paper)[0]) else panic("there's no head")
+  expect head.cells.size == 17 and head.cells.has(at(3, 2)) and not head.cells.has(at(2, 2))
+}
+
+test "a lesser cut doesn't count just because the best one is outside the area searched" {
+  expect peninsulas_in(sketch(paddle), Area { ..paper, left: 3 }) == []
+}
+
+test "a peninsula can point north" {
+  expect found("""
+    ~~~~~~~~~
+    ~.......~
+    ~.......~
+    ~~~..~~~~
+    .........
+    """)
+    == [(at(3, 3), at(0, -1), 14)]
+}
+
+test "an island isn't a peninsula, and nor is half of one" {
+  expect found(paddle.replace("..........~~", "..~.......~~")) == []
+  expect found("""
+    ~~~~~~~~~~~~~
+    ~.....~.....~
+    ~...........~
+    ~.....~.....~
+    ~~~~~~~~~~~~~
+    """)
+    == []
+}
+
+test "a bulge in the shore isn't a peninsula" {
+  expect found("~~~~~~~\n{"~.....~\n".repeat(6)}.......") == []
+}
+
+test "an isthmus between two mainlands isn't a peninsula" {
+  expect found(paddle.replace("~~\n", "..\n")) == []
+}
