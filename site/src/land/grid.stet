@@ -36,6 +36,9 @@ pub fn Cell.to_north(self) -> Cell { Cell { x: @x, y: @y - 1 } }
 // The same step, turned through a right angle.
 pub fn Cell.turned(self) -> Cell { Cell { x: -@y, y: @x } }
 
+// If the grid is cut into square blocks of this size, the block that the cell is in.
+pub fn Cell.block(self, size: Int) -> Cell { Cell { x: @x.floor_div(size), y: @y.floor_div(size) } }
+
 // Reading order, which settles every tie between two cells.
 pub fn Cell.is_before(self, other: Cell) -> Bool {
   @y < other.y or (@y == other.y and @x < other.x)
@@ -128,6 +131,13 @@ pub fn Area.cells(self) -> List<Cell> {
   cells
 }
 
+// The blocks of this size that the area touches.
+pub fn Area.in_blocks(self, size: Int) -> List<Cell> {
+  first = Cell { x: @left, y: @top }.block(size)
+  Area.around(first, 0).including(Cell { x: @right, y: @bottom }.block(size)).cells()
+}
+
+expect Area { left: -1, top: 0, right: 9, bottom: 9 }.in_blocks(10).map(block => block.x) == [-1, 0]
 expect Area.around(Cell { x: -3, y: 5 }, 2).middle() == Cell { x: -3, y: 5 }
 expect Area { left: 0, top: 0, right: 3, bottom: 1 }.cells().size == 8
 expect Area { left: 0, top: 0, right: 3, bottom: 1 }.span() == 4

@@ -11,8 +11,11 @@ pub const pass_reach = 4
 pub const min_pass_height = 150
 pub const min_pass_slope = 60
 
+// A saddle seldom lies exactly on a cell, so the ground near one may be this many meters out.
+const pass_slack = 10
+
 pub const crater_radius = 6
-pub const min_crater_depth = 80
+pub const min_crater_depth = 100
 
 // A peak is the highest ground for some way, and stands well above all that's at that distance.
 pub fn peak_at(ground: Ground, anchor: Cell) -> Place? {
@@ -64,7 +67,7 @@ fn way_over(ground: Ground, cell: Cell) -> Cell? {
   if ground.height(cell) < min_pass_height { return none }
   axes.first_where(way => {
     is_saddle(ground, cell, way, pass_reach, min_pass_slope)
-      and [1, 2, 3].all(distance => is_saddle(ground, cell, way, distance, 0))
+      and [1, 2, 3].all(distance => is_saddle(ground, cell, way, distance, -pass_slack))
   })
 }
 

@@ -1,0 +1,126 @@
+// These run the survey over generated country, and check it against slow, plain definitions that
+// share no code with it.
+import ../land/grid { Cell }
+import ../land/terrain { Seed, generate }
+import ./place { Kind }
+
+const county = Area { left: -90, top: -90, right: 89, bottom: 89 }
+
+fn county_ground(seed: Seed) -> Ground { generate(seed, county.grown(2 * reach)) }
+
+fn in_order(places: [Place]) -> List<Place> {
+  places.sorted_by(place => (place.anchor.y, place.anchor.x, Int(place.kind)))
+}
+
+test "the same places are found however the country is divided" {
+  set_time_limit(2m)
+  seed = each(1, 2)
+  var piecemeal = List<Place>()
+  for piece in Area { left: -2, top: -2, right: 1, bottom: 1 }.cells() {
+    area = Area.around(Cell { x: piece.x * 45 + 22, y: piece.y * 45 + 22 }, 22)
+    piecemeal.append(survey(generate(u32(seed), area.grown(reach)), area))
+  }
+
+  expect in_order(piecemeal) == in_order(survey(county_ground(u32(seed)), county))
+}
+
+test "every kind of place turns up" {
+  set_time_limit(2m)
+  places = [1, 2, 3, 4].flat_map(seed => survey(county_ground(u32(seed)), county))
+  expect Kind.all.filter(kind => not places.any(place => place.kind == kind)) == []
+  expect places.all(place => place.bounds.has(place.spot) and place.bounds.span() <= 30)
+}
+
+// The body of land or water at `start`, or none if it's wider than `limit`.
+fn plain_body(ground: Ground, start: Cell, limit: Int = 28) -> List<Cell>? {
+  var body: List<Cell> = [start]
+  var seen = Set.of([start]), bounds = Area.around(start, 0), done = 0
+  while done < body.size {
+    cell = body[done]
+    done += 1
+    for next in Area.around(cell, 1).cells() {
+      is_corner = next.x != cell.x and next.y != cell.y
+      if ground.is_wet(next) != ground.is_wet(start) or (is_corner and not ground.is_wet(start)) {
+        continue
+      }
+
+      if seen.add(next) { body.push(next) }
+      bounds = bounds.including(next)
+      if bounds.span() > limit { return none }
+    }
+  }
+
+  body
+}
+
+// The body on the far side of this one's eastern tip.
+fn plain_outside(ground: Ground, body: [Cell]) -> List<Cell>? {
+  tip = try body.max_by(cell => cell.x)
+  plain_body(ground, Cell { ..tip, x: tip.x + 1 })
+}
+
+fn plain_kind(ground: Ground, body: [Cell]) -> Kind? {
+  match (ground.is_wet(body[0]), plain_outside(ground, body)) {
+    (true, some(island)) if plain_outside(ground, island) is not none => :nested_pond
+    (true, _) if body.size >= 12 => :lake
+    (false, some(lake)) if body.size >= 3 and lake.size >= 12 => :lake_island
+    (false, none) if body.size >= 3 => :island
+    else => none
+  }
+}
+
+test "lakes, islands and nested ponds are exactly those that a plain search finds" {
+  set_time_limit(2m)
+  ground = generate(each(1, 2, 3, 4), county.grown(90))
+  var expected = List<(Kind, Cell, Int)>()
+  for cell in county.cells() {
+    if ground.is_wet(cell) == ground.is_wet(cell.to_north()) { continue }
+    body = plain_body(ground, cell) else continue
+    if body.any(other => (other.y, other.x) < (cell.y, cell.x)) { continue }
+    expected.push((plain_kind(ground, body) else continue, cell, body.size))
+  }
+
+  found = survey(ground, county)
+    .filter(place => place.kind is :lake | :island | :lake_island | :nested_pond)
+  expect found.map(place => (place.kind, place.anchor, place.size)) == expected
+}
+
+test "digging a canal across a peninsula's neck makes an island of just its size" {
+  set_time_limit(2m)
+  ground = county_ground(each(1, 2, 3, 4))
+  var severed = Set<Cell>()
+  for place in survey(ground, county).filter(found => found.kind == :peninsula) {
+    along = Cell { x: place.facing.y.abs(), y: place.facing.x.abs() }
+    var canal = List<Cell>()
+    while not ground.is_wet(place.anchor.moved(along, canal.size)) {
+      canal.push(place.anchor.moved(along, canal.size))
+    }
+
+    dug = Ground(place.bounds.grown(30), cell => if canal.has(cell) {
+      0
+    } else {
+      ground.height(cell)
+    })
+
+    island = plain_body(dug, place.spot) else panic("it's still joined to the mainland")
+    expect canal.size <= 6 and plain_body(ground, place.spot, limit: 15) is none
+    expect not ground.is_wet(place.spot) and island.size == place.size
+
+    // No land belongs to two peninsulas, which would give it two names.
+    for cell in island { expect severed.add(cell) and place.bounds.has(cell) }
+  }
+}
+
+test "a crater holds water to its depth, and not a meter more" {
+  set_time_limit(2m)
+  ground = county_ground(each(1, 2, 3, 4))
+  for place in survey(ground, county).filter(found => found.kind == :crater) {
+    floor = ground.height(place.spot)
+    for (depth, should_hold) in [(place.size - 1, true), (place.size, false)] {
+      filled = Ground(place.bounds.grown(30), cell => ground.height(cell) - floor - depth)
+      holds = plain_body(filled, place.spot) is some(pool)
+        and pool.all(cell => place.bounds.grown(-1).has(cell) and ground.height(cell) >= floor)
+      expect holds == should_hold
+    }
+  }
+}
