@@ -1,0 +1,79 @@
+// The log of every place that the turtle has named in one country.
+import json { Json }
+import ../land/grid { Area, Cell }
+import ../land/terrain { Seed }
+import ../landforms/place { Kind, Place }
+import ./names
+
+// `view` is what he could see when he named it.
+pub data Entry { place: Place, name: Text, view: Area }
+Entry is Json
+
+pub type Travelogue { pub readonly seed: Seed, pub readonly entries: List<Entry> }
+  // Every place was wholly in view when it was written down.
+  claim every entry in @entries { entry.view.covers(entry.place.bounds) }
+  // No place has two names, and no two places share one.
+  claim @entries.all_distinct(identity)
+  claim @entries.all_distinct(entry => entry.name)
+
+pub data Saved { seed: Seed, entries: List<Entry> }
+Saved is Json
+
+// What's saved may have been damaged, so the claims are tested as it's read, in a single pass.
+pub Travelogue is StandIn {
+  fn stand_in(self) -> Saved { Saved { seed: @seed, entries: @entries } }
+
+  fn from_stand_in(take saved: Saved) -> Travelogue? {
+    var places = Set<(Kind, Cell)>(), taken = Set<Text>()
+    for index, entry in saved.entries {
+      spec done = saved.entries[..index]
+
+      invariant every seen in done { places.has(identity(seen)) and taken.has(seen.name) }
+      invariant done.all_distinct(identity) and done.all_distinct(seen => seen.name)
+
+      if not places.add(identity(entry)) or not taken.add(entry.name) { return none }
+    }
+
+    if not saved.entries.all(entry => entry.view.covers(entry.place.bounds)) { return none }
+    Travelogue { seed: saved.seed, entries: saved.entries }
+  }
+}
+
+fn identity(entry: Entry) -> (Kind, Cell) { (entry.place.kind, entry.place.anchor) }
+
+pub fn Travelogue.new(seed: Seed) -> Travelogue { Travelogue { seed, entries: [] } }
+
+pub fn Travelogue.find(self, place: Place) -> Int? {
+  @entries.find_where(entry => entry.place.is_same(place))
+}
+
+// Names the place and writes it down, unless it's out of view or has a name already.
+pub fn Travelogue.record(edit self, place: Place, view: Area) {
+  spec is_new = every entry in old @entries { not entry.place.is_same(place) }
+  claim if is_new and view.covers(place.bounds) {
+    @entries.size == old @entries.size + 1 and @entries[@entries.size - 1].place == place
+  } else {
+    @entries.size == old @entries.size
+  }
+
+  // A place keeps its name, since what's written is never changed.
+  claim @seed == old @seed and @entries[..old @entries.size] == old @entries
+
+  if @find(place) is not none or not view.covers(place.bounds) { return }
+  @entries.push(Entry { place, name: @unused_name(names.suggest(@seed, place)), view })
+}
+
+// The country is endless and his vocabulary isn't, so in the end he has to number them.
+fn Travelogue.unused_name(self, suggestions: [Text]) -> Text {
+  claim every entry in @entries { entry.name != result }
+
+  var number = 1
+  loop {
+    for suggestion in suggestions {
+      name = if number == 1 { suggestion } else { "{suggestion} No. {number}" }
+      if @entries.all(entry => entry.name != name) { return name }
+    }
+
+    number += 1
+  }
+}
