@@ -1,0 +1,73 @@
+import ../land/grid { Cell }
+import ./samples { everywhere, log_of, place_at }
+
+const here = Area.around(Cell { x: 0, y: 0 }, 30)
+const log = log_of([("Old Peak", :peak, 600), ("Old Pass", :pass, 300)])
+
+// What he takes up after each of several long waits.
+fn topics(
+  edit narrator: Narrator,
+  count: Size,
+  nearby: [Place],
+  ahead: Area = everywhere,
+) -> List<Topic> {
+  List.filled_by(count, _ => {
+    narrator.carry_on(10.0, nearby, ahead, log)
+    narrator.topic
+  })
+}
+
+test "he prefers his wish, then a new kind, then a record, and begs before he gets to old friends" {
+  (wish, novelty) = (place_at(-5, :lake), place_at(-10, :gorge))
+  (record, ordinary) = (place_at(-15, :pass, 301), place_at(-20, :peak, 500))
+  var narrator = Narrator(here)
+  expect topics(edit narrator, 7, [log[0].place, ordinary, record, novelty, wish]) == [
+    :discovery(wish),
+    :discovery(novelty),
+    :discovery(record),
+    :discovery(ordinary),
+    :plea,
+    :reunion(log[0].place),
+    :plea,
+  ]
+}
+
+test "he passes over a place that's partly out of view, or is about to be" {
+  var narrator = Narrator(here)
+  expect topics(edit narrator, 1, [place_at(30), place_at(-25)], ahead: Area {
+    ..here,
+    left: -20,
+    right: 40,
+  }) == [:plea]
+
+  narrator.take_up(:discovery(place_at(30)))
+  expect narrator.topic == :plea
+}
+
+test "he finishes one remark before he starts another" {
+  var narrator = Narrator(here)
+  narrator.take_up(:discovery(place_at(-5)))
+  narrator.carry_on(7.5, [place_at(5)], here, log)
+  expect narrator.topic == :discovery(place_at(-5))
+  narrator.carry_on(0.5, [place_at(5)], here, log)
+  expect narrator.topic == :discovery(place_at(5))
+}
+
+test "he is cut off as soon as one edge of his subject leaves the view" {
+  var narrator = Narrator(here)
+  narrator.take_up(:discovery(place_at(-5)))
+  narrator.look(Area { ..here, left: -6 })
+  expect narrator.topic == :discovery(place_at(-5))
+  narrator.look(Area { ..here, left: -5 })
+  expect narrator.topic == :cut_off
+}
+
+test "he greets a place again only after he has been well away from it" {
+  friend = log[0].place
+  (left, expected) = each((24, Topic.plea), (25, Topic.reunion(friend)))
+  var narrator = Narrator(here)
+  expect topics(edit narrator, 1, [friend]) == [:reunion(friend)]
+  narrator.look(Area { ..here, left })
+  narrator.look(here)
+  expect topics(edit narrator, 1, [friend]) == [expected]
+}
