@@ -1,0 +1,151 @@
+// Puts the turtle's topics into words. Each figure is read from the log, and each comparison is a
+// `Standing`.
+import ../land/grid { Area, Cell }
+import ../landforms/place { Place }
+import ./narrator { Narrator }
+import ./patter { nth_line }
+import ./standing { standing_of }
+import ./travelogue { Entry, Travelogue }
+import ./wishes { Wish, wish_of }
+
+pub type Mood = content | thrilled | wistful | cross
+
+pub data Remark { headline: Text, words: Text, mood: Mood = :content }
+
+// What he's saying now. It's worked out from the log as it stands, so it can't go stale.
+pub fn speech(narrator: Narrator, log: Travelogue) -> Remark {
+  match narrator.topic {
+    :greeting => greeting(log.entries.size)
+    :discovery(place) => discovery(entry_for(place, log), log.entries)
+    :reunion(place) => reunion(entry_for(place, log), log.entries, narrator.turn)
+    :plea => plea(wish_of(log.entries), narrator.turn)
+    :cut_off => Remark {
+      headline: nth_line(patter.protests, narrator.turn),
+      words: "",
+      mood: :cross,
+    }
+  }
+}
+
+// What he said when he made this entry, which was then the last.
+pub fn as_written(log: [Entry], index: Int) -> Text { discovery(log[index], log[..=index]).words }
+
+fn entry_for(place: Place, log: Travelogue) -> Entry {
+  log.entries[log.find(place) else panic("a place is written down before it's spoken of")]
+}
+
+fn greeting(entry_count: Int) -> Remark {
+  if entry_count > 0 {
+    return Remark {
+      headline: "Ah, there you are.",
+      words: "I have named {entry_count.with_noun("place", "places")} so far, and forgotten nothing. Onward, geese!",
+    }
+  }
+
+  Remark {
+    headline: "We’re off!",
+    words: "In the fable I bite the stick, open my mouth, and fall. So I have brought a sling, and may say whatever I like. You steer. I shall describe.",
+    mood: :thrilled,
+  }
+}
+
+fn discovery(entry: Entry, log: [Entry]) -> Remark {
+  place = entry.place
+  others = log.filter(other => not other.place.is_same(place))
+  is_wish = wish_of(others).is_granted_by(place)
+  sighted = "{place.kind.one()}, {bearing(entry.view, place.spot)}"
+  opening = match others.size % 4 {
+    _ if is_wish => "Just what I wished for: {sighted}! I name it {entry.name}."
+    0 => "Look, {sighted}! I name it {entry.name}."
+    1 => "Now that is {sighted}. It shall be {entry.name}."
+    2 => "I spy {sighted}. Put it down as {entry.name}."
+    else => "Geese, {sighted}! Obviously it is called {entry.name}."
+  }
+
+  aside = nth_line(patter.asides(place.kind), others.count(other => other.place.kind == place.kind))
+  is_thrilling = standing_of(place, log) is :only | :greatest(_)
+  Remark {
+    headline: entry.name,
+    words: "{opening} {comparison(place, log)} {aside}",
+    mood: if is_thrilling { :thrilled } else { :content },
+  }
+}
+
+fn reunion(entry: Entry, log: [Entry], turn: Int) -> Remark {
+  opening = "There is dear old {entry.name} again!"
+  aside = nth_line(patter.greetings, turn)
+  Remark { headline: entry.name, words: "{opening} {comparison(entry.place, log)} {aside}" }
+}
+
+fn comparison(place: Place, log: [Entry]) -> Text {
+  (noun, measure) = (place.kind.noun, place.kind.measure)
+  verdict = match standing_of(place, log) {
+    :only => "the only {noun} I have met"
+    :greatest(runner_up) =>
+      "the {measure.most} {noun} so far, beating {runner_up.name} by {gap(place, runner_up)}"
+    :least(above) =>
+      "the {measure.least} {noun} so far, {gap(place, above)} {measure.less} than {above.name}"
+    :tied(twin) => "an exact match for {twin.name}"
+    :ranked(rank, above) =>
+      "my {ordinal(rank)} {measure.most} {noun}, {gap(place, above)} short of {above.name}"
+  }
+
+  "At {place.amount()} it is {verdict}."
+}
+
+fn gap(place: Place, other: Entry) -> Text {
+  place.kind.measure.amount((place.size - other.place.size).abs())
+}
+
+fn plea(wish: Wish, turn: Int) -> Remark {
+  words = match wish {
+    :sight(kind) =>
+      "My book still hasn’t {kind.one()} in it. Please may we find one? {patter.longings(kind)}"
+    :to_beat(holder) => "Please find me {request(wish)}. {patter.longings(holder.place.kind)}"
+  }
+
+  Remark { headline: nth_line(patter.grumbles, turn), words, mood: :wistful }
+}
+
+pub fn request(wish: Wish) -> Text {
+  match wish {
+    :sight(kind) => kind.one()
+    :to_beat(holder) =>
+      "{holder.place.kind.one()} {holder.place.kind.measure.more} than {holder.place.amount()}"
+  }
+}
+
+// The nearest of the eight points of the compass, from the geese in the middle of the view.
+fn bearing(view: Area, spot: Cell) -> Text {
+  (east, south) = (spot.x - view.middle().x, spot.y - view.middle().y)
+  if max(east.abs(), south.abs()) <= 4 { return "right below us" }
+
+  // Five twelfths is very nearly the tangent of a sixteenth of a turn.
+  north_south = if 12 * south.abs() < 5 * east.abs() {
+    ""
+  } else if south < 0 {
+    "north"
+  } else {
+    "south"
+  }
+
+  east_west = if 12 * east.abs() < 5 * south.abs() {
+    ""
+  } else if east < 0 {
+    "west"
+  } else {
+    "east"
+  }
+
+  "to the {north_south}{east_west}"
+}
+
+fn ordinal(number: Int) -> Text {
+  match number % 10 {
+    _ if number % 100 is 11..=13 => "{number}th"
+    1 => "{number}st"
+    2 => "{number}nd"
+    3 => "{number}rd"
+    else => "{number}th"
+  }
+}

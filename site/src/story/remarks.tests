@@ -1,0 +1,64 @@
+import ./samples { everywhere, log_of, place_at }
+
+const log = log_of([
+  ("Alder", :lake, 50),
+  ("Birch", :lake, 90),
+  ("Crag", :peak, 1200),
+  ("Dew", :lake, 20),
+  ("Elm", :lake, 45),
+  ("Fern", :lake, 90),
+  ("Gulf", :gorge, 300),
+  ("Hump", :peak, 450),
+  ("Inch", :gorge, 301),
+])
+
+test "each entry is compared with all that came before it" {
+  expect List.filled_by(log.size, index => comparison(log[index].place, log[..=index])) == [
+    "At 50 ha it is the only lake I have met.",
+    "At 90 ha it is the largest lake so far, beating Alder by 40 ha.",
+    "At 1,200 m it is the only peak I have met.",
+    "At 20 ha it is the smallest lake so far, 30 ha smaller than Alder.",
+    "At 45 ha it is my 3rd largest lake, 5 ha short of Alder.",
+    "At 90 ha it is an exact match for Birch.",
+    "At 300 m it is the only gorge I have met.",
+    "At 450 m it is the lowest peak so far, 750 m lower than Crag.",
+    "At 301 m it is the deepest gorge so far, beating Gulf by 1 m.",
+  ]
+}
+
+test "an entry keeps its words, but a reunion takes account of all that came later" {
+  expect as_written(log, 0)
+    == "Look, a lake, right below us! I name it Alder. At 50 ha it is the only lake I have met. I could be in that. I merely mention it."
+  expect reunion(log[0], log, 0).words
+    == "There is dear old Alder again! At 50 ha it is my 3rd largest lake, 40 ha short of Birch. It hasn’t changed a bit."
+}
+
+test "he says that he wished for a place only if he did" {
+  granted = List.filled_by(log.size, index => as_written(log, index).contains("I wished for"))
+  expect granted == [false, false, true, false, false, false, false, false, false]
+}
+
+test "what he says aloud is what's written down" {
+  var travelogue = Travelogue(1), narrator = Narrator(everywhere)
+  for index, place in [place_at(0), place_at(10, size: 30)] {
+    travelogue.record(place, everywhere)
+    narrator.take_up(:discovery(place))
+    expect speech(narrator, travelogue).words == as_written(travelogue.entries, index)
+  }
+}
+
+test "bearings are taken from the middle of the view" {
+  (x, y, expected) = each(
+    (104, 96, "right below us"),
+    (120, 92, "to the east"),
+    (120, 91, "to the northeast"),
+    (98, 70, "to the north"),
+    (90, 110, "to the southwest"),
+  )
+  expect bearing(Area.around(Cell { x: 100, y: 100 }, 40), Cell { x, y }) == expected
+}
+
+expect request(:to_beat(log[2])) == "a peak higher than 1,200 m"
+
+expect [2, 3, 4, 11, 12, 21, 113].map(ordinal)
+  == ["2nd", "3rd", "4th", "11th", "12th", "21st", "113th"]
