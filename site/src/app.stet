@@ -1,17 +1,32 @@
-import ./land/grid { Area }
-import ./land/terrain
-import ./maps/scenery
-import ./views/relief { Relief }
-
-const frame = Area { left: 0, top: 0, right: 99, bottom: 59 }
+import icons { Icon }
+import ./controls
+import ./journey
+import ./views/sky { Sky }
 
 view Page() {
-  <svg
-    viewBox="0 0 2000 1200"
-    role="img"
-    aria-label="The country"
-    style.background-color={scenery.sea_color}
+  <main
+    class="light"
+    class.spread={journey.screen.is_beside_book}
+    on.keydown={controls.press_key(event)}
+    on.keyup={controls.lift_key(event)}
   >
-    <Relief layers={scenery.paint(terrain.generate(1, frame.grown(scenery.margin)), frame)}/>
-  </svg>
+    <div class="stage" style.width="{journey.screen.width}px">
+      <TitleBar/>
+      <Sky/>
+    </div>
+  </main>
+}
+
+view TitleBar() {
+  <header class="title-bar">
+    <h1>"The Turtle Who Narrates"</h1>
+    <p class="hint">"Drag the land, or steer with the arrow keys."</p>
+    <button on.click={journey.toggle_hovering()}>
+      if journey.is_hovering {
+        <Icon name={icons.play}/>"Fly on"
+      } else {
+        <Icon name={icons.pause}/>"Hover"
+      }
+    </button>
+  </header>
 }

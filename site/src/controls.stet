@@ -1,0 +1,65 @@
+// Turns the keys and the pointer into orders for the geese.
+import vectors { vec2 }
+import extra/gestures
+import ./flight/flight { Vector }
+import ./journey
+
+var held_keys = Set<Text>()
+var pointers = gestures.Pointers.new()
+var flick = gestures.Flick.new()
+
+pub live is_holding = @pointers.count() > 0
+pub live steering = sum_of(@held_keys).normalize()
+
+// These are the keys' positions, so WASD is in the same place on every layout.
+table direction_of(code: Str) -> Vector? {
+  "ArrowUp" or "KeyW"    => vec2(0.0, -1.0)
+  "ArrowDown" or "KeyS"  => vec2(0.0, 1.0)
+  "ArrowLeft" or "KeyA"  => vec2(-1.0, 0.0)
+  "ArrowRight" or "KeyD" => vec2(1.0, 0.0)
+  else                   => none
+}
+
+fn sum_of(codes: Set<Text>) -> Vector {
+  var total = vec2(0.0, 0.0)
+  for code in codes { total += direction_of(code) else continue }
+  total
+}
+
+pub fn press_key(event: KeyEvent) {
+  if event.ctrl or event.meta or event.alt or direction_of(event.code) is none { return }
+  event.prevent_default()
+  @held_keys.add(event.code)
+}
+
+pub fn lift_key(event: KeyEvent) { @held_keys.swap_remove(event.code) }
+
+// A key that's let go while another window has the focus is never reported.
+task release_keys {
+  loop {
+    await Window.wait_for(["blur"])
+    @held_keys = Set<Text>()
+  }
+}
+
+pub fn press(event: PointerEvent) {
+  if event.button != 0 { return }
+  @pointers.press(event)
+  @flick = gestures.Flick.new()
+}
+
+pub fn move(event: PointerEvent) {
+  motion = @pointers.move(event) else return
+  @flick.add(motion, event.time_stamp)
+  journey.drag(vec2(motion.dx, motion.dy))
+}
+
+pub fn lift(event: PointerEvent) {
+  if @pointers.lift(event) {
+    journey.tap(vec2(event.x, event.y))
+  } else if @flick.speed(event.time_stamp) is some((across, down)) {
+    journey.fling(vec2(across, down) * 1000.0)
+  }
+}
+
+pub fn cancel(event: PointerEvent) { @pointers.cancel(event) }

@@ -1,0 +1,50 @@
+import test_tabs { css, wait }
+import ./playing { land_shift, take_off }
+
+with test_tabs
+
+test "the geese fly by themselves, until they're told to hover" {
+  tab = take_off()
+  start = land_shift(tab)
+  wait(2s)
+  expect land_shift(tab).0 < start.0 - 20.0
+
+  tab.click("Hover")
+  wait(3s)
+  stopped = land_shift(tab)
+  wait(1s)
+  expect land_shift(tab).0.is_near(stopped.0, 0.1)
+
+  tab.click("Fly on")
+  wait(2s)
+  expect land_shift(tab).0 < stopped.0 - 5.0
+}
+
+test "a held key steers, even while hovering, and only until it's let go" {
+  tab = take_off()
+  tab.click("Hover")
+  start = land_shift(tab)
+  key = each("up", "w")
+  tab.key_down(key)
+  wait(1s)
+  tab.key_up(key)
+  wait(3s)
+
+  // That's a second at 24 cells a second, give or take a frame.
+  expect land_shift(tab).0 == start.0 and (land_shift(tab).1 - start.1).is_near(312.0, 32.0)
+}
+
+test "the land follows a drag exactly, and stays put while it's held" {
+  tab = take_off()
+  tab.click("Hover")
+  wait(3s)
+  tab.point_at(css(".sky"), 300.0, 300.0)
+  tab.pointer_down()
+  start = land_shift(tab)
+  tab.point_at(css(".sky"), 420.0, 250.0)
+  wait(1s)
+  tab.pointer_up()
+  tab.point_at(css(".sky"), 100.0, 100.0)
+  expect land_shift(tab).0.is_near(start.0 + 120.0, 0.1)
+    and land_shift(tab).1.is_near(start.1 - 50.0, 0.1)
+}

@@ -1,0 +1,67 @@
+// The window onto the country. The page gives the map exactly this size, and doesn't measure it, so
+// that what the turtle takes to be in view is what's drawn.
+import vectors { vec2 }
+import ../land/grid { Area, Cell }
+import ./flight { Vector }
+
+// Pixels to a cell.
+pub type Scale = Int where 4 <= it <= 40
+
+pub data Viewport { width: Int, height: Int, scale: Scale, is_beside_book: Bool }
+
+// Leaves room for the title, the turtle and the travelogue.
+pub fn Viewport.new(window: (Int, Int)) -> Viewport {
+  (window_width, window_height) = window
+  is_beside_book = window_width >= 900
+  width = if is_beside_book {
+    window_width - (window_width * 32 / 100).clamp(350, 500)
+  } else {
+    window_width
+  }
+
+  height = max(220, window_height - (if is_beside_book { 204 } else { 300 }))
+
+  // The widest landform has to fit both ways, with some room to spare.
+  scale = min(min(width, height) / 44, max(13, width / 100))
+  Viewport { width, height, scale: scale.clamp(4, 40), is_beside_book }
+}
+
+// Where the top left corner is when the geese are at `middle`, in pixels from the cell (0, 0).
+pub fn Viewport.corner(self, middle: Vector) -> Vector {
+  middle * F64(@scale) - vec2(F64(@width), F64(@height)) * 0.5
+}
+
+// The cells that are wholly in view.
+pub fn Viewport.view(self, middle: Vector) -> Area {
+  corner = @corner(middle)
+  @view_from(corner.x.floor().to_int_clamped(), corner.y.floor().to_int_clamped())
+}
+
+fn Viewport.view_from(self, left: Int, top: Int) -> Area {
+  // Each is drawn inside the viewport, even though the true corner may be a pixel further on.
+  claim every cell: Cell {
+    result.has(cell)
+      == (left + 1 <= cell.x * @scale
+        and (cell.x + 1) * @scale <= left + @width
+        and top + 1 <= cell.y * @scale
+        and (cell.y + 1) * @scale <= top + @height)
+  }
+
+  Area {
+    left: left.floor_div(@scale) + 1,
+    top: top.floor_div(@scale) + 1,
+    right: (left + @width).floor_div(@scale) - 1,
+    bottom: (top + @height).floor_div(@scale) - 1,
+  }
+}
+
+// The point of the country that's drawn at this pixel.
+pub fn Viewport.point_at(self, middle: Vector, pixel: Vector) -> Vector {
+  (@corner(middle) + pixel) / F64(@scale)
+}
+
+test "the widest landform fits in the view on any screen" {
+  window = each((320, 480), (390, 800), (844, 390), (900, 600), (1280, 800), (3840, 2160))
+  view = Viewport(window).view(vec2(-7.3, 1000.9))
+  expect min(view.width(), view.height()) >= 42 and view.span() <= 170
+}

@@ -1,0 +1,66 @@
+// The country from above, with the geese in the middle of it.
+import vectors { vec2 }
+import ../controls
+import ../journey
+import ../land/grid { Cell }
+import ../maps/atlas { Tile, tile_size }
+import ../maps/contours { units_per_cell }
+import ../maps/scenery
+import ./geese { Geese }
+import ./relief { Relief }
+
+// A browser can't place things millions of pixels away, so they're placed from a cell near the
+// geese.
+const origin_spacing = 1024
+
+live origin = Cell { x: 0, y: 0 }.moved(
+  journey.in_view.middle().moved(Cell { x: 1, y: 1 }, origin_spacing / 2).block(origin_spacing),
+  origin_spacing,
+)
+
+live scale = journey.screen.scale
+
+pub view Sky() {
+  live shift = vec2(F64(@origin.x * @scale), F64(@origin.y * @scale))
+    - journey.screen.corner(journey.geese.position)
+
+  <div
+    id="sky"
+    class="sky"
+    class.held={controls.is_holding}
+    role="img"
+    aria-label="The country below"
+    style.width="{journey.screen.width}px"
+    style.height="{journey.screen.height}px"
+    on.pointerdown={controls.press(event)}
+    on.pointermove={controls.move(event)}
+    on.pointerup={controls.lift(event)}
+    on.pointercancel={controls.cancel(event)}
+  >
+    <div
+      class="country"
+      style.transform="translate({@shift.x.round_to(2)}px, {@shift.y.round_to(2)}px)"
+    >
+      for tile in journey.country.tiles { <PaintedTile tile={tile}/> }
+    </div>
+    <Geese degrees={journey.geese.degrees.round_to(1)} size={70 + 6 * @scale}/>
+  </div>
+}
+
+// Each tile overlaps its neighbors by a pixel, so that no seam shows between them.
+view PaintedTile(tile: Tile) {
+  live pixels = tile_size * @scale + 1
+  live units = F64(@pixels * units_per_cell) / F64(@scale)
+
+  <svg
+    class="tile"
+    viewBox="0 0 {@units} {@units}"
+    width={@pixels}
+    height={@pixels}
+    style.left="{(tile.position.x * tile_size - @origin.x) * @scale}px"
+    style.top="{(tile.position.y * tile_size - @origin.y) * @scale}px"
+    style.background-color={scenery.sea_color}
+  >
+    <Relief layers={tile.layers}/>
+  </svg>
+}
