@@ -2,6 +2,7 @@ import icons { Icon }
 import ./controls
 import ./journey
 import ./views/sky { Sky }
+import ./views/speech { Speech }
 
 view Page() {
   <main
@@ -13,6 +14,7 @@ view Page() {
     <div class="stage" style.width="{journey.screen.width}px">
       <TitleBar/>
       <Sky/>
+      <Speech/>
     </div>
   </main>
 }

@@ -1,31 +1,50 @@
-// The state of the journey: where the geese are, and what's below them.
-import ./flight/flight { Flight, Vector }
-import ./flight/viewport { Viewport }
-import ./land/grid { Cell }
-import ./maps/atlas { Atlas }
+// The state of the journey: where the geese are, what's below them, and what the turtle is saying.
+import ./book
 import ./controls
+import ./flight/flight { Flight, Vector, middle_of }
+import ./flight/viewport { Viewport }
+import ./land/grid { Area, Cell }
+import ./landforms/place { Place }
+import ./maps/atlas { Atlas }
+import ./story/narrator { Narrator, topic_for }
 
-const first_seed = 1
-
+const sightseeing_speed = 1.7
 const cruising_speed = 5.0
 const steered_speed = 24.0
 
+// A tap within this many cells of a place asks about it.
+const tap_reach = 5.0
+
 pub var screen = Viewport(Window.size())
-pub var geese = Flight(Cell { x: 0, y: 0 })
-pub var country = Atlas(first_seed)
+pub var geese = Flight(last_stop())
+pub var country = Atlas(book.log.seed)
+pub var turtle = Narrator(@screen.view(@geese.position))
 pub var is_hovering = Window.matches_media("(prefers-reduced-motion: reduce)")
 
 pub live in_view = @screen.view(@geese.position)
+
+fn last_stop() -> Cell {
+  book.log.entries.last()?.view.middle() else Cell { x: 0, y: 0 }
+}
+
+// Moves to the book's country, if that has changed.
+pub fn follow_book() {
+  if @country.seed == book.log.seed { return }
+  @country = Atlas(book.log.seed)
+  @geese = Flight(last_stop())
+  @turtle = Narrator(@in_view)
+}
 
 task follow_window {
   loop {
     await Window.wait_for(["resize"])
     @screen = Viewport(Window.size())
+    @turtle.look(@in_view)
   }
 }
 
 task chart_country {
-  restart on @in_view
+  restart on @in_view, @country.seed
 
   while @country.work_toward(@in_view) { await sleep(5ms) }
 }
@@ -44,20 +63,57 @@ task fly {
 fn advance(seconds: F64) {
   if controls.steering is some(direction) { @geese.steer(direction) }
   @geese.advance(seconds, speed())
+  @turtle.look(@in_view)
+  @turtle.carry_on(seconds, @country.places, view_ahead(4.0), book.log.entries)
+  write_down_subject()
 }
 
 fn speed() -> F64 {
   if controls.steering is not none { return steered_speed }
-  if @is_hovering or controls.is_holding { 0.0 } else { cruising_speed }
+  if @is_hovering or controls.is_holding { return 0.0 }
+  if @turtle.topic == :greeting { return sightseeing_speed }
+
+  // Left to themselves, the geese are too polite to carry him away from his subject.
+  subject = @turtle.topic.subject() else return cruising_speed
+  if view_ahead(1.0).covers(subject.bounds) { sightseeing_speed } else { 0.0 }
+}
+
+fn view_ahead(cells: F64) -> Area {
+  @screen.view(@geese.soon() + @geese.course * (if @is_hovering { 0.0 } else { cells }))
+}
+
+fn write_down_subject() {
+  if @turtle.topic is :discovery(place) and book.log.find(place) is none {
+    book.record(@country.seed, place, @turtle.view)
+  }
+}
+
+fn ask_about(place: Place) {
+  if @turtle.topic.subject() == place { return }
+  @turtle.take_up(topic_for(place, book.log.entries))
+  write_down_subject()
 }
 
 pub fn toggle_hovering() { @is_hovering = not @is_hovering }
 
 // The land follows the hand, so the geese go the other way.
-pub fn drag(pixels: Vector) { @geese.drag(pixels / -F64(@screen.scale)) }
+pub fn drag(pixels: Vector) {
+  @geese.drag(pixels / -F64(@screen.scale))
+  @turtle.look(@in_view)
+}
 
 pub fn fling(pixels_a_second: Vector) { @geese.fling(pixels_a_second / -F64(@screen.scale)) }
 
+// Asks about the place there, or else turns the geese that way.
 pub fn tap(pixel: Vector) {
-  @geese.steer(@screen.point_at(@geese.position, pixel) - @geese.position)
+  point = @screen.point_at(@geese.position, pixel)
+  near = @country.places.filter(
+    place => @in_view.covers(place.bounds) and distance(place, point) <= tap_reach
+  )
+  match near.min_by(place => distance(place, point)) {
+    some(place) => ask_about(place)
+    none => @geese.steer(point - @geese.position)
+  }
 }
+
+fn distance(place: Place, point: Vector) -> F64 { (middle_of(place.spot) - point).length() }

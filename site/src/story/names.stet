@@ -13,12 +13,16 @@ const beginnings = """
 
 const endings = "beck by combe cote croft dale den down field ford ham hope ley low mead stead stow ton wick worth"
 
-const titles = "Aunt Uncle Cousin Granny Grandpa Admiral Professor Madam Captain Doctor"
+const her_titles = "Aunt Granny Cousin Madam Captain Professor"
+const her_names = """
+  Agatha Beatrix Dorcas Edwina Fenella Hester Jemima Lavinia Mabel Myrtle Nandini Octavia Perpetua
+  Tabitha Ursula Winifred
+  """
 
-const relatives = """
-  Agatha Ambrose Augustus Barnaby Beatrix Cornelius Dorcas Edwina Eustace Fenella Gideon Hester
-  Horace Ignatius Jemima Kambu Leopold Lavinia Mabel Mortimer Myrtle Nandini Octavia Osbert
-  Perpetua Phineas Rupert Shelby Sheldon Tabitha Ursula Winifred
+const his_titles = "Uncle Grandpa Cousin Old Admiral Doctor"
+const his_names = """
+  Ambrose Augustus Barnaby Cornelius Eustace Gideon Horace Ignatius Kambu Leopold Mortimer Osbert
+  Phineas Rupert Sheldon Wilfred
   """
 
 // A made-up word takes the place of the `*`, and an heirloom belongs to one of his relatives.
@@ -54,6 +58,12 @@ pub fn suggest(seed: Seed, place: Place) -> List<Text> {
 
 fn invent(edit dice: Rng, kind: Kind) -> Text {
   if dice.below(4) == 0 {
+    (titles, relatives) = if dice.chance(0.5) {
+      (her_titles, her_names)
+    } else {
+      (his_titles, his_names)
+    }
+
     title = pick_word(edit dice, titles)
     relative = pick_word(edit dice, relatives)
     return "{title} {relative}’s {pick_word(edit dice, heirlooms(kind))}"

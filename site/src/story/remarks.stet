@@ -2,7 +2,7 @@
 // `Standing`.
 import ../land/grid { Area, Cell }
 import ../landforms/place { Place }
-import ./narrator { Narrator }
+import ./narrator { Topic }
 import ./patter { nth_line }
 import ./standing { standing_of }
 import ./travelogue { Entry, Travelogue }
@@ -13,26 +13,23 @@ pub type Mood = content | thrilled | wistful | cross
 pub data Remark { headline: Text, words: Text, mood: Mood = :content }
 
 // What he's saying now. It's worked out from the log as it stands, so it can't go stale.
-pub fn speech(narrator: Narrator, log: Travelogue) -> Remark {
-  match narrator.topic {
+pub fn speech(topic: Topic, turn: Int, log: Travelogue) -> Remark {
+  match topic {
     :greeting => greeting(log.entries.size)
-    :discovery(place) => discovery(entry_for(place, log), log.entries)
-    :reunion(place) => reunion(entry_for(place, log), log.entries, narrator.turn)
-    :plea => plea(wish_of(log.entries), narrator.turn)
-    :cut_off => Remark {
-      headline: nth_line(patter.protests, narrator.turn),
-      words: "",
-      mood: :cross,
-    }
+    :discovery(place) => discovery(entry_for(place, log) else return lost_thread, log.entries)
+    :reunion(place) => reunion(entry_for(place, log) else return lost_thread, log.entries, turn)
+    :plea => plea(wish_of(log.entries), turn)
+    :cut_off => Remark { headline: nth_line(patter.protests, turn), words: "", mood: :cross }
   }
 }
 
 // What he said when he made this entry, which was then the last.
 pub fn as_written(log: [Entry], index: Int) -> Text { discovery(log[index], log[..=index]).words }
 
-fn entry_for(place: Place, log: Travelogue) -> Entry {
-  log.entries[log.find(place) else panic("a place is written down before it's spoken of")]
-}
+// A place is written down before it's spoken of, but another tab can throw the book away.
+const lost_thread = Remark { headline: "Now, where was I?", words: "" }
+
+fn entry_for(place: Place, log: Travelogue) -> Entry? { log.entries[try log.find(place)] }
 
 fn greeting(entry_count: Int) -> Remark {
   if entry_count > 0 {

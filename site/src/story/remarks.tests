@@ -39,11 +39,10 @@ test "he says that he wished for a place only if he did" {
 }
 
 test "what he says aloud is what's written down" {
-  var travelogue = Travelogue(1), narrator = Narrator(everywhere)
+  var travelogue = Travelogue(1)
   for index, place in [place_at(0), place_at(10, size: 30)] {
     travelogue.record(place, everywhere)
-    narrator.take_up(:discovery(place))
-    expect speech(narrator, travelogue).words == as_written(travelogue.entries, index)
+    expect speech(:discovery(place), 0, travelogue).words == as_written(travelogue.entries, index)
   }
 }
 

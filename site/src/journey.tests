@@ -1,0 +1,75 @@
+import test_tabs { css, wait }
+import ./playing { headline, hover_at_start, saved_log, spoken }
+
+with test_tabs
+
+test "he says hello, names what's in view one place at a time, and begs for more" {
+  tab = hover_at_start()
+  expect headline(tab) == "We’re off!"
+  wait(6s)
+  expect spoken(tab).starts_with(
+    "Just what I wished for: a peak, to the east! I name it Pebbleley Tor. At 1,253 m it is the only peak I have met."
+  )
+  wait(8s)
+  expect headline(tab) == "Mossford Ravine"
+  wait(32s)
+  expect spoken(tab).starts_with("My book still hasn’t a lake in it.")
+  wait(8s)
+  expect spoken(tab)
+    .contains("At 1,200 m it is the lowest peak so far, 53 m lower than Pebbleley Tor.")
+}
+
+test "he stops talking about a place when it's flown out of view, or the window shrinks past it" {
+  tab = hover_at_start()
+  wait(6s)
+  expect headline(tab) == "Pebbleley Tor"
+  if each(true, false) {
+    tab.key_down("left")
+    wait(800ms)
+  } else {
+    tab.resize(500, 800)
+  }
+
+  expect headline(tab) == "Slow down! I had three more adjectives!"
+}
+
+test "a click on a place asks about it, and a second click doesn't name it twice" {
+  tab = hover_at_start()
+  wait(1s)  // The country is surveyed in the first moments.
+  for _ in 0..2 {
+    tab.point_at(css(".sky"), 190.0, 90.0)
+    tab.pointer_down()
+    tab.pointer_up()
+    expect spoken(tab)
+      .starts_with("Look, a peninsula, to the northwest! I name it Rumplestow Head.")
+  }
+
+  expect saved_log(tab).entries.size == 1
+}
+
+test "after a reload he remembers, and greets a place by the same name" {
+  tab = hover_at_start()
+  wait(80s)
+  before = saved_log(tab)
+  tab.reload()
+  tab.click("Hover")
+  expect spoken(tab).starts_with("I have named 7 places so far")
+  wait(6s)
+  expect spoken(tab).starts_with("There is dear old Mossford Ravine again!")
+  expect saved_log(tab) == before
+}
+
+test "two tabs that fly at once write one book, with each place in it once" {
+  (first, second) = (hover_at_start(), hover_at_start())
+  wait(6s)
+  expect headline(first) == "Pebbleley Tor" or headline(second) == "Pebbleley Tor"
+  wait(80s)
+  expect saved_log(first).entries.size == 7
+}
+
+test "he carries on, and remembers, when the browser can't save" {
+  tab = hover_at_start()
+  tab.set_storage_full(true)
+  wait(54s)
+  expect spoken(tab).contains("53 m lower than Pebbleley Tor")
+}

@@ -1,0 +1,27 @@
+// What the turtle is saying. It's below the map, where it can't hide what he's talking about.
+import ../book
+import ../journey
+import ../story/remarks
+import ./portrait { Portrait }
+
+const ms_per_word = 85
+
+pub view Speech() {
+  live topic = journey.turtle.topic
+  live turn = journey.turtle.turn
+  live remark = remarks.speech(@topic, @turn, book.log)
+
+  <section class="speech" class.tall={not journey.screen.is_beside_book} aria-label="The turtle">
+    <Portrait key={@turn} mood={@remark.mood}/>
+    <div class="bubble">
+      <div class="lines" role="status">
+        <h2>{@remark.headline}</h2>
+        <p key={@turn}>
+          for index, word in @remark.words.words().list() key index {
+            <span style.animation-delay="{index * ms_per_word}ms">"{word} "</span>
+          }
+        </p>
+      </div>
+    </div>
+  </section>
+}
