@@ -1,10 +1,8 @@
 // The travelogue as the browser keeps it, which is shared by every tab.
 import storage
 import ./journey
-import ./land/grid { Area }
 import ./land/terrain { Seed }
-import ./landforms/place { Place }
-import ./story/travelogue { Travelogue }
+import ./story/travelogue { Sighting, Travelogue }
 
 // Everyone's first flight is over the same country, which has plenty to see at the start.
 const first_seed = 2018
@@ -15,6 +13,10 @@ live saved =
 pub live log = @saved.value
 
 // Another tab may just have begun a new book, and a place from the old country mustn't get into it.
-pub fn record(seed: Seed, place: Place, view: Area) {
-  @saved.change(newest => if newest.seed == seed { newest.record(place, view) })
+pub fn record(seed: Seed, sightings: [Sighting]) {
+  if sightings.all(sighting => @log.find(sighting.place) is not none) { return }
+  @saved.change(newest => {
+    if newest.seed != seed { return }
+    for sighting in sightings { newest.record(sighting) }
+  })
 }

@@ -7,6 +7,7 @@ import ./land/grid { Area, Cell }
 import ./landforms/place { Place }
 import ./maps/atlas { Atlas }
 import ./story/narrator { Narrator, topic_for }
+import ./story/travelogue { Sighting }
 
 const sightseeing_speed = 1.7
 const cruising_speed = 5.0
@@ -64,8 +65,11 @@ fn advance(seconds: F64) {
   if controls.steering is some(direction) { @geese.steer(direction) }
   @geese.advance(seconds, speed())
   @turtle.look(@in_view)
+  @turtle.notice(@country.places)
+
+  turn = @turtle.turn
   @turtle.carry_on(seconds, @country.places, view_ahead(4.0), book.log.entries)
-  write_down_subject()
+  if @turtle.turn != turn { write_up() }
 }
 
 fn speed() -> F64 {
@@ -82,16 +86,18 @@ fn view_ahead(cells: F64) -> Area {
   @screen.view(@geese.soon() + @geese.course * (if @is_hovering { 0.0 } else { cells }))
 }
 
-fn write_down_subject() {
-  if @turtle.topic is :discovery(place) and book.log.find(place) is none {
-    book.record(@country.seed, place, @turtle.view)
-  }
+// He writes only as he starts a remark, so that its comparison doesn't change while it's being
+// read. What has gone by is written first, and so is part of that comparison.
+fn write_up() {
+  var sightings = @turtle.take_passed()
+  if @turtle.topic is :discovery(place) { sightings.push(Sighting { place, view: @turtle.view }) }
+  book.record(@country.seed, sightings)
 }
 
 fn ask_about(place: Place) {
   if @turtle.topic.subject() == place { return }
   @turtle.take_up(topic_for(place, book.log.entries))
-  write_down_subject()
+  write_up()
 }
 
 pub fn toggle_hovering() { @is_hovering = not @is_hovering }

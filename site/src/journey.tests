@@ -1,4 +1,7 @@
 import test_tabs { css, wait }
+import ./land/grid { Area }
+import ./land/terrain
+import ./landforms/survey
 import ./playing { headline, hover_at_start, saved_log, spoken }
 
 with test_tabs
@@ -72,4 +75,21 @@ test "he carries on, and remembers, when the browser can't save" {
   tab.set_storage_full(true)
   wait(54s)
   expect spoken(tab).contains("53 m lower than Pebbleley Tor")
+}
+
+test "after a fast flight, the book has every place along the way and no other" {
+  set_time_limit(2m)
+  tab = hover_at_start()
+  wait(1s)
+  tab.key_down("right")
+  wait(25s)
+  tab.key_up("right")
+  wait(11s)
+
+  strip = Area { left: -32, top: -22, right: 500, bottom: 22 }
+  ground = terrain.generate(2018, strip.grown(survey.reach))
+  passed = survey.survey(ground, strip).filter(place => strip.covers(place.bounds))
+  logged = saved_log(tab).entries.filter(entry => entry.place.bounds.right <= strip.right)
+  expect passed.size > 20 and logged.size == passed.size
+  expect passed.filter(place => not logged.any(entry => entry.place == place)) == []
 }

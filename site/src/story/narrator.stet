@@ -2,7 +2,7 @@
 import ../land/grid { Area }
 import ../landforms/place { Place }
 import ./standing { standing_of }
-import ./travelogue { Entry }
+import ./travelogue { Entry, Sighting }
 import ./wishes { wish_of }
 
 pub type Topic = greeting | discovery(place: Place) | reunion(place: Place) | plea | cut_off
@@ -36,6 +36,7 @@ pub type Narrator {
   seconds: F64 = 0.0,
   places_since_plea: Int = 0,
   mentioned: List<Place> = [],
+  glimpses: List<Sighting> = [],
 }
   // He is never talking about a place unless all of it is in view.
   claim if @topic.subject() is some(place) { @view.covers(place.bounds) }
@@ -49,6 +50,30 @@ pub fn Narrator.look(edit self, view: Area) {
   if @topic.subject() is some(place) and not view.covers(place.bounds) { @take_up(:cut_off) }
   @view = view
   @mentioned.retain(place => view.grown(absence).has(place.spot))
+}
+
+// He takes in everything that comes wholly into view, even while he's talking.
+pub fn Narrator.notice(edit self, nearby: [Place]) {
+  claim every place in nearby {
+    if @view.covers(place.bounds) {
+      any glimpse in @glimpses { glimpse.place == place }
+    }
+  }
+
+  for place in nearby {
+    if @view.covers(place.bounds) and not @glimpses.any(glimpse => glimpse.place == place) {
+      @glimpses.push(Sighting { place, view: @view, is_glimpse: true })
+    }
+  }
+}
+
+// Hands over what he has noticed and since left behind, to be written down.
+pub fn Narrator.take_passed(edit self) -> List<Sighting> {
+  claim every glimpse in old @glimpses { result.has(glimpse) or @glimpses.has(glimpse) }
+
+  passed = @glimpses.filter(glimpse => not @view.has(glimpse.place.spot))
+  @glimpses = @glimpses.filter(glimpse => @view.has(glimpse.place.spot))
+  passed
 }
 
 // Starts on a topic at once, unless it's about a place that he can't see.

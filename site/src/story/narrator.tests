@@ -71,3 +71,15 @@ test "he greets a place again only after he has been well away from it" {
   narrator.look(here)
   expect topics(edit narrator, 1, [friend]) == [expected]
 }
+
+test "a place that he saw whole is handed over once, when it has gone by" {
+  var narrator = Narrator(here)
+  for _ in 0..2 {
+    narrator.notice([place_at(-30), place_at(-20), place_at(20)])
+  }
+
+  expect narrator.take_passed() == []
+  narrator.look(Area { ..here, left: -19 })
+  expect narrator.take_passed() == [Sighting { place: place_at(-20), view: here, is_glimpse: true }]
+  expect narrator.take_passed() == []
+}

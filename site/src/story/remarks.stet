@@ -23,8 +23,15 @@ pub fn speech(topic: Topic, turn: Int, log: Travelogue) -> Remark {
   }
 }
 
-// What he said when he made this entry, which was then the last.
-pub fn as_written(log: [Entry], index: Int) -> Text { discovery(log[index], log[..=index]).words }
+// The words of an entry, which compare it with all that came before.
+pub fn as_written(log: [Entry], index: Int) -> Text {
+  (entry, so_far) = (log[index], log[..=index])
+  if entry.is_glimpse {
+    "Noted in passing. {comparison(entry.place, so_far)}"
+  } else {
+    discovery(entry, so_far).words
+  }
+}
 
 // A place is written down before it's spoken of, but another tab can throw the book away.
 const lost_thread = Remark { headline: "Now, where was I?", words: "" }
@@ -69,9 +76,15 @@ fn discovery(entry: Entry, log: [Entry]) -> Remark {
 }
 
 fn reunion(entry: Entry, log: [Entry], turn: Int) -> Remark {
-  opening = "There is dear old {entry.name} again!"
-  aside = nth_line(patter.greetings, turn)
-  Remark { headline: entry.name, words: "{opening} {comparison(entry.place, log)} {aside}" }
+  welcome = if entry.is_glimpse {
+    "{entry.name}, which first went by in such a rush"
+  } else {
+    "dear old {entry.name} again"
+  }
+
+  asides = if entry.is_glimpse { patter.asides(entry.place.kind) } else { patter.greetings }
+  words = "There is {welcome}! {comparison(entry.place, log)} {nth_line(asides, turn)}"
+  Remark { headline: entry.name, words }
 }
 
 fn comparison(place: Place, log: [Entry]) -> Text {

@@ -1,4 +1,5 @@
 import ./samples { everywhere, log_of, place_at }
+import ./travelogue { Sighting }
 
 const log = log_of([
   ("Alder", :lake, 50),
@@ -39,10 +40,10 @@ test "he says that he wished for a place only if he did" {
 }
 
 test "what he says aloud is what's written down" {
-  var travelogue = Travelogue(1)
+  var book = Travelogue(1)
   for index, place in [place_at(0), place_at(10, size: 30)] {
-    travelogue.record(place, everywhere)
-    expect speech(:discovery(place), 0, travelogue).words == as_written(travelogue.entries, index)
+    book.record(Sighting { place, view: everywhere })
+    expect speech(:discovery(place), 0, book).words == as_written(book.entries, index)
   }
 }
 
@@ -61,3 +62,6 @@ expect request(:to_beat(log[2])) == "a peak higher than 1,200 m"
 
 expect [2, 3, 4, 11, 12, 21, 113].map(ordinal)
   == ["2nd", "3rd", "4th", "11th", "12th", "21st", "113th"]
+
+expect as_written([Entry { ..log[0], is_glimpse: true }], 0)
+  == "Noted in passing. At 50 ha it is the only lake I have met."

@@ -5,8 +5,11 @@ import ../land/terrain { Seed }
 import ../landforms/place { Kind, Place }
 import ./names
 
-// `view` is what he could see when he named it.
-pub data Entry { place: Place, name: Text, view: Area }
+// `view` is what he could see when he saw the place. A glimpse is a place that went by before he
+// could talk about it.
+pub data Sighting { place: Place, view: Area, is_glimpse: Bool = false }
+
+pub data Entry { place: Place, name: Text, view: Area, is_glimpse: Bool = false }
 Entry is Json
 
 pub type Travelogue { pub readonly seed: Seed, pub readonly entries: List<Entry> }
@@ -48,10 +51,10 @@ pub fn Travelogue.find(self, place: Place) -> Int? {
 }
 
 // Names the place and writes it down, unless it's out of view or has a name already.
-pub fn Travelogue.record(edit self, place: Place, view: Area) {
-  spec is_new = every entry in old @entries { not entry.place.is_same(place) }
-  claim if is_new and view.covers(place.bounds) {
-    @entries.size == old @entries.size + 1 and @entries[@entries.size - 1].place == place
+pub fn Travelogue.record(edit self, sighting: Sighting) {
+  spec is_new = every entry in old @entries { not entry.place.is_same(sighting.place) }
+  claim if is_new and sighting.view.covers(sighting.place.bounds) {
+    @entries.size == old @entries.size + 1 and @entries[@entries.size - 1].place == sighting.place
   } else {
     @entries.size == old @entries.size
   }
@@ -59,8 +62,9 @@ pub fn Travelogue.record(edit self, place: Place, view: Area) {
   // A place keeps its name, since what's written is never changed.
   claim @seed == old @seed and @entries[..old @entries.size] == old @entries
 
+  Sighting { place, view, is_glimpse } = sighting
   if @find(place) is not none or not view.covers(place.bounds) { return }
-  @entries.push(Entry { place, name: @unused_name(names.suggest(@seed, place)), view })
+  @entries.push(Entry { place, name: @unused_name(names.suggest(@seed, place)), view, is_glimpse })
 }
 
 // The country is endless and his vocabulary isn't, so in the end he has to number them.
