@@ -93,3 +93,16 @@ test "after a fast flight, the book has every place along the way and no other" 
   expect passed.size > 20 and logged.size == passed.size
   expect passed.filter(place => not logged.any(entry => entry.place == place)) == []
 }
+
+test "a question mark turns into a name, and the red line is drawn round the place" {
+  tab = hover_at_start()
+  wait(1s)
+  expect tab.count(css(".unnamed")) == 7 and tab.count(css(".highlight")) == 0
+  wait(5s)
+  expect tab.count(css(".unnamed")) == 6 and tab.texts(css(".pin .name")) == ["Pebbleley Tor"]
+
+  // The summit is 21 cells east and 6 south of the geese, who are in the middle of the map.
+  (sky, ring) = (tab.bounding_box(css(".sky")), tab.bounding_box(css(".pen")))
+  expect (ring.x + ring.width / 2.0).is_near(sky.x + sky.width / 2.0 + 21.0 * 13.0, 1.0)
+  expect (ring.y + ring.height / 2.0).is_near(sky.y + sky.height / 2.0 + 6.0 * 13.0, 1.0)
+}

@@ -1,0 +1,43 @@
+// Finds room on the map for each name.
+import ../land/grid { Area, Cell }
+import ../story/travelogue { Entry }
+
+pub type Side = below | above | right | left
+
+pub data Label { key name: Text, spot: Cell, side: Side }
+
+// Each name takes the side of its mark where it covers the fewest marks and earlier names.
+pub fn arrange(entries: [Entry], scale: Int) -> List<Label> {
+  var taken = entries.map(entry => Area.around(pixel_of(entry, scale), 7))
+  var labels = List<Label>()
+  for entry in entries {
+    side = Side.all.min_by(
+      choice => taken.count(box => overlap(box, box_for(entry, choice, scale)))
+    ) else panic("there are sides")
+    taken.push(box_for(entry, side, scale))
+    labels.push(Label { name: entry.name, spot: entry.place.spot, side })
+  }
+
+  labels
+}
+
+fn pixel_of(entry: Entry, scale: Int) -> Cell {
+  Cell { x: entry.place.spot.x * scale, y: entry.place.spot.y * scale }
+}
+
+// A guess at the pixels that the name will cover.
+fn box_for(entry: Entry, side: Side, scale: Int) -> Area {
+  (mark, width, height) = (pixel_of(entry, scale), 8 * entry.name.char_count(), 16)
+  (left, top) = match side {
+    :below => (mark.x - width / 2, mark.y + 10)
+    :above => (mark.x - width / 2, mark.y - 10 - height)
+    :right => (mark.x + 12, mark.y - height / 2)
+    :left => (mark.x - 12 - width, mark.y - height / 2)
+  }
+
+  Area { left, top, right: left + width, bottom: top + height }
+}
+
+fn overlap(a: Area, b: Area) -> Bool {
+  a.left <= b.right and b.left <= a.right and a.top <= b.bottom and b.top <= a.bottom
+}

@@ -1,0 +1,63 @@
+// What's written on the map. Everything here is placed in pixels from the cell `origin`.
+import ../book
+import ../journey
+import ../land/grid { Cell }
+import ../land/terrain
+import ../landforms/place { Place }
+import ../maps/contours { units_per_cell }
+import ../maps/figures
+import ../maps/labels
+import ./symbols { Symbol }
+
+live scale = journey.screen.scale
+live seed = journey.country.seed
+live subject = journey.turtle.topic.subject()
+
+// A name can reach into the view from a mark that's outside it.
+live named = book.log.entries.filter(entry => journey.in_view.grown(24).has(entry.place.spot))
+
+live unnamed = journey.country.places.filter(place => {
+  journey.in_view.covers(place.bounds) and not @named.any(entry => entry.place.is_same(place))
+})
+
+pub view Marks(origin: Cell) {
+  if @subject is some(place) { <Highlight key={place} place={place} origin={origin}/> }
+  for place in @unnamed key (place.kind, place.anchor) {
+    <Pin spot={place.spot} origin={origin}><span class="unnamed">"?"</span></Pin>
+  }
+  for entry in @named key entry.name {
+    <Pin spot={entry.place.spot} origin={origin}><Symbol kind={entry.place.kind}/></Pin>
+  }
+  for label in labels.arrange(@named, @scale) {
+    <Pin spot={label.spot} origin={origin}>
+      <span class="name {label.side.name}">{label.name}</span>
+    </Pin>
+  }
+}
+
+view Pin(spot: Cell, origin: Cell, children: view()) {
+  <div
+    class="pin"
+    style.left="{(spot.x - origin.x) * @scale + @scale / 2}px"
+    style.top="{(spot.y - origin.y) * @scale + @scale / 2}px"
+  >
+    children()
+  </div>
+}
+
+view Highlight(place: Place, origin: Cell) {
+  live frame = place.bounds
+  live path = figures.figure(terrain.generate(@seed, @frame.grown(figures.margin)), place, @frame)
+
+  <svg
+    class="highlight"
+    viewBox="0 0 {@frame.width() * units_per_cell} {@frame.height() * units_per_cell}"
+    width={@frame.width() * @scale}
+    height={@frame.height() * @scale}
+    style.left="{(@frame.left - origin.x) * @scale}px"
+    style.top="{(@frame.top - origin.y) * @scale}px"
+  >
+    <path class="halo" d={@path} pathLength="1"/>
+    <path class="pen" d={@path} pathLength="1"/>
+  </svg>
+}
