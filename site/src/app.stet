@@ -1,6 +1,7 @@
 import icons { Icon }
 import ./controls
 import ./journey
+import ./views/notebook { Notebook }
 import ./views/sky { Sky }
 import ./views/speech { Speech }
 
@@ -11,11 +12,12 @@ view Page() {
     on.keydown={controls.press_key(event)}
     on.keyup={controls.lift_key(event)}
   >
-    <div class="stage" style.width="{journey.screen.width}px">
+    <div id="stage" class="stage" style.width="{journey.screen.width}px">
       <TitleBar/>
       <Sky/>
       <Speech/>
     </div>
+    <Notebook/>
   </main>
 }
 

@@ -22,6 +22,9 @@ pub var country = Atlas(book.log.seed)
 pub var turtle = Narrator(@screen.view(@geese.position))
 pub var is_hovering = Window.matches_media("(prefers-reduced-motion: reduce)")
 
+// The place that they're flying back to.
+var errand: Place? = none
+
 pub live in_view = @screen.view(@geese.position)
 
 fn last_stop() -> Cell {
@@ -34,6 +37,7 @@ pub fn follow_book() {
   @country = Atlas(book.log.seed)
   @geese = Flight(last_stop())
   @turtle = Narrator(@in_view)
+  @errand = none
 }
 
 task follow_window {
@@ -66,6 +70,11 @@ fn advance(seconds: F64) {
   @geese.advance(seconds, speed())
   @turtle.look(@in_view)
   @turtle.notice(@country.places)
+  if @geese.destination is none { narrate(seconds) }
+}
+
+fn narrate(seconds: F64) {
+  if @errand.take() is some(place) { ask_about(place) }
 
   turn = @turtle.turn
   @turtle.carry_on(seconds, @country.places, view_ahead(4.0), book.log.entries)
@@ -98,6 +107,12 @@ fn ask_about(place: Place) {
   if @turtle.topic.subject() == place { return }
   @turtle.take_up(topic_for(place, book.log.entries))
   write_up()
+}
+
+pub fn fly_back_to(place: Place) {
+  @geese.head_for(place.bounds.middle())
+  @errand = place
+  @turtle.take_up(:turning_back)
 }
 
 pub fn toggle_hovering() { @is_hovering = not @is_hovering }

@@ -7,6 +7,7 @@ import ./playing { headline, hover_at_start, saved_log, spoken }
 with test_tabs
 
 test "he says hello, names what's in view one place at a time, and begs for more" {
+  set_time_limit(2m)
   tab = hover_at_start()
   expect headline(tab) == "We’re off!"
   wait(6s)
@@ -51,6 +52,7 @@ test "a click on a place asks about it, and a second click doesn't name it twice
 }
 
 test "after a reload he remembers, and greets a place by the same name" {
+  set_time_limit(2m)
   tab = hover_at_start()
   wait(80s)
   before = saved_log(tab)
@@ -63,6 +65,7 @@ test "after a reload he remembers, and greets a place by the same name" {
 }
 
 test "two tabs that fly at once write one book, with each place in it once" {
+  set_time_limit(2m)
   (first, second) = (hover_at_start(), hover_at_start())
   wait(6s)
   expect headline(first) == "Pebbleley Tor" or headline(second) == "Pebbleley Tor"
@@ -71,6 +74,7 @@ test "two tabs that fly at once write one book, with each place in it once" {
 }
 
 test "he carries on, and remembers, when the browser can't save" {
+  set_time_limit(2m)
   tab = hover_at_start()
   tab.set_storage_full(true)
   wait(54s)

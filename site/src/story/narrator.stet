@@ -5,12 +5,18 @@ import ./standing { standing_of }
 import ./travelogue { Entry, Sighting }
 import ./wishes { wish_of }
 
-pub type Topic = greeting | discovery(place: Place) | reunion(place: Place) | plea | cut_off
+pub type Topic =
+  | greeting
+  | discovery(place: Place)
+  | reunion(place: Place)
+  | plea
+  | cut_off
+  | turning_back
 
 pub fn Topic.subject(self) -> Place? {
   match self {
     :discovery(place) | :reunion(place) => place
-    :greeting | :plea | :cut_off => none
+    :greeting | :plea | :cut_off | :turning_back => none
   }
 }
 
@@ -21,6 +27,7 @@ table seconds_for(topic: Topic) -> F64 {
   :reunion(_)   => 5.0
   :plea         => 4.0
   :cut_off      => 1.0
+  :turning_back => 1.0
 }
 
 const seconds_between_pleas = 10.0

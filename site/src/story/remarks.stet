@@ -19,6 +19,10 @@ pub fn speech(topic: Topic, turn: Int, log: Travelogue) -> Remark {
     :discovery(place) => discovery(entry_for(place, log) else return lost_thread, log.entries)
     :reunion(place) => reunion(entry_for(place, log) else return lost_thread, log.entries, turn)
     :plea => plea(wish_of(log.entries), turn)
+    :turning_back => Remark {
+      headline: "About turn, geese!",
+      words: "I remember the way perfectly. I remember everything perfectly.",
+    }
     :cut_off => Remark { headline: nth_line(patter.protests, turn), words: "", mood: :cross }
   }
 }
@@ -30,6 +34,18 @@ pub fn as_written(log: [Entry], index: Int) -> Text {
     "Noted in passing. {comparison(entry.place, so_far)}"
   } else {
     discovery(entry, so_far).words
+  }
+}
+
+// An old entry may boast of a record, so this says what has become of it.
+pub fn postscript(log: [Entry], index: Int) -> Text? {
+  place = log[index].place
+  (noun, measure) = (place.kind.noun, place.kind.measure)
+  match (standing_of(place, log[..=index]), standing_of(place, log)) {
+    (:only | :greatest(_), :greatest(_)) => "★ The {measure.most} {noun} in the book."
+    (:least(_), :least(_)) => none
+    (:greatest(_) | :least(_), _) => "P.S. No longer! It is now {verdict(place, log)}."
+    else => none
   }
 }
 
@@ -88,8 +104,12 @@ fn reunion(entry: Entry, log: [Entry], turn: Int) -> Remark {
 }
 
 fn comparison(place: Place, log: [Entry]) -> Text {
+  "At {place.amount()} it is {verdict(place, log)}."
+}
+
+fn verdict(place: Place, log: [Entry]) -> Text {
   (noun, measure) = (place.kind.noun, place.kind.measure)
-  verdict = match standing_of(place, log) {
+  match standing_of(place, log) {
     :only => "the only {noun} I have met"
     :greatest(runner_up) =>
       "the {measure.most} {noun} so far, beating {runner_up.name} by {gap(place, runner_up)}"
@@ -99,8 +119,6 @@ fn comparison(place: Place, log: [Entry]) -> Text {
     :ranked(rank, above) =>
       "my {ordinal(rank)} {measure.most} {noun}, {gap(place, above)} short of {above.name}"
   }
-
-  "At {place.amount()} it is {verdict}."
 }
 
 fn gap(place: Place, other: Entry) -> Text {

@@ -65,3 +65,16 @@ expect [2, 3, 4, 11, 12, 21, 113].map(ordinal)
 
 expect as_written([Entry { ..log[0], is_glimpse: true }], 0)
   == "Noted in passing. At 50 ha it is the only lake I have met."
+
+test "a postscript owns up when a record has been matched or beaten" {
+  expect postscript(log[..5], 1) == "★ The largest lake in the book."
+  expect postscript(log, 1) == "P.S. No longer! It is now an exact match for Fern."
+  expect postscript(log, 2) == "★ The highest peak in the book."
+  expect [0, 3, 4, 5, 6].all(index => postscript(log, index) is none)
+
+  later = log_of([
+    ("A", :lake, 50), ("B", :lake, 60), ("C", :lake, 40), ("D", :lake, 75), ("E", :lake, 30),
+  ])
+  expect postscript(later, 1) == "P.S. No longer! It is now my 2nd largest lake, 15 ha short of D."
+  expect postscript(later, 2) == "P.S. No longer! It is now my 4th largest lake, 10 ha short of A."
+}

@@ -26,7 +26,6 @@ pub view Sky() {
     - journey.screen.corner(journey.geese.position)
 
   <div
-    id="sky"
     class="sky"
     class.held={controls.is_holding}
     role="img"

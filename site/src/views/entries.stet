@@ -1,0 +1,54 @@
+// The travelogue's entries, with the newest first.
+import ../book
+import ../journey
+import ../story/remarks
+import ../story/travelogue { Entry }
+import ./small_map { SmallMap }
+import ./symbols { Symbol }
+
+pub view Entries() {
+  live count = book.log.entries.size
+
+  if @count == 0 {
+    <p class="blank">
+      "The first page is blank. It won’t be for long: he has never yet let a view go by in silence."
+    </p>
+  }
+  <div>
+    for from_end, entry in book.log.entries.reversed() key entry.name row_height 190 {
+      <EntryRow entry={entry} index={@count - 1 - from_end}/>
+    }
+  </div>
+}
+
+view EntryRow(entry: Entry, index: Int) {
+  <article class="entry" class.tilted={index % 2 == 1}>
+    <FlyBack entry={entry}/>
+    <div>
+      <h3>{entry.name}</h3>
+      <p class="facts">
+        <Symbol kind={entry.place.kind}/>
+        "No. {index + 1} · {entry.place.kind.noun} · {entry.place.amount()}"
+      </p>
+      <p class="words">{remarks.as_written(book.log.entries, index)}</p>
+      if remarks.postscript(book.log.entries, index) is some(note) {
+        <p class="postscript">{note}</p>
+      }
+    </div>
+  </article>
+}
+
+// A place's map, as a button that takes the geese there.
+pub view FlyBack(entry: Entry) {
+  <button
+    class="plain fly-back"
+    aria-label="Fly back to {entry.name}"
+    on.click={
+      journey.fly_back_to(entry.place)
+      Window.scroll_into_view("stage")
+    }
+  >
+    <SmallMap seed={book.log.seed} entry={entry}/>
+    <span>"Fly back"</span>
+  </button>
+}

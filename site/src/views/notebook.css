@@ -1,0 +1,10 @@
+.notebook { display: flex; flex: 1; flex-direction: column; min-width: 0; background: var(--old-paper); box-shadow: inset 8px 0 10px -8px #2a303a66; }
+header { display: flex; flex: none; align-items: center; gap: 4px; height: 48px; padding: 8px 12px 0 20px; }
+h2 { margin: 0; font: bold 24px var(--serif); }
+.tally { margin: 4px auto 0 8px; color: #6b604a; font-size: 13px; }
+.wish { margin: 0 20px 8px; font: italic 16px var(--serif); }
+.wish strong { color: var(--scarf); }
+
+@media (width >= 900px) {
+  .pages { flex: 1; min-height: 0; overflow-y: auto; }
+}
