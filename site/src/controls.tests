@@ -5,9 +5,12 @@ with test_tabs
 
 test "the geese fly by themselves, until they're told to hover" {
   tab = take_off()
+  wait(3s)
   start = land_shift(tab)
-  wait(2s)
-  expect land_shift(tab).0 < start.0 - 20.0
+  wait(1s)
+
+  // With seven places to name they dawdle at 0.52 cells a second, which is 6.5 pixels to the east.
+  expect land_shift(tab).0.is_near(start.0 - 6.5, 0.1)
 
   tab.click("Hover")
   wait(3s)

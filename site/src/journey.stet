@@ -9,7 +9,7 @@ import ./maps/atlas { Atlas }
 import ./story/narrator { Narrator, topic_for }
 import ./story/travelogue { Sighting }
 
-const sightseeing_speed = 1.7
+const sightseeing_speed = 2.6
 const cruising_speed = 5.0
 const steered_speed = 24.0
 
@@ -26,6 +26,13 @@ pub var is_hovering = Window.matches_media("(prefers-reduced-motion: reduce)")
 var errand: Place? = none
 
 pub live in_view = @screen.view(@geese.position)
+
+// A name can reach into the view from a place that's outside it.
+pub live named = book.log.entries.filter(entry => @in_view.grown(24).has(entry.place.spot))
+
+pub live unnamed = @country.places.filter(place => {
+  @in_view.covers(place.bounds) and not @named.any(entry => entry.place.is_same(place))
+})
 
 fn last_stop() -> Cell {
   book.log.entries.last()?.view.middle() else Cell { x: 0, y: 0 }
@@ -84,11 +91,14 @@ fn narrate(seconds: F64) {
 fn speed() -> F64 {
   if controls.steering is not none { return steered_speed }
   if @is_hovering or controls.is_holding { return 0.0 }
-  if @turtle.topic == :greeting { return sightseeing_speed }
 
-  // Left to themselves, the geese are too polite to carry him away from his subject.
-  subject = @turtle.topic.subject() else return cruising_speed
-  if view_ahead(1.0).covers(subject.bounds) { sightseeing_speed } else { 0.0 }
+  // Left to themselves, the geese are too polite to carry him away from his subject, and the more
+  // that he has still to name, the more they dawdle.
+  match @turtle.topic.subject() {
+    some(place) if not view_ahead(1.0).covers(place.bounds) => 0.0
+    none if @unnamed.is_empty() => cruising_speed
+    else => sightseeing_speed / F64(1 + min(@unnamed.size, 4))
+  }
 }
 
 fn view_ahead(cells: F64) -> Area {

@@ -2,7 +2,7 @@ import test_tabs { css, wait }
 import ./land/grid { Area }
 import ./land/terrain
 import ./landforms/survey
-import ./playing { headline, hover_at_start, saved_log, spoken }
+import ./playing { headline, hover_at_start, saved_log, spoken, take_off }
 
 with test_tabs
 
@@ -15,7 +15,7 @@ test "he says hello, names what's in view one place at a time, and begs for more
     "Just what I wished for: a peak, to the east! I name it Pebbleley Tor. At 1,253 m it is the only peak I have met."
   )
   wait(8s)
-  expect headline(tab) == "Mossford Ravine"
+  expect headline(tab) == "Cousin Horace’s Eggcup"
   wait(32s)
   expect spoken(tab).starts_with("My book still hasn’t a lake in it.")
   wait(8s)
@@ -60,7 +60,7 @@ test "after a reload he remembers, and greets a place by the same name" {
   tab.click("Hover")
   expect spoken(tab).starts_with("I have named 7 places so far")
   wait(6s)
-  expect spoken(tab).starts_with("There is dear old Mossford Ravine again!")
+  expect spoken(tab).starts_with("There is dear old Cousin Horace’s Eggcup again!")
   expect saved_log(tab) == before
 }
 
@@ -109,4 +109,13 @@ test "a question mark turns into a name, and the red line is drawn round the pla
   (sky, ring) = (tab.bounding_box(css(".sky")), tab.bounding_box(css(".pen")))
   expect (ring.x + ring.width / 2.0).is_near(sky.x + sky.width / 2.0 + 21.0 * 13.0, 1.0)
   expect (ring.y + ring.height / 2.0).is_near(sky.y + sky.height / 2.0 + 6.0 * 13.0, 1.0)
+}
+
+test "left alone, he has time to describe what lies ahead, and notes the peninsula that's behind" {
+  set_time_limit(2m)
+  tab = take_off()
+  wait(60s)
+  seen = saved_log(tab).entries.map(entry => (entry.place.kind, entry.is_glimpse))
+  expect seen.has((:pass, false)) and seen.has((:gorge, false)) and seen.has((:lake_island, false))
+  expect seen.has((:peninsula, true))
 }

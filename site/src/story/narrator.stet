@@ -1,22 +1,23 @@
 // Decides what the turtle talks about, and for how long.
-import ../land/grid { Area }
+import ../land/grid { Area, Cell }
 import ../landforms/place { Place }
 import ./standing { standing_of }
 import ./travelogue { Entry, Sighting }
-import ./wishes { wish_of }
+import ./wishes { last_seen, wish_of }
 
 pub type Topic =
   | greeting
   | discovery(place: Place)
   | reunion(place: Place)
   | plea
+  | craning(toward: Cell)
   | cut_off
   | turning_back
 
 pub fn Topic.subject(self) -> Place? {
   match self {
     :discovery(place) | :reunion(place) => place
-    :greeting | :plea | :cut_off | :turning_back => none
+    :greeting | :plea | :craning(_) | :cut_off | :turning_back => none
   }
 }
 
@@ -28,9 +29,10 @@ table seconds_for(topic: Topic) -> F64 {
   :plea         => 4.0
   :cut_off      => 1.0
   :turning_back => 1.0
+  :craning(_)   => 3.0
 }
 
-const seconds_between_pleas = 10.0
+const seconds_between_pleas = 8.0
 const places_between_pleas = 4
 
 // He greets a place again only after he has been this many cells out of sight of it.
@@ -112,14 +114,23 @@ pub fn Narrator.carry_on(edit self, seconds: F64, nearby: [Place], ahead: Area, 
   if @seconds < seconds_for(@topic) { return }
 
   visible = nearby.filter(place => @view.covers(place.bounds) and ahead.covers(place.bounds))
-  topic = @choose(visible.filter(place => not @mentioned.has(place)), log)
-  if topic == :plea and @topic == :plea and @seconds < seconds_between_pleas { return }
-  @take_up(topic)
+  topic = @choose(visible.filter(place => not @mentioned.has(place)), ahead, log)
+  if topic != :plea or @topic is not :plea | :craning(_) { return @take_up(topic) }
+  if @seconds >= seconds_between_pleas { @take_up(@next_plea(nearby, log)) }
 }
 
-fn Narrator.choose(self, places: [Place], log: [Entry]) -> Topic {
-  best = places.max_by(place => (Int(interest_in(place, log)), -last_seen(place, log), place.size))
-    else return :plea
+// He won't speak of a place that's only partly in view, but he may ask to be moved that way.
+fn Narrator.next_plea(self, nearby: [Place], log: [Entry]) -> Topic {
+  if @topic != :plea { return :plea }
+
+  half_seen = nearby.filter(place => @view.has(place.spot) and not @view.covers(place.bounds))
+  tempting =
+    half_seen.first_where(place => topic_for(place, log) is :discovery(_)) else return :plea
+  :craning(tempting.spot.moved(@view.middle(), -1))
+}
+
+fn Narrator.choose(self, places: [Place], ahead: Area, log: [Entry]) -> Topic {
+  best = places.max_by(place => priority(place, ahead, log)) else return :plea
   is_routine = interest_in(best, log) is :familiar | :new
   if is_routine and @places_since_plea >= places_between_pleas {
     :plea
@@ -130,6 +141,16 @@ fn Narrator.choose(self, places: [Place], log: [Entry]) -> Topic {
 
 pub fn topic_for(place: Place, log: [Entry]) -> Topic {
   if log.any(entry => entry.place.is_same(place)) { :reunion(place) } else { :discovery(place) }
+}
+
+// Among places that interest him equally, he likes a change of kind. If several kinds are new to
+// him he hurries to the one that will soon be out of sight, and otherwise he starts with the
+// biggest.
+fn priority(place: Place, ahead: Area, log: [Entry]) -> (Int, Int, Int) {
+  interest = interest_in(place, log)
+  offset = place.spot.moved(ahead.middle(), -1)
+  urgency = if interest == :first_of_kind { offset.x.abs() + offset.y.abs() } else { place.size }
+  (Int(interest), -last_seen(log, place.kind), urgency)
 }
 
 // From the dullest to the most exciting.
@@ -144,8 +165,4 @@ fn interest_in(place: Place, log: [Entry]) -> Interest {
     :greatest(_) => :record
     :least(_) | :tied(_) | :ranked(_, _) => :new
   }
-}
-
-fn last_seen(place: Place, log: [Entry]) -> Int {
-  log.find_last_where(entry => entry.place.kind == place.kind) else -1
 }

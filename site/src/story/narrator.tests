@@ -83,3 +83,8 @@ test "a place that he saw whole is handed over once, when it has gone by" {
   expect narrator.take_passed() == [Sighting { place: place_at(-20), view: here, is_glimpse: true }]
   expect narrator.take_passed() == []
 }
+
+test "between pleas, he asks to be moved toward a new place that's half in view" {
+  var narrator = Narrator(here)
+  expect topics(edit narrator, 3, [place_at(30)]) == [:plea, :craning(Cell { x: 30, y: 0 }), :plea]
+}

@@ -1,6 +1,6 @@
 // Puts the turtle's topics into words. Each figure is read from the log, and each comparison is a
 // `Standing`.
-import ../land/grid { Area, Cell }
+import ../land/grid { Cell }
 import ../landforms/place { Place }
 import ./narrator { Topic }
 import ./patter { nth_line }
@@ -19,6 +19,11 @@ pub fn speech(topic: Topic, turn: Int, log: Travelogue) -> Remark {
     :discovery(place) => discovery(entry_for(place, log) else return lost_thread, log.entries)
     :reunion(place) => reunion(entry_for(place, log) else return lost_thread, log.entries, turn)
     :plea => plea(wish_of(log.entries), turn)
+    :craning(toward) => Remark {
+      headline: "A little {bearing(toward)}, geese?",
+      words: "I never pronounce on anything until I have seen all of it, and my neck only stretches so far.",
+      mood: :wistful,
+    }
     :turning_back => Remark {
       headline: "About turn, geese!",
       words: "I remember the way perfectly. I remember everything perfectly.",
@@ -73,7 +78,7 @@ fn discovery(entry: Entry, log: [Entry]) -> Remark {
   place = entry.place
   others = log.filter(other => not other.place.is_same(place))
   is_wish = wish_of(others).is_granted_by(place)
-  sighted = "{place.kind.one()}, {bearing(entry.view, place.spot)}"
+  sighted = "{place.kind.one()}, {bearing(place.spot.moved(entry.view.middle(), -1))}"
   opening = match others.size % 4 {
     _ if is_wish => "Just what I wished for: {sighted}! I name it {entry.name}."
     0 => "Look, {sighted}! I name it {entry.name}."
@@ -143,9 +148,9 @@ pub fn request(wish: Wish) -> Text {
   }
 }
 
-// The nearest of the eight points of the compass, from the geese in the middle of the view.
-fn bearing(view: Area, spot: Cell) -> Text {
-  (east, south) = (spot.x - view.middle().x, spot.y - view.middle().y)
+// The nearest of the eight points of the compass.
+fn bearing(from_geese: Cell) -> Text {
+  (east, south) = (from_geese.x, from_geese.y)
   if max(east.abs(), south.abs()) <= 4 { return "right below us" }
 
   // Five twelfths is very nearly the tangent of a sixteenth of a turn.

@@ -1,3 +1,4 @@
+import ../land/grid { Area }
 import ./samples { everywhere, log_of, place_at }
 import ./travelogue { Sighting }
 
@@ -55,7 +56,9 @@ test "bearings are taken from the middle of the view" {
     (98, 70, "to the north"),
     (90, 110, "to the southwest"),
   )
-  expect bearing(Area.around(Cell { x: 100, y: 100 }, 40), Cell { x, y }) == expected
+  place = Place { ..place_at(0), spot: Cell { x, y } }
+  entry = Entry { place, name: "Alder", view: Area.around(Cell { x: 100, y: 100 }, 40) }
+  expect as_written([entry], 0).starts_with("Look, a lake, {expected}!")
 }
 
 expect request(:to_beat(log[2])) == "a peak higher than 1,200 m"

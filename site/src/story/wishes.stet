@@ -10,9 +10,13 @@ pub fn wish_of(log: [Entry]) -> Wish {
   // He only ever begs for something new.
   claim every entry in log { not result.is_granted_by(entry.place) }
 
-  kind = Kind.all.min_by(each => log.find_last_where(entry => entry.place.kind == each) else -1)
-    else panic("there are kinds")
+  kind = Kind.all.min_by(candidate => last_seen(log, candidate)) else panic("there are kinds")
   if record_holder(log, kind) is some(holder) { :to_beat(holder) } else { :sight(kind) }
+}
+
+// The position of the latest entry of this kind, or -1 if there's none.
+pub fn last_seen(log: [Entry], kind: Kind) -> Int {
+  log.find_last_where(entry => entry.place.kind == kind) else -1
 }
 
 pub fn Wish.is_granted_by(self, place: Place) -> Bool {

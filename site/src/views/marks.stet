@@ -1,5 +1,4 @@
 // What's written on the map. Everything here is placed in pixels from the cell `origin`.
-import ../book
 import ../journey
 import ../land/grid { Cell }
 import ../land/terrain
@@ -13,22 +12,15 @@ live scale = journey.screen.scale
 live seed = journey.country.seed
 live subject = journey.turtle.topic.subject()
 
-// A name can reach into the view from a mark that's outside it.
-live named = book.log.entries.filter(entry => journey.in_view.grown(24).has(entry.place.spot))
-
-live unnamed = journey.country.places.filter(place => {
-  journey.in_view.covers(place.bounds) and not @named.any(entry => entry.place.is_same(place))
-})
-
 pub view Marks(origin: Cell) {
   if @subject is some(place) { <Highlight key={place} place={place} origin={origin}/> }
-  for place in @unnamed key (place.kind, place.anchor) {
+  for place in journey.unnamed key (place.kind, place.anchor) {
     <Pin spot={place.spot} origin={origin}><span class="unnamed">"?"</span></Pin>
   }
-  for entry in @named key entry.name {
+  for entry in journey.named key entry.name {
     <Pin spot={entry.place.spot} origin={origin}><Symbol kind={entry.place.kind}/></Pin>
   }
-  for label in labels.arrange(@named, @scale) {
+  for label in labels.arrange(journey.named, @scale) {
     <Pin spot={label.spot} origin={origin}>
       <span class="name {label.side.name}">{label.name}</span>
     </Pin>
