@@ -42,6 +42,10 @@ pub fn as_written(log: [Entry], index: Int) -> Text {
   }
 }
 
+pub fn caption(entry: Entry, index: Int) -> Text {
+  "No. {index + 1} · {entry.place.kind.noun} · {entry.place.amount()}"
+}
+
 // An old entry may boast of a record, so this says what has become of it.
 pub fn postscript(log: [Entry], index: Int) -> Text? {
   place = log[index].place

@@ -6,6 +6,7 @@ h3 { margin: 0; font-size: 19px; line-height: 1.2; }
 .words { margin: 0; font-size: 15.5px; line-height: 1.35; }
 .postscript { margin: 6px 0 0; color: var(--scarf); font-size: 15px; font-style: italic; line-height: 1.3; }
 
-.fly-back { display: grid; flex: none; gap: 4px; width: auto; padding: 0; background: none; color: var(--scarf); font: 12px var(--font-sans); text-align: center; rotate: -1.5deg; transition: rotate 0.2s; }
-.tilted .fly-back { rotate: 1.5deg; }
-.fly-back:hover { rotate: 0deg; text-decoration: underline; }
+.fly-back { display: grid; gap: 4px; width: auto; padding: 0; background: none; color: var(--scarf); font: 12px var(--font-sans); text-align: center; }
+.picture { flex: none; rotate: -1.5deg; }
+.picture.tilted { rotate: 1.5deg; }
+.fly-back:hover { text-decoration: underline; }

@@ -1,6 +1,7 @@
 // The travelogue's entries, with the newest first.
 import ../book
 import ../journey
+import ../landforms/place { Kind }
 import ../story/remarks
 import ../story/travelogue { Entry }
 import ./small_map { SmallMap }
@@ -22,18 +23,26 @@ pub view Entries() {
 }
 
 view EntryRow(entry: Entry, index: Int) {
-  <article class="entry" class.tilted={index % 2 == 1}>
+  <Card
+    title={entry.name}
+    kind={entry.place.kind}
+    facts={remarks.caption(entry, index)}
+    words={remarks.as_written(book.log.entries, index)}
+    postscript={remarks.postscript(book.log.entries, index)}
+  >
     <FlyBack entry={entry}/>
+  </Card>
+}
+
+// Its children are the picture that goes beside the words.
+pub view Card(title: Str, kind: Kind, facts: Str, words: Str, postscript: Text?, children: view()) {
+  <article class="entry">
+    <div class="picture" class.tilted={title.size % 2 == 1}>children()</div>
     <div>
-      <h3>{entry.name}</h3>
-      <p class="facts">
-        <Symbol kind={entry.place.kind}/>
-        "No. {index + 1} · {entry.place.kind.noun} · {entry.place.amount()}"
-      </p>
-      <p class="words">{remarks.as_written(book.log.entries, index)}</p>
-      if remarks.postscript(book.log.entries, index) is some(note) {
-        <p class="postscript">{note}</p>
-      }
+      <h3>{title}</h3>
+      <p class="facts"><Symbol kind={kind}/>{facts}</p>
+      <p class="words">{words}</p>
+      if postscript is some(note) { <p class="postscript">{note}</p> }
     </div>
   </article>
 }

@@ -2,8 +2,10 @@
 header { display: flex; flex: none; align-items: center; gap: 4px; height: 48px; padding: 8px 12px 0 20px; }
 h2 { margin: 0; font: bold 24px var(--serif); }
 .tally { margin: 4px auto 0 8px; color: #6b604a; font-size: 13px; }
-.wish { margin: 0 20px 8px; font: italic 16px var(--serif); }
+.wish { margin: 0 20px; font: italic 16px var(--serif); }
 .wish strong { color: var(--scarf); }
+.sections { padding: 0 20px; }
+.pages { margin: 0; padding: 0; }
 
 @media (width >= 900px) {
   .pages { flex: 1; min-height: 0; overflow-y: auto; }

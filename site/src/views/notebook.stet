@@ -1,10 +1,19 @@
 // The book that lies open beside the map.
+import widgets/tabs
 import ../book
 import ../story/remarks
 import ../story/wishes { wish_of }
 import ./entries { Entries }
+import ./field_guide { FieldGuide }
+
+table Section | label: Str {
+  entries | "Entries"
+  field_guide | "Field guide"
+}
 
 pub view Notebook() {
+  var section = Section.entries
+
   <aside class="notebook" aria-label="Travelogue">
     <header>
       <h2>"Travelogue"</h2>
@@ -13,6 +22,17 @@ pub view Notebook() {
     <p class="wish">
       "He longs to see " <strong>{remarks.request(wish_of(book.log.entries))}</strong> "."
     </p>
-    <div class="pages"><Entries/></div>
+    // The tabs have their own use for these keys, so they mustn't also steer the geese.
+    <div class="sections" on.keydown.left={event.stop_propagation()} on.keydown.right={event.stop_propagation()}>
+      <tabs.Tabs id="sections" aria-label="Sections" items={Section.all} selected={@section} on.select={@section = value}>
+        view label(item) { {item.label} }
+      </tabs.Tabs>
+    </div>
+    <tabs.Panel id="sections" class="pages" key={@section}>
+      match @section {
+        :entries => <Entries/>
+        :field_guide => <FieldGuide/>
+      }
+    </tabs.Panel>
   </aside>
 }

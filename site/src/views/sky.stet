@@ -28,8 +28,9 @@ pub view Sky() {
   <div
     class="sky"
     class.held={controls.is_holding}
-    role="img"
-    aria-label="The country below"
+    tabindex="0"
+    role="application"
+    aria-label="The country below. Steer with the arrow keys."
     style.width="{journey.screen.width}px"
     style.height="{journey.screen.height}px"
     on.pointerdown={controls.press(event)}

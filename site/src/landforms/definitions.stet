@@ -1,0 +1,34 @@
+// Each landform's test in words, with the figures taken from the tests themselves.
+import ../land/grid { cell_meters }
+import ./gorges
+import ./peninsulas
+import ./place { Kind }
+import ./relief
+import ./waters
+
+pub fn definition(kind: Kind) -> Text {
+  match kind {
+    :peak => "The highest ground for {length(relief.peak_radius)} each way. It reaches {relief.min_peak_height} m, "
+      + "and stands {relief.min_peak_drop} m above everything at that distance."
+    :lake => "Water with no way out. It covers at least {waters.min_lake_area} hectares (ha), "
+      + "and is at most {length(waters.max_span)} across, or it’s open water."
+    :peninsula => "At least {peninsulas.min_area} ha of land that hangs from the mainland by a neck of "
+      + "{length(peninsulas.max_neck)} or less. Its area is at least twice the square of its neck."
+    :pass => "A saddle, at least {relief.min_pass_height} m up. The ground climbs {relief.min_pass_slope} m "
+      + "or more on two sides, and falls as far on the other two."
+    :island => "At least {waters.min_island_area} ha of land with open water all round it, "
+      + "and at most {length(waters.max_span)} across."
+    :gorge => "Water that runs for {length(gorges.min_length)} or more between walls of at least "
+      + "{gorges.min_depth} m, which are within about {length(gorges.wall_reach)} on both sides."
+    :lake_island => "At least {waters.min_island_area} ha of land with a lake all round it."
+    :crater => "A dry hollow that could be filled {relief.min_crater_depth} m deep before it spilled."
+    :nested_pond => "A pond, on an island, in a lake. It’s the rarest sight of all."
+  }
+}
+
+fn length(cells: Int) -> Text {
+  meters = cells * cell_meters
+  if meters < 1000 { "{meters} m" } else { "{(F64(meters) / 1000.0).to_fixed(1)} km" }
+}
+
+expect [7, 28].map(length) == ["700 m", "2.8 km"]

@@ -1,0 +1,30 @@
+import test_tabs { css, wait }
+import ../playing { hover_at_start, land_shift }
+
+with test_tabs
+
+test "the field guide counts each kind, and gives its record" {
+  set_time_limit(2m)
+  tab = hover_at_start()
+  tab.click("Field guide")
+  expect tab.count(css(".unseen")) == 9 and tab.count(css(".postscript")) == 0
+  wait(54s)
+  expect tab.texts(css(".entry h3"))[..3] == ["Peaks", "Lakes", "Peninsulas"]
+  expect tab.texts(css(".facts"))[..3] == ["2 in the book", "Not seen yet", "1 in the book"]
+  expect tab.texts(css(".postscript")) == [
+    "★ None is higher than Pebbleley Tor, at 1,253 m.",
+    "★ None is larger than Rumplestow Head, at 43 ha.",
+    "★ None is higher than Dapplecote Col, at 201 m.",
+    "★ None is deeper than Mossford Ravine, at 427 m.",
+    "★ None is deeper than Cousin Horace’s Eggcup, at 136 m.",
+  ]
+}
+
+test "an arrow key that moves between the tabs doesn't steer the geese too" {
+  tab = hover_at_start()
+  start = land_shift(tab)
+  tab.focus("Entries")
+  tab.key_down("right")
+  wait(1s)
+  expect tab.count(css(".unseen")) == 9 and land_shift(tab) == start
+}
