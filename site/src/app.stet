@@ -1,4 +1,6 @@
 import icons { Icon }
+import widgets/dialog
+import widgets/tooltips
 import ./controls
 import ./journey
 import ./views/notebook { Notebook }
@@ -18,6 +20,8 @@ view Page() {
       <Speech/>
     </div>
     <Notebook/>
+    <dialog.ConfirmDialog/>
+    <tooltips.Tooltips/>
   </main>
 }
 

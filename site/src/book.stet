@@ -20,3 +20,8 @@ pub fn record(seed: Seed, sightings: [Sighting]) {
     for sighting in sightings { newest.record(sighting) }
   })
 }
+
+pub fn begin_another() {
+  @saved.set(Travelogue(u32(Random.below(0x1_0000_0000))))
+  journey.follow_book()
+}

@@ -12,8 +12,9 @@ pub fn definition(kind: Kind) -> Text {
       + "and stands {relief.min_peak_drop} m above everything at that distance."
     :lake => "Water with no way out. It covers at least {waters.min_lake_area} hectares (ha), "
       + "and is at most {length(waters.max_span)} across, or it’s open water."
-    :peninsula => "At least {peninsulas.min_area} ha of land that hangs from the mainland by a neck of "
-      + "{length(peninsulas.max_neck)} or less. Its area is at least twice the square of its neck."
+    :peninsula =>
+      "At least {peninsulas.min_area} ha of land that hangs from the mainland by a neck of "
+        + "{length(peninsulas.max_neck)} or less. Its area is at least twice the square of its neck."
     :pass => "A saddle, at least {relief.min_pass_height} m up. The ground climbs {relief.min_pass_slope} m "
       + "or more on two sides, and falls as far on the other two."
     :island => "At least {waters.min_island_area} ha of land with open water all round it, "
@@ -21,7 +22,8 @@ pub fn definition(kind: Kind) -> Text {
     :gorge => "Water that runs for {length(gorges.min_length)} or more between walls of at least "
       + "{gorges.min_depth} m, which are within about {length(gorges.wall_reach)} on both sides."
     :lake_island => "At least {waters.min_island_area} ha of land with a lake all round it."
-    :crater => "A dry hollow that could be filled {relief.min_crater_depth} m deep before it spilled."
+    :crater =>
+      "A dry hollow that could be filled {relief.min_crater_depth} m deep before it spilled."
     :nested_pond => "A pond, on an island, in a lake. It’s the rarest sight of all."
   }
 }

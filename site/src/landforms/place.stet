@@ -11,7 +11,7 @@ pub table Measure | unit: Str | more: Str | most: Str | less: Str   | least: Str
 pub fn Measure.amount(self, size: Int) -> Text { "{size.with_commas()} {@unit}" }
 
 // These run roughly from the commonest to the rarest.
-pub table Kind | article: Str | noun: Str         | heading: Str        | measure: Measure {
+pub table Kind | article: Str | noun: Str         | heading: Str       | measure: Measure {
   peak         | "a"          | "peak"            | "Peaks"            | :height
   lake         | "a"          | "lake"            | "Lakes"            | :area
   peninsula    | "a"          | "peninsula"       | "Peninsulas"       | :area

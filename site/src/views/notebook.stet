@@ -3,11 +3,12 @@ import widgets/tabs
 import ../book
 import ../story/remarks
 import ../story/wishes { wish_of }
+import ./book_actions { BookActions }
 import ./entries { Entries }
 import ./field_guide { FieldGuide }
 
 table Section | label: Str {
-  entries | "Entries"
+  entries     | "Entries"
   field_guide | "Field guide"
 }
 
@@ -18,13 +19,24 @@ pub view Notebook() {
     <header>
       <h2>"Travelogue"</h2>
       <p class="tally">{book.log.entries.size.with_noun("place", "places")}</p>
+      <BookActions/>
     </header>
     <p class="wish">
       "He longs to see " <strong>{remarks.request(wish_of(book.log.entries))}</strong> "."
     </p>
     // The tabs have their own use for these keys, so they mustn't also steer the geese.
-    <div class="sections" on.keydown.left={event.stop_propagation()} on.keydown.right={event.stop_propagation()}>
-      <tabs.Tabs id="sections" aria-label="Sections" items={Section.all} selected={@section} on.select={@section = value}>
+    <div
+      class="sections"
+      on.keydown.left={event.stop_propagation()}
+      on.keydown.right={event.stop_propagation()}
+    >
+      <tabs.Tabs
+        id="sections"
+        aria-label="Sections"
+        items={Section.all}
+        selected={@section}
+        on.select={@section = value}
+      >
         view label(item) { {item.label} }
       </tabs.Tabs>
     </div>

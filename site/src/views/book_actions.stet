@@ -1,0 +1,59 @@
+import browser
+import icons { Icon }
+import markup
+import widgets/dialog
+import ../book
+import ../story/keepsake
+
+var percent_done = 0
+
+// The maps take a moment each, so the flight is let go on between them.
+action download() {
+  skip if running
+
+  log = copy book.log
+  var articles = List<Html>()
+  for index in 0..log.entries.size {
+    @percent_done = 100 * index / log.entries.size
+    articles.push(keepsake.article(log, index))
+    await sleep(1ms)
+  }
+
+  Files.download(File([keepsake.document(articles).text()], "travelogue.html"))
+}
+
+action leave_country() {
+  skip if running
+
+  detail = "This travelogue will be thrown away, and there’s no flying back. Download it first if you want to keep it."
+  if book.log.entries.is_empty()
+      or await dialog.confirm(
+        "Set off for a new country?",
+        detail: detail,
+        accept: "Set off",
+        decline: "Stay",
+        is_destructive: true,
+      ) {
+    book.begin_another()
+  }
+}
+
+pub view BookActions() {
+  <button
+    class="ghost icon"
+    aria-label="Download the travelogue"
+    data-tip="Download the travelogue"
+    disabled={book.log.entries.is_empty() or download.running}
+    on.click={download()}
+  >
+    if download.running { "{@percent_done}%" } else { <Icon name={icons.download}/> }
+  </button>
+  <button
+    class="ghost icon"
+    aria-label="New country"
+    data-tip="Set off for a new country"
+    on.click={leave_country()}
+  >
+    <Icon name={icons.compass}/>
+  </button>
+}

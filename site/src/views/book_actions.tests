@@ -1,0 +1,43 @@
+import test_tabs { css, wait }
+import ../playing { headline, hover_at_start, saved_log, spoken }
+
+with test_tabs
+
+test "the download has every entry, oldest first, each with a map" {
+  tab = hover_at_start()
+  expect tab.is_disabled("Download the travelogue")
+  wait(14s)
+  tab.click("Download the travelogue")
+  wait(1s)
+  [file] = tab.downloads()[..] else panic("there should be one download")
+  articles = file.text().split_text("<article>").list()
+  expect articles.size == 3 and articles[0].contains("a true account of 2 places")
+  expect articles[1].contains("<h2>Pebbleley Tor</h2>") and articles[2].contains(spoken(tab))
+  expect articles[1..].all(article => article.starts_with("<svg"))
+}
+
+test "a new country needs a yes, and then starts an empty book" {
+  tab = hover_at_start()
+  wait(6s)
+  tab.click("New country")
+  tab.click("Stay")
+  expect tab.texts(css(".tally")) == ["1 place"]
+
+  old_land = tab.attribute(css(".tile:first-child path:nth-child(4)"), "d")
+  tab.click("New country")
+  tab.click("Set off")
+  wait(1s)
+  expect headline(tab) == "We’re off!" and tab.count(css(".pin .name")) == 0
+  expect saved_log(tab).entries.is_empty() and saved_log(tab).seed != 2018
+  expect tab.attribute(css(".tile:first-child path:nth-child(4)"), "d") != old_land
+}
+
+test "another tab follows to the new country, and stops talking about the old one" {
+  set_time_limit(2m)
+  (leader, follower) = (hover_at_start(), hover_at_start())
+  wait(6s)
+  leader.click("New country")
+  leader.click("Set off")
+  wait(1s)
+  expect headline(follower) == "We’re off!" and follower.texts(css(".tally")) == ["0 places"]
+}
