@@ -18,14 +18,14 @@ body { margin: 0; background: var(--paper); color: var(--ink); }
 main { height: 100dvh; overflow: hidden auto; scrollbar-width: none; background: var(--paper); }
 main.spread { display: flex; }
 
-.stage { display: flex; flex: none; flex-direction: column; }
+.stage { container-type: inline-size; display: flex; flex: none; flex-direction: column; }
 
 .title-bar { display: flex; flex: none; align-items: center; gap: 16px; height: 56px; padding: 0 20px; }
 .title-bar h1 { margin: 0 auto 0 0; font-size: clamp(17px, 5.2vw, 26px); font-style: italic; white-space: nowrap; }
 .title-bar button { flex: none; min-width: 6em; }
 .hint { margin: 0; color: var(--muted-foreground); font-size: 13px; line-height: 1.25; text-align: end; }
 
-@media (width < 640px) {
+@container (width < 660px) {
   .title-bar { padding: 0 12px; }
   .hint { display: none; }
 }

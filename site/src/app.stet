@@ -28,7 +28,7 @@ view Page() {
 view TitleBar() {
   <header class="title-bar">
     <h1>"The Turtle Who Narrates"</h1>
-    <p class="hint">"Drag the land, or steer with the arrow keys."</p>
+    <p class="hint">"Drag the land, or use the arrow keys."<br/>"Click a ? to ask about it."</p>
     <button on.click={journey.toggle_hovering()}>
       if journey.is_hovering {
         <Icon name={icons.play}/>"Fly on"

@@ -73,7 +73,7 @@ fn greeting(entry_count: Int) -> Remark {
 
   Remark {
     headline: "We’re off!",
-    words: "In the fable I bite the stick, open my mouth, and fall. So I have brought a sling, and may say whatever I like. You steer. I shall describe.",
+    words: "In the fable I bite the stick, speak, and fall. So this time I have brought a sling. You drag the land about, and I shall describe it.",
     mood: :thrilled,
   }
 }

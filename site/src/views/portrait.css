@@ -1,4 +1,4 @@
-.portrait { flex: none; align-self: start; width: min(148px, 23vw); }
+.portrait { flex: none; align-self: start; width: min(148px, 21vw); max-height: 100%; }
 .mouth, .leg, .eyes { transform-box: fill-box; transform-origin: 50% 15%; }
 
 @media (prefers-reduced-motion: no-preference) {

@@ -19,4 +19,6 @@
 }
 
 .country { position: absolute; left: 0; top: 0; will-change: transform; }
-.tile { position: absolute; max-width: none; }
+
+/* A tile's layers are flattened before it's trimmed, or the sea would show along a blurred edge. */
+.tile { position: absolute; max-width: none; overflow: visible; filter: opacity(1); clip-path: inset(0); }

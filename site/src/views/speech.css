@@ -1,4 +1,4 @@
-.speech { display: flex; flex: none; gap: 10px; height: 148px; padding: 0 20px 0 8px; background: linear-gradient(#cfe6e6, #e9f0e2); }
+.speech { display: flex; flex: none; gap: 10px; padding: 0 20px 0 8px; background: linear-gradient(#cfe6e6, #e9f0e2); }
 
 .bubble {
   position: relative;
@@ -23,7 +23,11 @@ p { margin: 0; font-size: 18px; line-height: 1.33; }
   .lines { padding: 6px 12px; }
 }
 
-.tall { height: 190px; padding: 0 10px 0 0; }
+@media (width < 540px) or (height < 500px) {
+  .speech { padding: 0 8px 0 0; }
+  .bubble { margin: 8px 0; }
+  .bubble::before { top: 32px; }
+}
 
 @media (prefers-reduced-motion: no-preference) {
   span { animation: speak 0.25s backwards; }

@@ -11,7 +11,7 @@ pub view Speech() {
   live turn = journey.turtle.turn
   live remark = remarks.speech(@topic, @turn, book.log)
 
-  <section class="speech" class.tall={not journey.screen.is_beside_book} aria-label="The turtle">
+  <section class="speech" style.height="{journey.screen.speech_height}px" aria-label="The turtle">
     <Portrait key={@turn} mood={@remark.mood}/>
     <div class="bubble">
       <div class="lines" role="status">
