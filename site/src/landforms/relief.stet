@@ -45,6 +45,15 @@ pub fn peak_at(ground: Ground, anchor: Cell) -> Place? {
 
 // A pass is a saddle. Several cells side by side may each be one, so only the lowest counts.
 pub fn pass_at(ground: Ground, anchor: Cell) -> Place? {
+  claim if result is some(pass) {
+    (way, here) = (pass.facing, ground.level(pass.spot))
+    pass.size == here
+      and ground.level(pass.spot.moved(way, 4)) <= here - 60
+      and ground.level(pass.spot.moved(way, -4)) <= here - 60
+      and ground.level(pass.spot.moved(way.turned(), 4)) >= here + 60
+      and ground.level(pass.spot.moved(way.turned(), -4)) >= here + 60
+  }
+
   facing = try way_over(ground, anchor)
   is_lowest = Area.around(anchor, 2 * pass_reach)
     .all(cell => not is_lower(ground, cell, anchor) or way_over(ground, cell) is none)
@@ -56,14 +65,6 @@ pub fn pass_at(ground: Ground, anchor: Cell) -> Place? {
 
 // A line through the cell that falls away at both ends, while the ground climbs on both sides.
 fn way_over(ground: Ground, cell: Cell) -> Cell? {
-  claim if result is some(way) {
-    here = ground.level(cell)
-    ground.level(cell.moved(way, 4)) <= here - 60
-      and ground.level(cell.moved(way, -4)) <= here - 60
-      and ground.level(cell.moved(way.turned(), 4)) >= here + 60
-      and ground.level(cell.moved(way.turned(), -4)) >= here + 60
-  }
-
   if ground.height(cell) < min_pass_height { return none }
   axes.first_where(way => {
     is_saddle(ground, cell, way, pass_reach, min_pass_slope)

@@ -124,3 +124,18 @@ test "a crater holds water to its depth, and not a meter more" {
     }
   }
 }
+
+test "a gorge is water between two walls that are as high as it's said to be deep" {
+  set_time_limit(2m)
+  ground = county_ground(each(1, 2, 3, 4))
+  for place in survey(ground, county).filter(found => found.kind == :gorge) {
+    walls = Area.around(place.spot, 4)
+      .cells()
+      .filter(cell => ground.height(cell) >= place.size)
+      .map(cell => cell.moved(place.spot, -1))
+    expect ground.is_wet(place.spot) and place.size >= 150
+
+    // Two of them lie in exactly opposite directions.
+    expect walls.any(a => walls.any(b => a.x * b.y == a.y * b.x and a.x * b.x + a.y * b.y < 0))
+  }
+}

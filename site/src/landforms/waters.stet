@@ -12,6 +12,15 @@ pub const min_island_area = 3
 
 // The lake, island or nested pond whose first cell, in reading order, is `anchor`.
 pub fn body_at(ground: Ground, anchor: Cell) -> Place? {
+  // He never calls land a lake, or water an island.
+  claim if result is some(place) {
+    if ground.level(anchor) <= 0 {
+      place.kind is :lake | :nested_pond
+    } else {
+      place.kind is :island | :lake_island
+    }
+  }
+
   is_wet = ground.is_wet(anchor)
   if ground.is_wet(anchor.to_north()) == is_wet { return none }
   if ground.is_wet(Cell { ..anchor, x: anchor.x - 1 }) == is_wet { return none }
