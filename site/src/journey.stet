@@ -61,6 +61,14 @@ task chart_country {
   while @country.work_toward(@in_view) { await sleep(5ms) }
 }
 
+// Otherwise whatever has gone by since his last remark would be forgotten.
+task write_up_on_leaving {
+  loop {
+    await Window.wait_for(["pagehide"])
+    write_up()
+  }
+}
+
 task fly {
   var last_frame = await Window.next_frame()
   loop {
@@ -105,7 +113,7 @@ fn view_ahead(cells: F64) -> Area {
   @screen.view(@geese.soon() + @geese.course * (if @is_hovering { 0.0 } else { cells }))
 }
 
-// He writes only as he starts a remark, so that its comparison doesn't change while it's being
+// He writes as he starts a remark, so that its comparison doesn't change while it's being
 // read. What has gone by is written first, and so is part of that comparison.
 fn write_up() {
   var sightings = @turtle.take_passed()

@@ -119,3 +119,15 @@ test "left alone, he has time to describe what lies ahead, and notes the peninsu
   expect seen.has((:pass, false)) and seen.has((:gorge, false)) and seen.has((:lake_island, false))
   expect seen.has((:peninsula, true))
 }
+
+test "a place that has just gone by is remembered even if the page is closed at once" {
+  tab = hover_at_start()
+  wait(1s)
+  tab.key_down("right")
+  wait(1s)
+  tab.key_up("right")
+  expect tab.texts(css(".tally")) == ["0 places"]
+  wait(1s)
+  tab.reload()
+  expect saved_log(tab).entries.any(entry => entry.name == "Rumplestow Head" and entry.is_glimpse)
+}

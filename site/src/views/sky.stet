@@ -14,12 +14,12 @@ import ./relief { Relief }
 // geese.
 const origin_spacing = 1024
 
-live origin = Cell { x: 0, y: 0 }.moved(
-  journey.in_view.middle().moved(Cell { x: 1, y: 1 }, origin_spacing / 2).block(origin_spacing),
-  origin_spacing,
-)
-
+live origin = Cell { x: snap(journey.in_view.middle().x), y: snap(journey.in_view.middle().y) }
 live scale = journey.screen.scale
+
+fn snap(cells: Int) -> Int {
+  (cells + origin_spacing / 2).floor_div(origin_spacing) * origin_spacing
+}
 
 pub view Sky() {
   live shift = vec2(F64(@origin.x * @scale), F64(@origin.y * @scale))
