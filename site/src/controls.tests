@@ -51,3 +51,41 @@ test "the land follows a drag exactly, and stays put while it's held" {
   expect land_shift(tab).0.is_near(start.0 + 120.0, 0.1)
     and land_shift(tab).1.is_near(start.1 - 50.0, 0.1)
 }
+
+test "a click on empty sea turns the geese toward it" {
+  tab = take_off()
+  tab.point_at(css(".sky"), 20.0, 200.0)
+  tab.pointer_down()
+  tab.pointer_up()
+  start = land_shift(tab)
+  wait(2s)
+  expect land_shift(tab).0 > start.0 and land_shift(tab).1 > start.1
+}
+
+test "a flick sends the land coasting on the same way" {
+  tab = take_off()
+  tab.click("Hover")
+  tab.point_at(css(".sky"), 300.0, 300.0)
+  tab.pointer_down()
+  for step in 1..=5 {
+    wait(16ms)
+    tab.point_at(css(".sky"), 300.0 + 20.0 * F64(step), 300.0)
+  }
+
+  tab.pointer_up()
+  released = land_shift(tab)
+  wait(1s)
+  expect land_shift(tab).0 > released.0 + 100.0
+}
+
+test "a key that's let go in another window doesn't stay held" {
+  tab = take_off()
+  tab.click("Hover")
+  tab.key_down("up")
+  tab.hide()
+  tab.show()
+  wait(3s)
+  stopped = land_shift(tab)
+  wait(1s)
+  expect land_shift(tab).1.is_near(stopped.1, 0.1)
+}

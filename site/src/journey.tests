@@ -131,3 +131,13 @@ test "a place that has just gone by is remembered even if the page is closed at 
   tab.reload()
   expect saved_log(tab).entries.any(entry => entry.name == "Rumplestow Head" and entry.is_glimpse)
 }
+
+test "the geese wait at the edge of his subject until he has finished" {
+  tab = take_off()
+  wait(7s)
+  tab.point_at(css(".sky"), 145.0, 105.0)
+  tab.pointer_down()
+  tab.pointer_up()
+  wait(7500ms)
+  expect headline(tab) == "Rumplestow Head"
+}
