@@ -34,7 +34,12 @@ pub fn Cell.moved(self, step: Cell, times: Int = 1) -> Cell {
 pub fn Cell.to_north(self) -> Cell { Cell { x: @x, y: @y - 1 } }
 
 // The same step, turned through a right angle.
-pub fn Cell.turned(self) -> Cell { Cell { x: -@y, y: @x } }
+pub fn Cell.turned(self) -> Cell {
+  claim result.x * @x + result.y * @y == 0
+  claim result.x * result.x + result.y * result.y == @x * @x + @y * @y
+
+  Cell { x: -@y, y: @x }
+}
 
 // If the grid is cut into square blocks of this size, the block that the cell is in.
 pub fn Cell.block(self, size: Int) -> Cell { Cell { x: @x.floor_div(size), y: @y.floor_div(size) } }
