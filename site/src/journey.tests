@@ -2,7 +2,9 @@ import test_tabs { css, wait }
 import ./land/grid { Area }
 import ./land/terrain
 import ./landforms/survey
-import ./playing { headline, hover_at_start, saved_log, spoken, take_off }
+import ./playing {
+  click_below_geese, drag_geese, headline, hover_at_start, saved_log, spoken, take_off,
+}
 
 with test_tabs
 
@@ -140,4 +142,17 @@ test "the geese wait at the edge of his subject until he has finished" {
   tab.pointer_up()
   wait(7500ms)
   expect headline(tab) == "Rumplestow Head"
+}
+
+test "a crater south of the Eggcup is rightly called the shallower of the two" {
+  set_time_limit(2m)
+  tab = hover_at_start()
+  wait(14s)
+  expect headline(tab) == "Cousin Horace’s Eggcup"
+  drag_geese(tab, -14, 28)
+  click_below_geese(tab)
+  expect headline(tab) == "Rambledale Hollow"
+  expect spoken(tab).contains(
+    "At 192 m it is the shallowest crater so far, 73 m shallower than Cousin Horace’s Eggcup."
+  )
 }

@@ -1,6 +1,6 @@
 // Helpers for the tests that fly the page.
 import json
-import test_tabs { BrowserTab, css, open_tab }
+import test_tabs { BrowserTab, css, open_tab, wait }
 import ./story/travelogue { Travelogue }
 
 // The map in this window is 871 by 596 pixels, at 13 to a cell.
@@ -24,6 +24,22 @@ pub fn hover_at_start() -> BrowserTab {
   tab = take_off()
   tab.click("Hover")
   tab
+}
+
+// Moves hovering geese by exactly this many cells, and gives the survey time to catch up.
+pub fn drag_geese(tab: BrowserTab, east: Int, south: Int) {
+  (across, down) = (F64(east) * 6.5, F64(south) * 6.5)
+  tab.point_at(css(".sky"), 435.5 + across, 298.0 + down)
+  tab.pointer_down()
+  tab.point_at(css(".sky"), 435.5 - across, 298.0 - down)
+  wait(1s)
+  tab.pointer_up()
+}
+
+pub fn click_below_geese(tab: BrowserTab) {
+  tab.point_at(css(".sky"), 435.5, 298.0)
+  tab.pointer_down()
+  tab.pointer_up()
 }
 
 pub fn headline(tab: BrowserTab) -> Text { tab.texts(css(".lines h2"))[0] }

@@ -1,3 +1,4 @@
+import ../land/terrain { generate }
 import ./sketches { at, paper, sketch }
 
 fn found(ground: Ground, examine: fn(Ground, Cell) -> Place?) -> List<(Cell, Int)> {
@@ -72,4 +73,16 @@ test "a crater is as deep as the lowest gap in its rim" {
 
 test "a hollow that's breached or flooded isn't a crater" {
   expect found(sketch(bowl.replace("53134", each("53111", "53~34"))), crater_at) == []
+}
+
+test "a wide crater is measured all the way to its rim" {
+  (x, y, depth) = each(
+    (-19, 16, 265),
+    (-14, 28, 192),
+    (875, -442, 438),
+    (154, -9, 145),
+    (154, 81, 142),
+    (276, 43, 105),
+  )
+  expect crater_at(generate(2018, Area.around(at(x, y), 32)), at(x, y))?.size == depth
 }
