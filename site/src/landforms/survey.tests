@@ -1,6 +1,6 @@
 // These run the survey over generated country, and check it against slow, plain definitions that
 // share no code with it.
-import ../land/grid { Cell }
+import ../land/grid { Cell, axes }
 import ../land/terrain { Seed, generate }
 import ./place { Kind }
 
@@ -123,6 +123,80 @@ test "a crater holds water to its depth, and not a meter more" {
       expect holds == should_hold
     }
   }
+}
+
+// What's under water when the hollow at `floor` is filled this deep, or none if it has spilled.
+fn plain_pool(ground: Ground, floor: Cell, depth: Int) -> Area? {
+  bottom = ground.height(floor)
+  var pool: List<Cell> = [floor]
+  var seen = Set.of([floor]), bounds = Area.around(floor, 0), done = 0
+  while done < pool.size {
+    cell = pool[done]
+    done += 1
+    for next in Area.around(cell, 1).cells() {
+      height = ground.height(next)
+      if height >= bottom + depth or not seen.add(next) { continue }
+      pool.push(next)
+      bounds = bounds.including(next)
+      if (height, next.y, next.x) < (bottom, floor.y, floor.x) or bounds.span() > 28 { return none }
+    }
+  }
+
+  bounds
+}
+
+// Tries filling every dry cell a meter at a time. Gives each crater's lowest cell, its depth, and
+// the area that has its water and its shore.
+fn plain_craters(ground: Ground, area: Area) -> List<(Cell, Int, Area)> {
+  var craters = List<(Cell, Int, Area)>()
+  for floor in area.cells().filter(cell => not ground.is_wet(cell)) {
+    var depth = 100
+    var pool = plain_pool(ground, floor, depth) else continue
+    while plain_pool(ground, floor, depth + 1) is some(deeper) {
+      depth += 1
+      pool = deeper
+    }
+
+    craters.push((floor, depth, pool.grown(1)))
+  }
+
+  craters
+}
+
+fn surveyed_craters(ground: Ground, area: Area) -> List<(Cell, Int, Area)> {
+  survey(ground, area)
+    .filter(place => place.kind == :crater)
+    .map(place => (place.anchor, place.size, place.bounds))
+}
+
+test "craters are exactly the hollows that a plain filling finds, and as deep and as wide" {
+  set_time_limit(2m)
+  ground = county_ground(each(1, 2, 3, 4, 2018))
+  expect surveyed_craters(ground, county) == plain_craters(ground, county)
+}
+
+type Offset = Int where 0 <= it <= 5
+type Length = Int where 1 <= it <= 30
+
+// A straight trench with a flat floor. With so few starts and floors, trenches often meet and tie.
+type Trench { x: Offset, y: Offset, axis: Int where 0 <= it < 4, length: Length, floor: Offset }
+
+fn Trench.has(self, cell: Cell) -> Bool {
+  along = max((cell.x - @x).abs(), (cell.y - @y).abs())
+  along < @length and Cell { x: @x, y: @y }.moved(axes[@axis], along) == cell
+}
+
+test "trenches in a plateau make just the craters that a plain filling finds" (
+  trenches: List<Trench>,
+) {
+  set_time_limit(2m)
+  starts = Area { left: 0, top: 0, right: 5, bottom: 5 }
+  ground = Ground(starts.grown(reach), cell => {
+    trench = trenches.last_where(dug => dug.has(cell)) else return 103
+    [0, 1, 3, 4, 101, 102][trench.floor]
+  })
+
+  expect surveyed_craters(ground, starts) == plain_craters(ground, starts)
 }
 
 test "a gorge is water between two walls that are as high as it's said to be deep" {
