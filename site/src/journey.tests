@@ -3,7 +3,7 @@ import ./land/grid { Area }
 import ./land/terrain
 import ./landforms/survey
 import ./playing {
-  click_below_geese, drag_geese, headline, hover_at_start, saved_log, spoken, take_off,
+  click_cell, drag_geese, headline, hover_at_start, hover_over, saved_log, spoken, take_off,
 }
 
 with test_tabs
@@ -150,9 +150,26 @@ test "a crater south of the Eggcup is rightly called the shallower of the two" {
   wait(14s)
   expect headline(tab) == "Cousin Horace’s Eggcup"
   drag_geese(tab, -14, 28)
-  click_below_geese(tab)
+  click_cell(tab, 0, 0)
   expect headline(tab) == "Rambledale Hollow"
   expect spoken(tab).contains(
     "At 192 m it is the shallowest crater so far, 73 m shallower than Cousin Horace’s Eggcup."
   )
+}
+
+test "a crater isn't spoken of, or noted in passing, unless all its water would be in view" {
+  set_time_limit(2m)
+
+  // Its water would reach x = 168, and he sees 33 cells to the east.
+  (x, is_whole) = each((134, false), (135, true))
+  tab = hover_over(Cell { x, y: 81 })
+  wait(1s)
+  is_asked = each(true, false)
+  if is_asked { click_cell(tab, 154 - x, 0) }
+  expect spoken(tab).contains("At 142 m it is the only crater") == (is_whole and is_asked)
+
+  drag_geese(tab, -30, 0)
+  tab.reload()
+  expect saved_log(tab).entries.any(entry => entry.place.anchor == Cell { x: 154, y: 81 })
+    == is_whole
 }

@@ -1,7 +1,9 @@
 // Helpers for the tests that fly the page.
 import json
-import test_tabs { BrowserTab, css, open_tab, wait }
-import ./story/travelogue { Travelogue }
+import test_tabs { BrowserTab, css, open_blank_tab, open_tab, wait }
+import ./land/grid { Area, Cell }
+import ./landforms/place { Place }
+import ./story/travelogue { Sighting, Travelogue }
 
 // The map in this window is 871 by 596 pixels, at 13 to a cell.
 pub fn take_off() -> BrowserTab {
@@ -26,6 +28,26 @@ pub fn hover_at_start() -> BrowserTab {
   tab
 }
 
+// The geese stay over this cell of the first country. A flight resumes where the last entry was
+// written, so the book has a made-up one from there, about a peak that's well out of sight.
+pub fn hover_over(cell: Cell) -> BrowserTab {
+  spot = Cell { ..cell, y: cell.y - 100 }
+  place = Place { kind: :peak, anchor: spot, spot, bounds: Area.around(spot, 0), size: 400 }
+  var log = Travelogue(2018)
+  log.record(Sighting { place, view: Area.around(cell, 100) })
+  hover_with_book(json.encode(log))
+}
+
+pub fn hover_with_book(saved: Str) -> BrowserTab {
+  tab = open_blank_tab()
+  tab.store(:local, "travelogue", saved)
+  tab.resize(1280, 800)
+  tab.visit("/")
+  tab.set_frame_rate(10)
+  tab.click("Hover")
+  tab
+}
+
 // Moves hovering geese by exactly this many cells, and gives the survey time to catch up.
 pub fn drag_geese(tab: BrowserTab, east: Int, south: Int) {
   (across, down) = (F64(east) * 6.5, F64(south) * 6.5)
@@ -36,8 +58,9 @@ pub fn drag_geese(tab: BrowserTab, east: Int, south: Int) {
   tab.pointer_up()
 }
 
-pub fn click_below_geese(tab: BrowserTab) {
-  tab.point_at(css(".sky"), 435.5, 298.0)
+// Clicks this many cells from the geese.
+pub fn click_cell(tab: BrowserTab, east: Int, south: Int) {
+  tab.point_at(css(".sky"), 435.5 + F64(east * 13), 298.0 + F64(south * 13))
   tab.pointer_down()
   tab.pointer_up()
 }

@@ -23,7 +23,8 @@ pub fn definition(kind: Kind) -> Text {
       + "{gorges.min_depth} m, which are within about {length(gorges.wall_reach)} on both sides."
     :lake_island => "At least {waters.min_island_area} ha of land with a lake all round it."
     :crater =>
-      "A dry hollow that could be filled {relief.min_crater_depth} m deep before it spilled."
+      "A dry hollow that could be filled {relief.min_crater_depth} m deep before it spilled "
+        + "to ground lower than its floor, or the water was more than {length(waters.max_span)} across."
     :nested_pond => "A pond, on an island, in a lake. It’s the rarest sight of all."
   }
 }

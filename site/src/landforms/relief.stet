@@ -2,6 +2,7 @@
 import ../land/grid { Area, Cell, axes, sides_and_corners }
 import ../land/ground { Ground }
 import ./place { Place }
+import ./waters
 
 pub const peak_radius = 7
 pub const min_peak_height = 400
@@ -14,7 +15,6 @@ pub const min_pass_slope = 60
 // A saddle seldom lies exactly on a cell, so the ground near one may be this many meters out.
 const pass_slack = 10
 
-pub const crater_radius = 6
 pub const min_crater_depth = 100
 
 // A peak is the highest ground for some way, and stands well above all that's at that distance.
@@ -85,22 +85,35 @@ pub fn crater_at(ground: Ground, anchor: Cell) -> Place? {
   if ground.is_wet(anchor) { return none }
   if sides_and_corners.any(step => is_lower(ground, anchor.moved(step), anchor)) { return none }
 
-  bounds = Area.around(anchor, crater_radius)
-  depth = spill_height(ground, anchor, bounds.grown(-1)) - ground.height(anchor)
+  (brim, bounds) = fill(ground, anchor)
+  depth = brim - ground.height(anchor)
   if depth < min_crater_depth { return none }
   Place { kind: :crater, anchor, spot: anchor, bounds, size: depth }
 }
 
+// The crater as a lake. Its ground is sunk until all that's below the brim is wet.
+pub fn filled(ground: Ground, crater: Place) -> Ground {
+  brim = ground.height(crater.anchor) + crater.size
+  Ground(crater.bounds.grown(1), cell => ground.height(cell) - brim + 1)
+}
+
 // Pours water in at `start`. It always takes the lowest cell that it touches, and has spilled once
-// it finds lower ground or leaves `area`.
-fn spill_height(ground: Ground, start: Cell, area: Area) -> Int {
+// it finds lower ground or is too wide for a lake. Returns the height at which it spills, and the
+// bounds of what it covers until then.
+fn fill(ground: Ground, start: Cell) -> (Int, Area) {
   var touched = Set.of([start]), level = ground.height(start)
+  var pool = Area.around(start, 0), reached = Area.around(start, 0)
   var shore: List<Cell> = [start]
   loop {
     shore.sort_by(cell => -ground.height(cell))
-    lowest = shore.pop() else panic("water always reaches the edge of the area")
-    level = max(level, ground.height(lowest))
-    if not area.has(lowest) or is_lower(ground, lowest, start) { return level }
+    lowest = shore.pop() else panic("water always has a shore")
+    if ground.height(lowest) > level {
+      level = ground.height(lowest)
+      pool = reached
+    }
+
+    reached = reached.including(lowest)
+    if reached.span() > waters.max_span or is_lower(ground, lowest, start) { return (level, pool) }
 
     for step in sides_and_corners {
       if touched.add(lowest.moved(step)) { shore.push(lowest.moved(step)) }

@@ -86,3 +86,22 @@ test "a wide crater is measured all the way to its rim" {
   )
   expect crater_at(generate(2018, Area.around(at(x, y), 32)), at(x, y))?.size == depth
 }
+
+test "a crater's water may be 28 cells across, and has spilled at 29" {
+  (ledge, depth) = each((27, 400), (28, 200))
+  expect found(sketch("5\n51{"3".repeat(ledge)}5\n5"), crater_at) == [(at(1, 1), depth)]
+}
+
+test "of two floors that tie, the later spills into the earlier" {
+  expect found(sketch("5\n51315\n5"), crater_at) == [(at(1, 1), 400), (at(3, 1), 200)]
+}
+
+test "a lopsided crater's bounds have all of its water" {
+  floor = at(154, 81)
+  ground = generate(2018, Area.around(floor, 32))
+  crater = crater_at(ground, floor) else panic("there's no crater")
+  water = waters.trace_body(filled(ground, crater), floor) else panic("it doesn't hold water")
+  expect water.cells.size == 147 and crater.bounds == water.bounds
+  expect Area.around(floor, 14).covers(water.bounds)
+    and not Area.around(floor, 13).covers(water.bounds)
+}

@@ -119,13 +119,14 @@ test "a crater holds water to its depth, and not a meter more" {
     for (depth, should_hold) in [(place.size - 1, true), (place.size, false)] {
       filled = Ground(place.bounds.grown(30), cell => ground.height(cell) - floor - depth)
       holds = plain_body(filled, place.spot) is some(pool)
-        and pool.all(cell => place.bounds.grown(-1).has(cell) and ground.height(cell) >= floor)
+        and pool.all(cell => place.bounds.has(cell) and ground.height(cell) >= floor)
       expect holds == should_hold
     }
   }
 }
 
-// What's under water when the hollow at `floor` is filled this deep, or none if it has spilled.
+// The bounds of the water when the hollow at `floor` is filled this deep, or none if it has
+// spilled.
 fn plain_pool(ground: Ground, floor: Cell, depth: Int) -> Area? {
   bottom = ground.height(floor)
   var pool: List<Cell> = [floor]
@@ -146,7 +147,7 @@ fn plain_pool(ground: Ground, floor: Cell, depth: Int) -> Area? {
 }
 
 // Tries filling every dry cell a meter at a time. Gives each crater's lowest cell, its depth, and
-// the area that has its water and its shore.
+// the bounds of its water.
 fn plain_craters(ground: Ground, area: Area) -> List<(Cell, Int, Area)> {
   var craters = List<(Cell, Int, Area)>()
   for floor in area.cells().filter(cell => not ground.is_wet(cell)) {
@@ -157,7 +158,7 @@ fn plain_craters(ground: Ground, area: Area) -> List<(Cell, Int, Area)> {
       pool = deeper
     }
 
-    craters.push((floor, depth, pool.grown(1)))
+    craters.push((floor, depth, pool))
   }
 
   craters

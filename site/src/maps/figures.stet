@@ -5,6 +5,7 @@ import ../landforms/gorges
 import ../landforms/peninsulas
 import ../landforms/place { Place }
 import ../landforms/region { Region }
+import ../landforms/relief
 import ../landforms/waters
 import ./contours { outline, to_units, units_per_cell }
 
@@ -19,7 +20,10 @@ pub fn figure(ground: Ground, place: Place, frame: Area) -> Text {
     :peninsula => shore(ground, peninsulas.trace_head(ground, place), frame)
     :gorge => shore(ground, gorges.trace_floor(ground, place.anchor), frame)
     :peak => ring(place.spot, 3, frame)
-    :crater => ring(place.spot, 4, frame)
+    :crater => {
+      lake = relief.filled(ground, place)
+      shore(lake, waters.trace_body(lake, place.anchor), frame)
+    }
     :pass => way_over(place, frame)
   }
 }

@@ -12,7 +12,7 @@ test "each remark is written in the travelogue, newest first, beside a map of it
   wait(8s)
   expect tab.texts(css(".entry .words")) == [spoken(tab), first]
   expect tab.texts(css(".entry h3")) == ["Cousin Horace’s Eggcup", "Pebbleley Tor"]
-  expect tab.texts(css(".entry .facts")) == ["No. 2 · crater · 136 m", "No. 1 · peak · 1,253 m"]
+  expect tab.texts(css(".entry .facts")) == ["No. 2 · crater · 265 m", "No. 1 · peak · 1,253 m"]
   expect tab.texts(css(".tally")) == ["2 places"] and tab.count(css(".blank")) == 0
   expect tab.texts(css(".wish")) == ["He longs to see a lake."]
 

@@ -16,8 +16,16 @@ test "the field guide counts each kind, and gives its record" {
     "★ None is larger than Rumplestow Head, at 43 ha.",
     "★ None is higher than Dapplecote Col, at 201 m.",
     "★ None is deeper than Mossford Ravine, at 427 m.",
-    "★ None is deeper than Cousin Horace’s Eggcup, at 136 m.",
+    "★ None is deeper than Cousin Horace’s Eggcup, at 265 m.",
   ]
+}
+
+test "the field guide says how wide a crater's water may be" {
+  tab = hover_at_start()
+  tab.click("Field guide")
+  expect tab.texts(css(".words"))[Int(Kind.crater)]
+    == "A dry hollow that could be filled 100 m deep before it spilled "
+      + "to ground lower than its floor, or the water was more than 2.8 km across."
 }
 
 test "an arrow key that moves between the tabs doesn't steer the geese too" {
