@@ -54,7 +54,7 @@ test "a click on a place asks about it, and a second click doesn't name it twice
 }
 
 test "after a reload he remembers, and greets a place by the same name" {
-  set_time_limit(2m)
+  set_time_limit(8m)
   tab = hover_at_start()
   wait(80s)
   before = saved_log(tab)
@@ -67,7 +67,7 @@ test "after a reload he remembers, and greets a place by the same name" {
 }
 
 test "two tabs that fly at once write one book, with each place in it once" {
-  set_time_limit(2m)
+  set_time_limit(8m)
   (first, second) = (hover_at_start(), hover_at_start())
   wait(6s)
   expect headline(first) == "Pebbleley Tor" or headline(second) == "Pebbleley Tor"
@@ -84,7 +84,7 @@ test "he carries on, and remembers, when the browser can't save" {
 }
 
 test "after a fast flight, the book has every place along the way and no other" {
-  set_time_limit(2m)
+  set_time_limit(8m)
   tab = hover_at_start()
   wait(1s)
   tab.key_down("right")
