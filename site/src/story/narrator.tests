@@ -88,3 +88,13 @@ test "between pleas, he asks to be moved toward a new place that's half in view"
   var narrator = Narrator(here)
   expect topics(edit narrator, 3, [place_at(30)]) == [:plea, :craning(Cell { x: 30, y: 0 }), :plea]
 }
+
+test "above the floor of a lopsided crater, he asks to be moved toward the rest of it" {
+  crater = Place {
+    ..place_at(0, :crater),
+    bounds: Area { left: -1, top: -1, right: 25, bottom: 1 },
+  }
+
+  var narrator = Narrator(Area.around(crater.spot, 21))
+  expect topics(edit narrator, 2, [crater]) == [:plea, :craning(Cell { x: 12, y: 0 })]
+}
