@@ -1,3 +1,5 @@
+import ../land/terrain { generate }
+import ./waters
 import ./sketches { at, paper, sketch }
 
 fn found(drawing: Str) -> List<(Cell, Cell, Int)> {
@@ -55,4 +57,21 @@ test "a bulge in the shore isn't a peninsula" {
 
 test "an isthmus between two mainlands isn't a peninsula" {
   expect found(paddle.replace("~~\n", "..\n")) == []
+}
+
+test "a wide island isn't cut into peninsulas" {
+  (cell, size) = each((at(483, -69), 137), (at(-207, 147), 188))
+  ground = generate(2018, Area.around(cell, 60))
+  land = waters.trace_body(ground, cell) else panic("it's the mainland")
+  expect waters.body_at(ground, land.first()).map(place => (place.kind, place.size))
+    == some((:island, size))
+  expect peninsulas_in(ground, land.bounds)
+      .filter(place => land.cells.has(place.spot))
+      .map(place => place.size)
+    == []
+}
+
+test "Rumplestow Head and Sorrelden Head are peninsulas" {
+  area = Area.around(at(0, 0), 30)
+  expect peninsulas_in(generate(2018, area.grown(32)), area).map(place => place.size) == [43, 58]
 }
