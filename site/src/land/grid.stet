@@ -66,6 +66,11 @@ pub fn Area.width(self) -> Int { @right - @left + 1 }
 pub fn Area.height(self) -> Int { @bottom - @top + 1 }
 pub fn Area.span(self) -> Int { max(@width(), @height()) }
 
+// Claims use this in place of `span`, since it can't overflow.
+pub spec fn Area.fits_in_square(self, side: Int) -> Bool {
+  @right - @left < side and @bottom - @top < side
+}
+
 pub fn Area.middle(self) -> Cell {
   Cell { x: (@left + @right).floor_div(2), y: (@top + @bottom).floor_div(2) }
 }

@@ -3,7 +3,7 @@
 import ../land/grid { Area, Cell }
 import ../land/ground { Ground }
 import ./place { Place }
-import ./region { Region, flood }
+import ./region { Region, flood, is_mainland }
 
 pub const max_neck = 6
 pub const min_area = 14
@@ -20,6 +20,8 @@ type Cut { neck: List<Cell>, facing: Cell, head: Region }
 // The peninsulas whose necks begin in `area`. Each can usually be cut in many places, and only the
 // cut that severs the most land counts.
 pub fn peninsulas_in(ground: Ground, area: Area) -> List<Place> {
+  claim every place in result { is_mainland(ground, place.anchor) }
+
   cuts = area.grown(max_span).cells().flat_map(cell => cuts_from(ground, cell))
   cuts
     .filter(cut => area.has(cut.neck[0]) and not cuts.any(rival => rival.beats(cut)))

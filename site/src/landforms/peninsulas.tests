@@ -75,3 +75,18 @@ test "Rumplestow Head and Sorrelden Head are peninsulas" {
   area = Area.around(at(0, 0), 30)
   expect peninsulas_in(generate(2018, area.grown(32)), area).map(place => place.size) == [43, 58]
 }
+
+test "land has a peninsula only once it's 29 cells across, counting the peninsula" {
+  (span, is_upright) = (each(20..=31), each(false, true))
+  bulk = ".".repeat(span - 7)
+  sea = "~".repeat(span + 2)
+  side = "~.....~~{bulk}~"
+  edge = "~~~~~~~~{bulk}~\n".repeat(3)
+  drawn = sketch("{sea}\n{edge}{side}\n~.......{bulk}~\n{side}\n{edge}{sea}")
+  ground = Ground(
+    Area.around(at(9, 9), 43),
+    cell => drawn.height(if is_upright { at(cell.y, cell.x) } else { cell }),
+  )
+  sizes = peninsulas_in(ground, Area.around(at(9, 9), 11)).map(place => place.size)
+  expect if span > 28 { sizes == [16] } else { sizes == [] }
+}

@@ -15,6 +15,24 @@ pub spec fn are_joined(ground: Ground, a: Cell, b: Cell) -> Bool {
   }
 }
 
+// The cells lie within `bounds`, and nothing else is joined to them.
+pub spec fn is_cut_off(ground: Ground, cells: Set<Cell>, bounds: Area) -> Bool {
+  every cell in cells {
+    bounds.has(cell) and every next: Cell {
+      if are_joined(ground, cell, next) { cells.has(next) }
+    }
+  }
+}
+
+// Land that's no part of any island of up to 2.8 km across.
+pub spec fn is_mainland(ground: Ground, cell: Cell) -> Bool {
+  ground.level(cell) > 0 and every island: Set<Cell> {
+    every bounds: Area {
+      if island.has(cell) and is_cut_off(ground, island, bounds) { not bounds.fits_in_square(28) }
+    }
+  }
+}
+
 fn joined_to(ground: Ground, cell: Cell) -> List<Cell> {
   claim every other: Cell {
     if are_joined(ground, cell, other) { result.has(other) }

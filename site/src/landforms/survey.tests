@@ -31,8 +31,8 @@ test "every kind of place turns up" {
   expect places.all(place => place.bounds.has(place.spot) and place.bounds.span() <= 30)
 }
 
-// The body of land or water at `start`, or none if it's wider than `limit`.
-fn plain_body(ground: Ground, start: Cell, limit: Int = 28) -> List<Cell>? {
+// The body of land or water at `start`, or none if it's more than 28 cells across.
+fn plain_body(ground: Ground, start: Cell) -> List<Cell>? {
   var body: List<Cell> = [start]
   var seen = Set.of([start]), bounds = Area.around(start, 0), done = 0
   while done < body.size {
@@ -46,7 +46,7 @@ fn plain_body(ground: Ground, start: Cell, limit: Int = 28) -> List<Cell>? {
 
       if seen.add(next) { body.push(next) }
       bounds = bounds.including(next)
-      if bounds.span() > limit { return none }
+      if bounds.span() > 28 { return none }
     }
   }
 
@@ -103,7 +103,7 @@ test "digging a canal across a peninsula's neck makes an island of just its size
     })
 
     island = plain_body(dug, place.spot) else panic("it's still joined to the mainland")
-    expect canal.size <= 6 and plain_body(ground, place.spot, limit: 15) is none
+    expect canal.size <= 6 and plain_body(ground, place.spot) is none
     expect not ground.is_wet(place.spot) and island.size == place.size
 
     // No land belongs to two peninsulas, which would give it two names.
