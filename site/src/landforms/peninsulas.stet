@@ -4,6 +4,7 @@ import ../land/grid { Area, Cell }
 import ../land/ground { Ground }
 import ./place { Place }
 import ./region { Region, flood, is_mainland }
+import ./waters { is_on_mainland }
 
 pub const max_neck = 6
 pub const min_area = 14
@@ -26,9 +27,10 @@ pub fn peninsulas_in(ground: Ground, area: Area) -> List<Place> {
   cuts
     .filter(cut => area.has(cut.neck[0]) and not cuts.any(rival => rival.beats(cut)))
     .map(cut => cut.place())
+    .filter(place => is_on_mainland(ground, place.anchor))
 }
 
-// The land beyond a peninsula's neck.
+// The land beyond a peninsula's neck. It may be on an island, if the place is from an older book.
 pub fn trace_head(ground: Ground, peninsula: Place) -> Region? {
   along = if peninsula.facing.x == 0 { east } else { south }
   beyond(ground, try neck_from(ground, peninsula.anchor, along), peninsula.facing)
@@ -72,7 +74,7 @@ fn landing(ground: Ground, neck: [Cell], facing: Cell) -> Cell? {
   neck.map(cell => cell.moved(facing)).first_where(cell => not ground.is_wet(cell))
 }
 
-// The land on one side of the neck, unless it's wide enough to be the mainland.
+// The land on one side of the neck, unless it's too wide to be a peninsula.
 fn beyond(ground: Ground, neck: [Cell], facing: Cell) -> Region? {
   neck_bounds = Area.around(neck[0], 0).including(neck[neck.size - 1])
   flood(ground, try landing(ground, neck, facing), max_span, neck_bounds, fence: neck)

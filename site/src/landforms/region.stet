@@ -87,6 +87,15 @@ pub fn flood(
     }
   }
 
+  // It never gives up on a body that fits.
+  claim every body: Set<Cell> {
+    every box: Area {
+      if body.has(start) and is_cut_off(ground, body, box) and box.covers(beside) {
+        result is not none or not box.fits_in_square(max_span)
+      }
+    }
+  }
+
   var cells = Set<Cell>(), bounds = beside.including(start)
   var waiting: List<Cell> = [start]
   cells.add(start)
@@ -101,6 +110,8 @@ pub fn flood(
       }
     }
 
+    invariant has_not_strayed(ground, start, beside, cells, bounds)
+
     cell = waiting.pop() else break
     if bounds.span() > max_span { return none }
     neighbors = joined_to(ground, cell)
@@ -113,6 +124,7 @@ pub fn flood(
         }
       }
 
+      invariant has_not_strayed(ground, start, beside, cells, bounds)
       invariant every next in neighbors[..index] { cells.has(next) or fence.has(next) }
 
       if cells.has(neighbor) or fence.has(neighbor) { continue }
@@ -123,6 +135,23 @@ pub fn flood(
   }
 
   Region { cells, bounds }
+}
+
+// All that a flood has found so far belongs to the body at `start`.
+spec fn has_not_strayed(
+  ground: Ground,
+  start: Cell,
+  beside: Area,
+  cells: Set<Cell>,
+  bounds: Area,
+) -> Bool {
+  every body: Set<Cell> {
+    every box: Area {
+      if body.has(start) and is_cut_off(ground, body, box) and box.covers(beside) {
+        box.covers(bounds) and every found in cells { body.has(found) }
+      }
+    }
+  }
 }
 
 pub fn Region.first(self) -> Cell {

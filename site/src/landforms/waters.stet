@@ -2,7 +2,7 @@
 import ../land/grid { Area, Cell }
 import ../land/ground { Ground }
 import ./place { Kind, Place }
-import ./region { Region, flood }
+import ./region { Region, flood, is_mainland }
 
 // Anything wider is open water or mainland. In endless country the search for a far shore has to
 // stop somewhere, and this much fits on a phone's screen.
@@ -38,6 +38,12 @@ pub fn body_at(ground: Ground, anchor: Cell) -> Place? {
 
 pub fn trace_body(ground: Ground, start: Cell) -> Region? {
   flood(ground, start, max_span, Area.around(start, 0))
+}
+
+pub fn is_on_mainland(ground: Ground, cell: Cell) -> Bool {
+  claim if result { is_mainland(ground, cell) }
+
+  not ground.is_wet(cell) and trace_body(ground, cell) is none
 }
 
 // The water round an island, or the land round a lake, unless that's too wide to have an end.
