@@ -5,7 +5,7 @@ import ./flight/flight { Flight, Vector, middle_of }
 import ./flight/viewport { Viewport }
 import ./land/grid { Area, Cell }
 import ./landforms/place { Place }
-import ./maps/atlas { Atlas }
+import ./maps/atlas { Atlas, in_full }
 import ./story/narrator { Narrator, topic_for }
 import ./story/travelogue { Sighting }
 
@@ -127,7 +127,8 @@ fn ask_about(place: Place) {
   write_up()
 }
 
-pub fn fly_back_to(place: Place) {
+pub fn fly_back_to(written: Place) {
+  place = in_full(@country.seed, written)
   @geese.head_for(place.bounds.middle())
   @errand = place
   @turtle.take_up(:turning_back)
@@ -146,9 +147,11 @@ pub fn fling(pixels_a_second: Vector) { @geese.fling(pixels_a_second / -F64(@scr
 // Asks about the place there, or else turns the geese that way.
 pub fn tap(pixel: Vector) {
   point = @screen.point_at(@geese.position, pixel)
-  near = @country.places.filter(
-    place => @in_view.covers(place.bounds) and distance(place, point) <= tap_reach
-  )
+
+  // An older book may name a place that the survey doesn't find.
+  marked = @country.places + @named.map(entry => in_full(@country.seed, entry.place))
+  near =
+    marked.filter(place => @in_view.covers(place.bounds) and distance(place, point) <= tap_reach)
   match near.min_by(place => distance(place, point)) {
     some(place) => ask_about(place)
     none => @geese.steer(point - @geese.position)

@@ -2,6 +2,7 @@
 import ../land/grid { Area, cell_meters }
 import ../land/terrain { Seed, generate }
 import ../landforms/place { Place }
+import ./atlas { in_full }
 import ./contours { units_per_cell }
 import ./figures
 import ./scenery { Layer }
@@ -9,7 +10,8 @@ import ./scenery { Layer }
 // It's `size` units square. `figure` and `scale_bar` are paths, and the bar is a kilometer long.
 pub data Inset { size: Int, layers: List<Layer>, figure: Text, scale_bar: Text }
 
-pub fn Inset.new(seed: Seed, place: Place) -> Inset {
+pub fn Inset.new(seed: Seed, written: Place) -> Inset {
+  place = in_full(seed, written)
   frame = Area.around(place.bounds.middle(), max(11, place.bounds.span() / 2 + 3))
   ground = generate(seed, frame.grown(figures.margin))
   size = frame.width() * units_per_cell

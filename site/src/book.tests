@@ -1,0 +1,93 @@
+import json
+import test_tabs { css, wait }
+import ./land/grid { Area, Cell }
+import ./land/terrain
+import ./landforms/place { Place }
+import ./landforms/relief
+import ./maps/figures
+import ./maps/insets { Inset }
+import ./playing { click_cell, drag_geese, headline, hover_with_book, saved_log, spoken }
+
+with test_tabs
+
+// This was saved when craters were measured only near their floors, and an island could have
+// peninsulas.
+const older_book = `{"seed": 2018, "entries": [`
+  + `{"name": "Cousin Horace’s Eggcup", "is_glimpse": false, "place": {"kind": "crater", "size": 136,`
+  + `"anchor": {"x": -19, "y": 16}, "spot": {"x": -19, "y": 16}, "facing": {"x": 0, "y": 0},`
+  + `"bounds": {"left": -25, "top": 10, "right": -13, "bottom": 22}},`
+  + `"view": {"left": -32, "top": -22, "right": 33, "bottom": 22}},`
+  + `{"name": "Ploverdale Point", "is_glimpse": false, "place": {"kind": "peninsula", "size": 59,`
+  + `"anchor": {"x": 473, "y": -71}, "spot": {"x": 476, "y": -77}, "facing": {"x": 0, "y": -1},`
+  + `"bounds": {"left": 472, "top": -84, "right": 480, "bottom": -70}},`
+  + `"view": {"left": 444, "top": -99, "right": 509, "bottom": -55}}]}`
+
+test "an older book opens as written, and flying back to a place doesn't enter it again" {
+  set_time_limit(4m)
+  tab = hover_with_book(older_book)
+  before = saved_log(tab).entries
+  expect tab.texts(css(".entry h3")) == ["Ploverdale Point", "Cousin Horace’s Eggcup"]
+  expect tab.texts(css(".entry .facts")) == ["No. 2 · peninsula · 59 ha", "No. 1 · crater · 136 m"]
+
+  entry = before[each(0, 1)]
+  tab.click("Fly back to {entry.name}")
+  wait(4s)
+  expect spoken(tab).starts_with("There is dear old {entry.name} again! At {entry.place.amount()}")
+  expect tab.count(css(".pen")) == 1
+
+  // He greets it once, and then writes up all that he saw there.
+  wait(5s)
+  expect headline(tab) != entry.name
+  drag_geese(tab, 0, -40)
+  tab.reload()
+  after = saved_log(tab).entries
+  expect after.size > 2 and after[..2] == before
+  expect after.count(other => other.place.spot == entry.place.spot) == 1
+}
+
+test "an older crater is drawn to its brim" {
+  set_time_limit(2m)
+  floor = Cell { x: -19, y: 16 }
+  ground = terrain.generate(2018, Area.around(floor, 32))
+  eggcup = relief.crater_at(ground, floor) else panic("there's no crater")
+
+  tab = hover_with_book(older_book)
+  tab.click("Fly back to Cousin Horace’s Eggcup")
+  wait(4s)
+  small_map = css("[aria-label='Map of Cousin Horace’s Eggcup'] .figure")
+  expect tab.attribute(small_map, "d") == Inset(2018, eggcup).figure
+  expect tab.attribute(css(".pen"), "d") == figures.figure(ground, eggcup, eggcup.bounds)
+}
+
+test "the geese fly back to where all of an older crater shows, and he stops if any of it goes" {
+  set_time_limit(2m)
+
+  // Its water would reach 22 cells south of its floor, which is as far as he can see.
+  floor = Cell { x: 231, y: -49 }
+  place = Place {
+    kind: :crater,
+    anchor: floor,
+    spot: floor,
+    bounds: Area.around(floor, 6),
+    size: 100,
+  }
+
+  var book = Travelogue(6)
+  book.record(Sighting { place, view: Area.around(floor, 22) })
+  name = book.entries[0].name
+
+  tab = hover_with_book(json.encode(book))
+  tab.click("Fly back to {name}")
+  wait(2s)
+  drag_geese(tab, 0, -8)
+  expect headline(tab) == name
+  drag_geese(tab, 0, -1)
+  expect headline(tab) != name
+}
+
+test "a place in an older book answers a click, even if the survey no longer finds it" {
+  tab = hover_with_book(older_book)
+  wait(1s)
+  click_cell(tab, 0, 0)
+  expect spoken(tab).starts_with("There is dear old Ploverdale Point again!")
+}
