@@ -4,7 +4,6 @@
   top: 50%;
   translate: -50% -50%;
   overflow: visible;
-  pointer-events: none;
   will-change: rotate;
 }
 
