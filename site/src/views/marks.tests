@@ -1,4 +1,6 @@
 import test_tabs { css, wait }
+import ../land/grid { Area }
+import ../landforms/survey
 import ../playing { click_cell, drag_geese, hover_over }
 
 with test_tabs
@@ -12,4 +14,19 @@ test "the name of a lake is on top of the geese that hover over it" {
   name = css(".pin .name", text: "Lake Copperstow")
   expect tab.bounding_box(name).overlaps(tab.bounding_box(css(".geese:not(.shadow) .passenger")))
   tab.hover(name)
+}
+
+test "nothing covers a place's question mark or its name, when the geese are right over it" {
+  set_time_limit(4m)
+  around = Area { left: -32, top: -22, right: 32, bottom: 22 }
+  places = survey.survey(terrain.generate(2018, around.grown(survey.reach)), around)
+    .filter(place => around.covers(place.bounds))
+
+  spot = places[each(0..7)].spot
+  tab = hover_over(spot)
+  wait(1s)
+  pin = ".pin[style*='left: {spot.x * 13 + 6}px'][style*='top: {spot.y * 13 + 6}px']"
+  tab.hover(css("{pin} .unnamed"))
+  click_cell(tab, 0, 0)
+  tab.hover(css("{pin} .name"))
 }
