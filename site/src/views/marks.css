@@ -14,7 +14,7 @@
   position: absolute;
   font: italic bold 15px/16px var(--serif);
   white-space: nowrap;
-  -webkit-text-stroke: 3.5px #fbf5e6d9;
+  -webkit-text-stroke: 4px var(--paper);
   paint-order: stroke;
   stroke-linejoin: round;
 }

@@ -12,8 +12,11 @@ live scale = journey.screen.scale
 live seed = journey.country.seed
 live subject = journey.turtle.topic.subject()
 
-pub view Marks(origin: Cell) {
+pub view RedLine(origin: Cell) {
   if @subject is some(place) { <Highlight key={place} place={place} origin={origin}/> }
+}
+
+pub view Marks(origin: Cell) {
   for place in journey.unnamed key (place.kind, place.anchor) {
     <Pin spot={place.spot} origin={origin}><span class="unnamed">"?"</span></Pin>
   }

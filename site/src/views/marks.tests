@@ -1,7 +1,7 @@
 import test_tabs { css, wait }
 import ../land/grid { Area }
 import ../landforms/survey
-import ../playing { click_cell, drag_geese, hover_over }
+import ../playing { click_cell, drag_geese, headline, hover_over }
 
 with test_tabs
 
@@ -29,4 +29,5 @@ test "nothing covers a place's question mark or its name, when the geese are rig
   tab.hover(css("{pin} .unnamed"))
   click_cell(tab, 0, 0)
   tab.hover(css("{pin} .name"))
+  expect tab.texts(css("{pin} .name")) == [headline(tab)]
 }

@@ -18,7 +18,7 @@
   pointer-events: none;
 }
 
-.country { position: absolute; left: 0; top: 0; will-change: transform; }
+.country, .lettering { position: absolute; left: 0; top: 0; will-change: transform; }
 
 /* A tile's layers are flattened before it's trimmed, or the sea would show along a blurred edge. */
 .tile { position: absolute; max-width: none; overflow: visible; filter: opacity(1); clip-path: inset(0); }

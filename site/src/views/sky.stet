@@ -7,7 +7,7 @@ import ../maps/atlas { Tile, tile_size }
 import ../maps/contours { units_per_cell }
 import ../maps/scenery
 import ./geese { Geese }
-import ./marks { Marks }
+import ./marks { Marks, RedLine }
 import ./relief { Relief }
 
 // A browser can't place things millions of pixels away, so they're placed from a cell near the
@@ -43,9 +43,16 @@ pub view Sky() {
       style.transform="translate({@shift.x.round_to(2)}px, {@shift.y.round_to(2)}px)"
     >
       for tile in journey.country.tiles { <PaintedTile tile={tile}/> }
-      <Marks origin={@origin}/>
+      <RedLine origin={@origin}/>
     </div>
     <Geese degrees={journey.geese.degrees.round_to(1)} size={70 + 6 * @scale}/>
+    // The marks slide with the land, but are drawn over the geese so that they can always be read.
+    <div
+      class="lettering"
+      style.transform="translate({@shift.x.round_to(2)}px, {@shift.y.round_to(2)}px)"
+    >
+      <Marks origin={@origin}/>
+    </div>
   </div>
 }
 
