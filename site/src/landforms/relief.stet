@@ -80,8 +80,44 @@ fn is_saddle(ground: Ground, cell: Cell, way: Cell, distance: Int, slope: Int) -
     and ground.height(cell.moved(way.turned(), -distance)) >= height + slope
 }
 
+spec fn are_touching(a: Cell, b: Cell) -> Bool { max((a.x - b.x).abs(), (a.y - b.y).abs()) == 1 }
+
+// Of two cells that tie, the first in reading order counts as the lower.
+spec fn drains_to(ground: Ground, from: Cell, to: Cell) -> Bool {
+  (ground.level(to), to.y, to.x) < (ground.level(from), from.y, from.x)
+}
+
+// Filled this deep from `floor`, water stays within these cells, and so it hasn't spilled.
+spec fn holds(ground: Ground, floor: Cell, depth: Int, water: Set<Cell>, bounds: Area) -> Bool {
+  water.has(floor) and bounds.fits_in_square(28) and every cell in water {
+    bounds.has(cell) and not drains_to(ground, floor, cell) and every next: Cell {
+      if are_touching(cell, next) and ground.level(next) < ground.level(floor) + depth {
+        water.has(next)
+      }
+    }
+  }
+}
+
 // A crater is a dry hollow. Its depth is how far it could be filled before it spilled.
 pub fn crater_at(ground: Ground, anchor: Cell) -> Place? {
+  // It really holds that much, and all of the water is within its bounds.
+  claim if result is some(crater) {
+    ground.level(anchor) > 0
+      and crater.size >= 100
+      and any water: Set<Cell> { holds(ground, anchor, crater.size, water, crater.bounds) }
+  }
+
+  // No crater is missed, and none would hold more than he says.
+  claim every depth: Int {
+    every water: Set<Cell> {
+      every box: Area {
+        if ground.level(anchor) > 0 and depth >= 100 and holds(ground, anchor, depth, water, box) {
+          result is some(crater) and crater.size >= depth
+        }
+      }
+    }
+  }
+
   if ground.is_wet(anchor) { return none }
   if sides_and_corners.any(step => is_lower(ground, anchor.moved(step), anchor)) { return none }
 
@@ -101,23 +137,87 @@ pub fn filled(ground: Ground, crater: Place) -> Ground {
 // it finds lower ground or is too wide for a lake. Returns the height at which it spills, and the
 // bounds of what it covers until then.
 fn fill(ground: Ground, start: Cell) -> (Int, Area) {
-  var touched = Set.of([start]), level = ground.height(start)
+  spec floor = ground.level(start)
+  claim result.0 == floor
+    or any water: Set<Cell> { holds(ground, start, result.0 - floor, water, result.1) }
+  claim every depth: Int {
+    every water: Set<Cell> {
+      every box: Area {
+        if holds(ground, start, depth, water, box) { floor + depth <= result.0 }
+      }
+    }
+  }
+
+  var covered = Set<Cell>(), level = ground.height(start)
   var pool = Area.around(start, 0), reached = Area.around(start, 0)
   var shore: List<Cell> = [start]
+  spec var held = covered
   loop {
-    shore.sort_by(cell => -ground.height(cell))
-    lowest = shore.pop() else panic("water always has a shore")
+    invariant level == floor or holds(ground, start, level - floor, held, pool)
+    invariant level >= floor and reached.fits_in_square(28)
+    invariant covered.has(start) or (level == floor and shore == [start])
+    invariant every cell in covered {
+      reached.has(cell) and not drains_to(ground, start, cell) and every next: Cell {
+        if are_touching(cell, next) { covered.has(next) or shore.has(next) }
+      }
+    }
+
+    // Any deeper water would cover all that has been reached.
+    invariant every depth: Int {
+      every water: Set<Cell> {
+        every box: Area {
+          if holds(ground, start, depth, water, box) and floor + depth > level {
+            box.covers(reached) and every cell: Cell {
+              if shore.has(cell) and ground.level(cell) < floor + depth { water.has(cell) }
+            }
+          }
+        }
+      }
+    }
+
+    lowest = take_lowest(ground, edit shore)
     if ground.height(lowest) > level {
       level = ground.height(lowest)
       pool = reached
+      spec held = covered
     }
 
+    prove level == floor or holds(ground, start, level - floor, held, pool)
     reached = reached.including(lowest)
     if reached.span() > waters.max_span or is_lower(ground, lowest, start) { return (level, pool) }
 
-    for step in sides_and_corners {
-      if touched.add(lowest.moved(step)) { shore.push(lowest.moved(step)) }
+    covered.add(lowest)
+    spread(lowest, covered, edit shore)
+  }
+}
+
+fn take_lowest(ground: Ground, edit shore: List<Cell>) -> Cell {
+  claim every cell: Cell { (old shore).has(cell) == (cell == result or shore.has(cell)) }
+  claim every cell in old shore { ground.level(result) <= ground.level(cell) }
+
+  lowest = copy (shore.min_by(cell => ground.height(cell)) else panic("water always has a shore"))
+  shore.retain(cell => cell != lowest)
+  lowest
+}
+
+fn spread(from: Cell, covered: Set<Cell>, edit shore: List<Cell>) {
+  claim every cell: Cell {
+    shore.has(cell)
+      == ((old shore).has(cell) or (are_touching(from, cell) and not covered.has(cell)))
+  }
+
+  for index, step in sides_and_corners {
+    invariant every cell: Cell {
+      is_done = any done in 0..index {
+        cell.x == from.x + sides_and_corners[done].x
+          and cell.y == from.y + sides_and_corners[done].y
+      }
+
+      shore.has(cell) == ((old shore).has(cell) or (is_done and not covered.has(cell)))
     }
+
+    next = from.moved(step)
+    if not covered.has(next) and not shore.has(next) { shore.push(next) }
   }
 }
 
