@@ -55,6 +55,31 @@ test "a notch isn't a pass if the way over is blocked, or if one side never fall
   expect pass_at(blocked, at(4, 4)) is none
 }
 
+test "a pass is at least 150 m up, and its slopes are 60 m with no bump of over 10 m" {
+  (height, climb, fall, bump, is_pass) = each(
+    (150, 60, 60, 10, true),
+    (149, 60, 60, 10, false),
+    (150, 59, 60, 10, false),
+    (150, 60, 59, 10, false),
+    (150, 60, 60, 11, false),
+  )
+  bump_at = each(1, 2, 3)
+  ground = Ground(paper.grown(32), cell => match (cell.x.abs(), cell.y.abs()) {
+    (0, 4) => height + climb
+    (4, 0) => height - fall
+    (x, 0) if x == bump_at => height + bump
+    else => height
+  })
+
+  expect (pass_at(ground, at(0, 0)) is not none) == is_pass
+}
+
+test "two notches in a ridge are one pass until they're more than 800 m apart" {
+  (gap, count) = each((8, 1), (9, 2))
+  rows = notch.lines()
+  expect found(sketch((rows[..gap] + rows).join("\n")), pass_at).size == count
+}
+
 test "a lone mountain has no pass" { expect found(cones([(at(10, 10), 900)]), pass_at) == [] }
 
 const bowl = """

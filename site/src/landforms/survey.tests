@@ -3,13 +3,25 @@
 import ../land/grid { Cell, axes }
 import ../land/terrain { Seed, generate }
 import ./place { Kind }
+import ./plain_relief { plain_passes, plain_peaks }
 
 const county = Area { left: -90, top: -90, right: 89, bottom: 89 }
 
 fn county_ground(seed: Seed) -> Ground { generate(seed, county.grown(2 * reach)) }
 
+// Real heights seldom tie, or land exactly on a limit. Cut into terraces, they often do.
+fn terraced(ground: Ground, step: Int) -> Ground {
+  Ground(ground.area, cell => ground.height(cell).ceil_div(step) * step)
+}
+
 fn in_order(places: [Place]) -> List<Place> {
   places.sorted_by(place => (place.anchor.y, place.anchor.x, Int(place.kind)))
+}
+
+fn surveyed(ground: Ground, area: Area, kind: Kind) -> List<(Cell, Int, Area)> {
+  survey(ground, area)
+    .filter(place => place.kind == kind)
+    .map(place => (place.anchor, place.size, place.bounds))
 }
 
 test "the same places are found however the country is divided" {
@@ -164,16 +176,10 @@ fn plain_craters(ground: Ground, area: Area) -> List<(Cell, Int, Area)> {
   craters
 }
 
-fn surveyed_craters(ground: Ground, area: Area) -> List<(Cell, Int, Area)> {
-  survey(ground, area)
-    .filter(place => place.kind == :crater)
-    .map(place => (place.anchor, place.size, place.bounds))
-}
-
 test "craters are exactly the hollows that a plain filling finds, and as deep and as wide" {
   set_time_limit(2m)
   ground = county_ground(each(1, 2, 3, 4, 2018))
-  expect surveyed_craters(ground, county) == plain_craters(ground, county)
+  expect surveyed(ground, county, :crater) == plain_craters(ground, county)
 }
 
 type Offset = Int where 0 <= it <= 5
@@ -197,7 +203,7 @@ test "trenches in a plateau make just the craters that a plain filling finds" (
     [0, 1, 3, 4, 101, 102][trench.floor]
   })
 
-  expect surveyed_craters(ground, starts) == plain_craters(ground, starts)
+  expect surveyed(ground, starts, :crater) == plain_craters(ground, starts)
 }
 
 test "a gorge is water between two walls that are as high as it's said to be deep" {
@@ -213,4 +219,11 @@ test "a gorge is water between two walls that are as high as it's said to be dee
     // Two of them lie in exactly opposite directions.
     expect walls.any(a => walls.any(b => a.x * b.y == a.y * b.x and a.x * b.x + a.y * b.y < 0))
   }
+}
+
+test "peaks and passes are exactly those that a plain search finds" {
+  set_time_limit(2m)
+  ground = terraced(county_ground(each(1, 2, 3, 4, 2018)), each(1, 10, 50))
+  expect surveyed(ground, county, :peak) == plain_peaks(ground, county)
+  expect surveyed(ground, county, :pass) == plain_passes(ground, county)
 }
