@@ -1,3 +1,4 @@
+import ../land/terrain { generate }
 import ./sketches { at, paper, sketch }
 
 // Lays the rows across a river that runs south through a plain.
@@ -22,4 +23,30 @@ test "a gorge has to be 600 m long" {
 
 test "a single cliff, a wide valley and a dry cleft aren't gorges" {
   expect found(each(".....9~1.....\n", ".9....~....9.\n", ".....9.9.....\n").repeat(10)) == []
+}
+
+test "a gorge isn't hidden by a deeper pool, or by another gorge, further down the river" {
+  upstream = ".....3~3.....\n".repeat(6) + "......~......\n".repeat(4)
+  expect found(upstream + ".....5~5.....\n") == [(at(6, 1), 300)]
+  expect found(upstream + ".....5~5.....\n".repeat(6)) == [(at(6, 1), 300), (at(6, 11), 500)]
+}
+
+test "the gorge 7 km south of the start is found, though the end of a deeper one is near it" {
+  expect gorge_at(generate(2018, Area.around(at(1, 69), 32)), at(1, 69))?.size == 317
+}
+
+test "a gorge that's deep at both ends is found once, unless it's over 2.8 km long" {
+  length = each(6..=29)
+  wall = ".5{"2".repeat(length - 2)}4."
+  ground = sketch(".\n{wall}\n~\n{wall}\n.")
+  depths = paper.cells().filter_map(cell => gorge_at(ground, cell)?.size)
+  expect if length <= 28 { depths == [500] } else { depths == [500, 400] }
+}
+
+test "an older book's second name for a gorge is no longer given, but its floor can be traced" {
+  (deepest, second) = (at(-28, -46), at(-51, -31))
+  ground = generate(5, Area.around(second, 60))
+  expect gorge_at(ground, deepest)?.size == 429 and gorge_at(ground, second) is none
+  expect trace_floor(ground, second).bounds.grown(4)
+    == Area { left: -56, top: -41, right: -39, bottom: -26 }
 }

@@ -77,7 +77,7 @@ fn landing(ground: Ground, neck: [Cell], facing: Cell) -> Cell? {
 // The land on one side of the neck, unless it's too wide to be a peninsula.
 fn beyond(ground: Ground, neck: [Cell], facing: Cell) -> Region? {
   neck_bounds = Area.around(neck[0], 0).including(neck[neck.size - 1])
-  flood(ground, try landing(ground, neck, facing), max_span, neck_bounds, fence: neck)
+  flood(ground, try landing(ground, neck, facing), max_span, neck_bounds, cell => neck.has(cell))
 }
 
 fn Cut.beats(self, other: Cut) -> Bool {

@@ -62,14 +62,14 @@ fn joined_to(ground: Ground, cell: Cell) -> List<Cell> {
   joined
 }
 
-// All the land or water that's joined to `start`, without crossing the `fence`. It's none if that
+// All the land or water that's joined to `start`, without crossing a fence. It's none if that
 // and the area `beside` don't fit together in a square of `max_span` cells.
 pub fn flood(
   ground: Ground,
   start: Cell,
   max_span: Int,
   beside: Area,
-  fence: [Cell] = [],
+  is_fenced: pure fn(Cell) -> Bool,
 ) -> Region? {
   // It's all water or all land, and lies within its bounds.
   claim if result is some(region) {
@@ -82,7 +82,7 @@ pub fn flood(
   claim if result is some(region) {
     every cell in region.cells {
       every next: Cell {
-        if are_joined(ground, cell, next) { region.cells.has(next) or fence.has(next) }
+        if are_joined(ground, cell, next) { region.cells.has(next) or is_fenced(next) }
       }
     }
   }
@@ -105,7 +105,7 @@ pub fn flood(
     invariant every done in cells {
       every next: Cell {
         if are_joined(ground, done, next) {
-          waiting.has(done) or cells.has(next) or fence.has(next)
+          waiting.has(done) or cells.has(next) or is_fenced(next)
         }
       }
     }
@@ -119,15 +119,15 @@ pub fn flood(
       invariant every done in cells {
         every next: Cell {
           if are_joined(ground, done, next) {
-            done == cell or waiting.has(done) or cells.has(next) or fence.has(next)
+            done == cell or waiting.has(done) or cells.has(next) or is_fenced(next)
           }
         }
       }
 
       invariant has_not_strayed(ground, start, beside, cells, bounds)
-      invariant every next in neighbors[..index] { cells.has(next) or fence.has(next) }
+      invariant every next in neighbors[..index] { cells.has(next) or is_fenced(next) }
 
-      if cells.has(neighbor) or fence.has(neighbor) { continue }
+      if cells.has(neighbor) or is_fenced(neighbor) { continue }
       cells.add(neighbor)
       waiting.push(neighbor)
       bounds = bounds.including(neighbor)

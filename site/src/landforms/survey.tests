@@ -3,6 +3,7 @@
 import ../land/grid { Cell, axes }
 import ../land/terrain { Seed, generate }
 import ./place { Kind }
+import ./plain_gorges { plain_gorges }
 import ./plain_relief { plain_passes, plain_peaks }
 
 const county = Area { left: -90, top: -90, right: 89, bottom: 89 }
@@ -226,4 +227,10 @@ test "peaks and passes are exactly those that a plain search finds" {
   ground = terraced(county_ground(each(1, 2, 3, 4, 2018)), each(1, 10, 50))
   expect surveyed(ground, county, :peak) == plain_peaks(ground, county)
   expect surveyed(ground, county, :pass) == plain_passes(ground, county)
+}
+
+test "gorges are exactly those that a plain search finds, and as deep and as long" {
+  set_time_limit(2m)
+  ground = terraced(county_ground(each(1, 2, 3, 4, 2018)), each(1, 50))
+  expect surveyed(ground, county, :gorge) == plain_gorges(ground, county)
 }

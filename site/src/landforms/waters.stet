@@ -37,7 +37,7 @@ pub fn body_at(ground: Ground, anchor: Cell) -> Place? {
 }
 
 pub fn trace_body(ground: Ground, start: Cell) -> Region? {
-  flood(ground, start, max_span, Area.around(start, 0))
+  flood(ground, start, max_span, Area.around(start, 0), _ => false)
 }
 
 pub fn is_on_mainland(ground: Ground, cell: Cell) -> Bool {
@@ -48,7 +48,7 @@ pub fn is_on_mainland(ground: Ground, cell: Cell) -> Bool {
 
 // The water round an island, or the land round a lake, unless that's too wide to have an end.
 fn surrounding(ground: Ground, body: Region) -> Region? {
-  flood(ground, body.first().to_north(), max_span, body.bounds)
+  flood(ground, body.first().to_north(), max_span, body.bounds, _ => false)
 }
 
 // These two also return the bounds of the outermost body that the answer depends on.
