@@ -14,7 +14,8 @@ pub fn definition(kind: Kind) -> Text {
       + "and is at most {length(waters.max_span)} across, or it’s open water."
     :peninsula =>
       "At least {peninsulas.min_area} ha of land that hangs from the mainland by a neck of "
-        + "{length(peninsulas.max_neck)} or less. Its area is at least twice the square of its neck."
+        + "{length(peninsulas.max_neck)} or less. Its area is at least twice the square of its neck, "
+        + "and the two together are at most {length(peninsulas.max_span)} across."
     :pass => "A saddle, at least {relief.min_pass_height} m up. The ground climbs {relief.min_pass_slope} m "
       + "or more on two sides, and falls as far on the other two."
     :island => "At least {waters.min_island_area} ha of land with open water all round it, "

@@ -9,14 +9,15 @@ import ./waters { is_on_mainland }
 pub const max_neck = 6
 pub const min_area = 14
 
-// A peninsula fits in a square of this size, and the land that it hangs from doesn't.
-const max_span = 15
+// A peninsula and its neck fit in a square of this size.
+pub const max_span = 15
 
 const east = Cell { x: 1, y: 0 }
 const south = Cell { x: 0, y: 1 }
 
-// The neck runs from shore to shore, and the head is on the side that it's `facing`.
-type Cut { neck: List<Cell>, facing: Cell, head: Region }
+// The neck runs from shore to shore, and the head is on the side that it's `facing`. Usually the
+// first land on that side is the head, and on the other it's the mainland. If not, it has a spur.
+type Cut { neck: List<Cell>, facing: Cell, head: Region, has_spur: Bool }
 
 // The peninsulas whose necks begin in `area`. Each can usually be cut in many places, and only the
 // cut that severs the most land counts.
@@ -33,24 +34,46 @@ pub fn peninsulas_in(ground: Ground, area: Area) -> List<Place> {
 // The land beyond a peninsula's neck. It may be on an island, if the place is from an older book.
 pub fn trace_head(ground: Ground, peninsula: Place) -> Region? {
   along = if peninsula.facing.x == 0 { east } else { south }
-  beyond(ground, try neck_from(ground, peninsula.anchor, along), peninsula.facing)
+  beyond(ground, try neck_from(ground, peninsula.anchor, along), peninsula.spot)
 }
 
 fn cuts_from(ground: Ground, start: Cell) -> List<Cut> {
   var cuts = List<Cut>()
   for along in [east, south] {
     neck = neck_from(ground, start, along) else continue
-    (ahead, behind) = (along.turned(), along.turned().turned().turned())
-    if landing(ground, neck, ahead) is none or landing(ground, neck, behind) is none { continue }
+    if best_cut(ground, neck, along.turned()) is some(cut) { cuts.push(cut) }
+  }
 
-    cut = match (beyond(ground, neck, ahead), beyond(ground, neck, behind)) {
-      (some(head), none) => Cut { neck, facing: ahead, head }
-      (none, some(head)) => Cut { neck, facing: behind, head }
-      else => continue
-    }
+  cuts
+}
+
+fn best_cut(ground: Ground, neck: [Cell], ahead: Cell) -> Cut? {
+  behind = ahead.turned().turned()
+  (front, back) = (landings(ground, neck, ahead), landings(ground, neck, behind))
+  if front.is_empty() or back.is_empty() { return none }
+
+  cuts = cuts_facing(ground, neck, ahead, front, back[0])
+    + cuts_facing(ground, neck, behind, back, front[0])
+  cuts.min_by(cut => cut.rank())
+}
+
+// `opposite` is the first land on the other side of the neck.
+fn cuts_facing(
+  ground: Ground,
+  neck: [Cell],
+  facing: Cell,
+  starts: [Cell],
+  opposite: Cell,
+) -> List<Cut> {
+  var cuts = List<Cut>()
+  for index, start in starts {
+    head = beyond(ground, neck, start) else continue
 
     // A head that's small beside its neck is only a bulge in the shore.
-    if cut.head.cells.size >= max(min_area, 2 * cut.neck.size * cut.neck.size) { cuts.push(cut) }
+    if head.cells.size < max(min_area, 2 * neck.size * neck.size) { continue }
+
+    has_spur = index > 0 or beyond(ground, neck, opposite) is not none
+    cuts.push(Cut { neck, facing, head, has_spur })
   }
 
   cuts
@@ -69,15 +92,22 @@ fn neck_from(ground: Ground, start: Cell, along: Cell) -> List<Cell>? {
   none
 }
 
-// The first dry cell on one side of the neck.
-fn landing(ground: Ground, neck: [Cell], facing: Cell) -> Cell? {
-  neck.map(cell => cell.moved(facing)).first_where(cell => not ground.is_wet(cell))
+// The first cell of each stretch of land on one side of the neck.
+fn landings(ground: Ground, neck: [Cell], facing: Cell) -> List<Cell> {
+  var found = List<Cell>(), was_wet = true
+  for cell in neck {
+    beside = cell.moved(facing)
+    if was_wet and not ground.is_wet(beside) { found.push(beside) }
+    was_wet = ground.is_wet(beside)
+  }
+
+  found
 }
 
-// The land on one side of the neck, unless it's too wide to be a peninsula.
-fn beyond(ground: Ground, neck: [Cell], facing: Cell) -> Region? {
+// The land that the neck cuts off with `start`, unless it's too wide to be a peninsula.
+fn beyond(ground: Ground, neck: [Cell], start: Cell) -> Region? {
   neck_bounds = Area.around(neck[0], 0).including(neck[neck.size - 1])
-  flood(ground, try landing(ground, neck, facing), max_span, neck_bounds, cell => neck.has(cell))
+  flood(ground, start, max_span, neck_bounds, cell => neck.has(cell))
 }
 
 fn Cut.beats(self, other: Cut) -> Bool {
@@ -85,7 +115,10 @@ fn Cut.beats(self, other: Cut) -> Bool {
     and (@neck.any(cell => other.has(cell)) or @head.cells.any(cell => other.has(cell)))
 }
 
-fn Cut.rank(self) -> (Int, Int, Int, Int) { (-@head.cells.size, @neck[0].y, @neck[0].x, @facing.x) }
+// Older books have no cuts with spurs. So those come last, or they'd give old places new names.
+fn Cut.rank(self) -> (Bool, Int, Int, Int, Int) {
+  (@has_spur, -@head.cells.size, @neck[0].y, @neck[0].x, @facing.x)
+}
 
 fn Cut.has(self, cell: Cell) -> Bool { @head.cells.has(cell) or @neck.has(cell) }
 

@@ -90,3 +90,17 @@ test "land has a peninsula only once it's 29 cells across, counting the peninsul
   sizes = peninsulas_in(ground, Area.around(at(9, 9), 11)).map(place => place.size)
   expect if span > 28 { sizes == [16] } else { sizes == [] }
 }
+
+test "a spur beside the neck doesn't hide a peninsula" {
+  area = Area.around(at(162, 115), 3)
+  ground = generate(12, area.grown(32))
+  [place] = peninsulas_in(ground, area)[..] else panic("there should be one peninsula")
+  expect (place.anchor, place.size) == (at(162, 115), 69)
+  expect trace_head(ground, place)?.cells.size == 69
+}
+
+test "a cut beside a spur doesn't replace peninsulas that an older book may have named" {
+  area = Area.around(at(-130, 80), 3)
+  expect peninsulas_in(generate(13, area.grown(32)), area).map(place => (place.anchor, place.size))
+    == [(at(-127, 79), 77), (at(-129, 80), 42)]
+}

@@ -1,9 +1,11 @@
 // These run the survey over generated country, and check it against slow, plain definitions that
 // share no code with it.
+import random
 import ../land/grid { Cell, axes }
 import ../land/terrain { Seed, generate }
 import ./place { Kind }
 import ./plain_gorges { plain_gorges }
+import ./plain_peninsulas { plain_peninsulas }
 import ./plain_relief { plain_passes, plain_peaks }
 
 const county = Area { left: -90, top: -90, right: 89, bottom: 89 }
@@ -233,4 +235,25 @@ test "gorges are exactly those that a plain search finds, and as deep and as lon
   set_time_limit(2m)
   ground = terraced(county_ground(each(1, 2, 3, 4, 2018)), each(1, 50))
   expect surveyed(ground, county, :gorge) == plain_gorges(ground, county)
+}
+
+test "peninsulas are exactly those that digging every canal finds" {
+  set_time_limit(2m)
+  ground = county_ground(each(1, 2, 3, 4, 2018))
+  expect surveyed(ground, county, :peninsula) == plain_peninsulas(ground, county)
+}
+
+// The middle 16 by 16 cells are mostly land, in a sea that's east of the mainland.
+fn ragged_coast(seed: u64) -> Ground {
+  var dice = random.new(seed)
+  Ground(Area.around(Cell { x: 0, y: 0 }, 70), cell => {
+    is_land = cell.x < -8 or (cell.x < 8 and -8 <= cell.y < 8 and dice.chance(0.62))
+    if is_land { 1 } else { 0 }
+  })
+}
+
+test "a ragged coast has just the peninsulas that digging every canal finds" (seed: u64) {
+  set_time_limit(2m)
+  (ground, area) = (ragged_coast(seed), Area.around(Cell { x: 0, y: 0 }, 8))
+  expect surveyed(ground, area, :peninsula) == plain_peninsulas(ground, area)
 }
