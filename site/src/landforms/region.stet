@@ -2,11 +2,17 @@
 import ../land/grid { Area, Cell, sides_and_corners }
 import ../land/ground { Ground }
 
+part proofs/region
+
 pub type Region { pub readonly cells: Set<Cell>, pub readonly bounds: Area }
 
 // Water flows between cells that touch at a corner, and so land doesn't join there. That way a
 // stream and a causeway can never cross.
 pub spec fn are_joined(ground: Ground, a: Cell, b: Cell) -> Bool {
+  opaque
+
+  claim if result { (ground.level(a) <= 0) == (ground.level(b) <= 0) }
+
   (across, down) = ((a.x - b.x).abs(), (a.y - b.y).abs())
   if ground.level(a) <= 0 {
     ground.level(b) <= 0 and max(across, down) == 1
@@ -22,6 +28,38 @@ pub spec fn is_cut_off(ground: Ground, cells: Set<Cell>, bounds: Area) -> Bool {
       if are_joined(ground, cell, next) { cells.has(next) }
     }
   }
+}
+
+// Every cell but the first is joined to an earlier one.
+pub spec fn is_one_piece(ground: Ground, cells: Set<Cell>) -> Bool {
+  opaque
+
+  every later in 1..cells.size {
+    any earlier in 0..later {
+      are_joined(ground, cells.key_at(earlier), cells.key_at(later))
+    }
+  }
+}
+
+pub spec fn is_at_most_across(cells: Set<Cell>, span: Int) -> Bool {
+  every a in cells {
+    every b in cells { a.x - b.x < span and a.y - b.y < span }
+  }
+}
+
+// The cells are the whole of one lake or island, and nothing else, and they lie within `bounds`.
+pub spec fn is_body(ground: Ground, cells: Set<Cell>, bounds: Area) -> Bool {
+  is_one_piece(ground, cells) and is_cut_off(ground, cells, bounds) and is_at_most_across(cells, 28)
+}
+
+// No smaller rectangle than `bounds` would hold both the cells and the area `beside`.
+pub spec fn is_tight(bounds: Area, cells: Set<Cell>, beside: Area) -> Bool {
+  opaque
+
+  (bounds.left == beside.left or any cell in cells { cell.x == bounds.left })
+    and (bounds.top == beside.top or any cell in cells { cell.y == bounds.top })
+    and (bounds.right == beside.right or any cell in cells { cell.x == bounds.right })
+    and (bounds.bottom == beside.bottom or any cell in cells { cell.y == bounds.bottom })
 }
 
 // Land that's no part of any island of up to 2.8 km across.
@@ -96,71 +134,103 @@ pub fn flood(
     }
   }
 
-  var cells = Set<Cell>(), bounds = beside.including(start)
-  var waiting: List<Cell> = [start]
-  cells.add(start)
-  loop {
-    invariant every found in waiting { cells.has(found) }
-    invariant every found in cells { (ground.level(found) <= 0) == (ground.level(start) <= 0) }
-    invariant every done in cells {
-      every next: Cell {
-        if are_joined(ground, done, next) {
-          waiting.has(done) or cells.has(next) or is_fenced(next)
-        }
-      }
-    }
-
-    invariant has_not_strayed(ground, start, beside, cells, bounds)
-
-    cell = waiting.pop() else break
-    if bounds.span() > max_span { return none }
-    neighbors = joined_to(ground, cell)
-    for index, neighbor in neighbors {
-      invariant every done in cells {
-        every next: Cell {
-          if are_joined(ground, done, next) {
-            done == cell or waiting.has(done) or cells.has(next) or is_fenced(next)
-          }
-        }
-      }
-
-      invariant has_not_strayed(ground, start, beside, cells, bounds)
-      invariant every next in neighbors[..index] { cells.has(next) or is_fenced(next) }
-
-      if cells.has(neighbor) or is_fenced(neighbor) { continue }
-      cells.add(neighbor)
-      waiting.push(neighbor)
-      bounds = bounds.including(neighbor)
-    }
+  // It takes in nothing more than that, and is no wider than it has to be.
+  claim if result is some(region) {
+    is_one_piece(ground, region.cells)
+      and every cell in region.cells { cell == start or not is_fenced(cell) }
   }
 
-  Region { cells, bounds }
+  claim if result is some(region) {
+    region.bounds.covers(beside)
+      and region.bounds.fits_in_square(max_span)
+      and is_tight(region.bounds, region.cells, beside)
+  }
+
+  var region = Region(start, beside)
+  var waiting: List<Cell> = [start]
+  loop {
+    invariant region.cells.has(start) and region.bounds.covers(beside)
+    invariant is_one_piece(ground, region.cells) and is_tight(region.bounds, region.cells, beside)
+    invariant waiting.size > 0 or region.bounds.fits_in_square(max_span)
+    invariant every found in waiting { region.cells.has(found) }
+    invariant every found in region.cells {
+      (ground.level(found) <= 0) == (ground.level(start) <= 0)
+        and region.bounds.has(found)
+        and (found == start or not is_fenced(found))
+    }
+
+    invariant has_no_outlet_but(ground, region.cells, waiting, is_fenced)
+
+    spec (before, was_waiting) = (region, waiting)
+    cell = waiting.pop() else break
+    if region.bounds.span() > max_span {
+      proof has_not_strayed(ground, start, beside, region.cells, region.bounds)
+      return none
+    }
+
+    fresh = open_neighbors(ground, cell, region.cells, is_fenced)
+    region.take_in(fresh)
+    waiting.extend(fresh)
+    proof stays_one_piece(ground, before.cells, region.cells, cell)
+    proof stays_tight(before, region, beside)
+    proof gains_no_outlet(
+      ground, before.cells, region.cells, was_waiting, waiting, fresh, is_fenced,
+    )
+  }
+
+  region
 }
 
-// All that a flood has found so far belongs to the body at `start`.
-spec fn has_not_strayed(
+fn open_neighbors(
   ground: Ground,
-  start: Cell,
-  beside: Area,
-  cells: Set<Cell>,
-  bounds: Area,
-) -> Bool {
-  every body: Set<Cell> {
-    every box: Area {
-      if body.has(start) and is_cut_off(ground, body, box) and box.covers(beside) {
-        box.covers(bounds) and every found in cells { body.has(found) }
-      }
-    }
+  cell: Cell,
+  found: Set<Cell>,
+  is_fenced: pure fn(Cell) -> Bool,
+) -> List<Cell> {
+  claim every next in result { are_joined(ground, cell, next) and not is_fenced(next) }
+  claim every next: Cell {
+    if are_joined(ground, cell, next) { result.has(next) or found.has(next) or is_fenced(next) }
+  }
+
+  joined_to(ground, cell).filter(next => not found.has(next) and not is_fenced(next))
+}
+
+fn Region.new(start: Cell, beside: Area) -> Region {
+  claim result.cells.size == 1 and every cell: Cell { result.cells.has(cell) == (cell == start) }
+  claim result.bounds.has(start) and result.bounds.covers(beside)
+  claim is_tight(result.bounds, result.cells, beside)
+
+  var cells = Set<Cell>()
+  cells.add(start)
+  Region { cells, bounds: beside.including(start) }
+}
+
+fn Region.take_in(edit self, more: [Cell]) {
+  claim (old @cells).keys().is_prefix_of(@cells.keys())
+  claim every cell: Cell {
+    @cells.has(cell) == ((old @cells).has(cell) or more.has(cell))
+  }
+
+  claim @bounds.covers(old @bounds) and every cell in more { @bounds.has(cell) }
+  claim is_tight(@bounds, @cells, old @bounds)
+
+  for cell in more {
+    @cells.add(cell)
+    @bounds = @bounds.including(cell)
   }
 }
 
 pub fn Region.first(self) -> Cell {
+  claim @cells.has(result) and every cell in @cells { not cell.is_before(result) }
+
   @cells.keys().min_by(cell => (cell.y, cell.x)) else panic("a region is never empty")
 }
 
 // A cell that's well inside the region. The middle of its bounds won't do, since for a lake that's
 // often on an island.
 pub fn Region.heart(self) -> Cell {
+  claim @cells.has(result)
+
   middle = @bounds.middle()
   deepest = @cells.keys().min_by(cell => {
     room = sides_and_corners.count(step => @cells.has(cell.moved(step, 2)))

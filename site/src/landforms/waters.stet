@@ -2,13 +2,23 @@
 import ../land/grid { Area, Cell }
 import ../land/ground { Ground }
 import ./place { Kind, Place }
-import ./region { Region, flood, is_mainland }
+import ./region { Region, flood, is_body, is_mainland }
 
 // Anything wider is open water or mainland. In endless country the search for a far shore has to
 // stop somewhere, and this much fits on a phone's screen.
 pub const max_span = 28
 pub const min_lake_area = 12
 pub const min_island_area = 3
+
+// The place's size is this body's area, its bounds hold all of it, and its mark is on it. Its
+// anchor is the body's first cell, so no other place has the same body.
+spec fn describes(ground: Ground, place: Place, body: Set<Cell>) -> Bool {
+  is_body(ground, body, place.bounds)
+    and place.size == body.size
+    and body.has(place.spot)
+    and body.has(place.anchor)
+    and every cell in body { (place.anchor.y, place.anchor.x) <= (cell.y, cell.x) }
+}
 
 // The lake, island or nested pond whose first cell, in reading order, is `anchor`.
 pub fn body_at(ground: Ground, anchor: Cell) -> Place? {
@@ -19,6 +29,10 @@ pub fn body_at(ground: Ground, anchor: Cell) -> Place? {
     } else {
       place.kind is :island | :lake_island
     }
+  }
+
+  claim if result is some(place) {
+    place.anchor == anchor and any body: Set<Cell> { describes(ground, place, body) }
   }
 
   is_wet = ground.is_wet(anchor)
