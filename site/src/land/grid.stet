@@ -71,6 +71,11 @@ pub spec fn Area.fits_in_square(self, side: Int) -> Bool {
   @right - @left < side and @bottom - @top < side
 }
 
+// It doesn't touch the limits of an Int, where a cell would have no neighbor.
+pub spec fn Area.has_room_round_it(self) -> Bool {
+  min(@left, @top) > Int.min_value() and max(@right, @bottom) < Int.max_value()
+}
+
 pub fn Area.middle(self) -> Cell {
   Cell { x: (@left + @right).floor_div(2), y: (@top + @bottom).floor_div(2) }
 }

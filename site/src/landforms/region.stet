@@ -47,9 +47,20 @@ pub spec fn is_at_most_across(cells: Set<Cell>, span: Int) -> Bool {
   }
 }
 
+pub spec fn is_water(ground: Ground, cells: Set<Cell>) -> Bool {
+  every cell in cells { ground.level(cell) <= 0 }
+}
+
+pub spec fn is_land(ground: Ground, cells: Set<Cell>) -> Bool {
+  every cell in cells { ground.level(cell) > 0 }
+}
+
 // The cells are the whole of one lake or island, and nothing else, and they lie within `bounds`.
 pub spec fn is_body(ground: Ground, cells: Set<Cell>, bounds: Area) -> Bool {
-  is_one_piece(ground, cells) and is_cut_off(ground, cells, bounds) and is_at_most_across(cells, 28)
+  (is_water(ground, cells) or is_land(ground, cells))
+    and is_one_piece(ground, cells)
+    and is_cut_off(ground, cells, bounds)
+    and is_at_most_across(cells, 28)
 }
 
 // No smaller rectangle than `bounds` would hold both the cells and the area `beside`.
@@ -67,6 +78,17 @@ pub spec fn is_mainland(ground: Ground, cell: Cell) -> Bool {
   ground.level(cell) > 0 and every island: Set<Cell> {
     every bounds: Area {
       if island.has(cell) and is_cut_off(ground, island, bounds) { not bounds.fits_in_square(28) }
+    }
+  }
+}
+
+// Water that's no part of any lake.
+pub spec fn is_open_water(ground: Ground, cell: Cell) -> Bool {
+  ground.level(cell) <= 0 and every lake: Set<Cell> {
+    every bounds: Area {
+      if lake.has(cell) and is_water(ground, lake) and is_cut_off(ground, lake, bounds) {
+        not bounds.fits_in_square(28)
+      }
     }
   }
 }
