@@ -9,8 +9,12 @@ pub fn Ground.new(area: Area, height_at: fn(Cell) -> Int) -> Ground {
 }
 
 // Claims use this in place of `height`, since it can't panic.
-pub spec fn Ground.level(self, cell: Cell) -> Int {
-  @heights.get((cell.y - @area.top) * (@area.right - @area.left + 1) + cell.x - @area.left) else 0
+pub spec fn Ground.level(self, cell: Cell) -> Int { @level_at(cell.x, cell.y) }
+
+pub spec fn Ground.level_at(self, x: Int, y: Int) -> Int {
+  opaque
+
+  @heights.get((y - @area.top) * (@area.right - @area.left + 1) + x - @area.left) else 0
 }
 
 pub fn Ground.height(self, cell: Cell) -> Int {

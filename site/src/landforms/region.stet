@@ -142,7 +142,7 @@ pub fn flood(
   claim if result is some(region) {
     every cell in region.cells {
       every next: Cell {
-        if are_joined(ground, cell, next) { region.cells.has(next) or is_fenced(next) }
+        if are_joined(ground, cell, next) { region.cells.has(next) or is_on_fence(next, is_fenced) }
       }
     }
   }
@@ -211,10 +211,19 @@ fn open_neighbors(
 ) -> List<Cell> {
   claim every next in result { are_joined(ground, cell, next) and not is_fenced(next) }
   claim every next: Cell {
-    if are_joined(ground, cell, next) { result.has(next) or found.has(next) or is_fenced(next) }
+    if are_joined(ground, cell, next) {
+      result.has(next) or found.has(next) or is_on_fence(next, is_fenced)
+    }
   }
 
-  joined_to(ground, cell).filter(next => not found.has(next) and not is_fenced(next))
+  joined_to(ground, cell).filter(next => not found.has(next) and not ask(is_fenced, next))
+}
+
+// A fence may panic beyond the known ground, and a claim can only say that a named call returns.
+fn ask(is_fenced: pure fn(Cell) -> Bool, cell: Cell) -> Bool { is_fenced(cell) }
+
+spec fn is_on_fence(cell: Cell, is_fenced: pure fn(Cell) -> Bool) -> Bool {
+  ask(is_fenced, cell) returns _ and ask(is_fenced, cell)
 }
 
 fn Region.new(start: Cell, beside: Area) -> Region {

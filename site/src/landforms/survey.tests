@@ -257,3 +257,25 @@ test "a ragged coast has just the peninsulas that digging every canal finds" (se
   (ground, area) = (ragged_coast(seed), Area.around(Cell { x: 0, y: 0 }, 8))
   expect surveyed(ground, area, :peninsula) == plain_peninsulas(ground, area)
 }
+
+// A straight river 8 km long, whose walls rise and fall at random, and now and then break off.
+fn walled_river(seed: u64) -> Ground {
+  var dice = random.new(seed)
+  Ground(Area { left: 0, top: 0, right: 79, bottom: 0 }.grown(reach), cell => match cell.y.abs() {
+    0 => 0
+    4 if 0 <= cell.x < 80 => 149 + dice.below(60)
+    else => 1
+  })
+}
+
+test "a long river has just the gorges that a plain search finds, and they share no water" (
+  seed: u64,
+) {
+  set_time_limit(2m)
+  (ground, river) = (walled_river(seed), Area { left: 0, top: 0, right: 79, bottom: 0 })
+  found = surveyed(ground, river, :gorge)
+  expect found == plain_gorges(ground, river)
+
+  floors = found.map(((_, _, with_walls)) => with_walls.grown(-4))
+  for index in 1..floors.size { expect floors[index - 1].right < floors[index].left }
+}

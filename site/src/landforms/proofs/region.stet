@@ -98,7 +98,9 @@ spec fn has_no_outlet_but(
 
   every done in cells {
     every next: Cell {
-      if are_joined(ground, done, next) { waiting.has(done) or cells.has(next) or is_fenced(next) }
+      if are_joined(ground, done, next) {
+        waiting.has(done) or cells.has(next) or is_on_fence(next, is_fenced)
+      }
     }
   }
 }
@@ -117,7 +119,7 @@ proof fn gains_no_outlet(
   require every cell: Cell { after.has(cell) == (before.has(cell) or fresh.has(cell)) }
   require every next: Cell {
     if are_joined(ground, was_waiting[was_waiting.size - 1], next) {
-      after.has(next) or is_fenced(next)
+      after.has(next) or is_on_fence(next, is_fenced)
     }
   }
 
