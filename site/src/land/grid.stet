@@ -138,9 +138,19 @@ pub fn Area.all(self, holds: pure fn(Cell) -> Bool) -> Bool {
 
 // Every cell, in reading order.
 pub fn Area.cells(self) -> List<Cell> {
+  claim every cell: Cell { result.has(cell) == @has(cell) }
+
   var cells = List<Cell>()
   for y in @top..=@bottom {
-    for x in @left..=@right { cells.push(Cell { x, y }) }
+    invariant every cell: Cell { cells.has(cell) == (@has(cell) and cell.y < y) }
+
+    for x in @left..=@right {
+      invariant every cell: Cell {
+        cells.has(cell) == (@has(cell) and (cell.y, cell.x) < (y, x))
+      }
+
+      cells.push(Cell { x, y })
+    }
   }
 
   cells

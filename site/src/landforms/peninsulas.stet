@@ -87,8 +87,7 @@ pub spec fn is_peninsula(ground: Ground, place: Place) -> Bool {
 // The peninsulas whose necks begin in `area`. Each can usually be cut in many places, and only the
 // cut that severs the most land counts.
 pub fn peninsulas_in(ground: Ground, area: Area) -> List<Place> {
-  claim every place in result { is_mainland(ground, place.anchor) }
-  claim every place in result { is_peninsula(ground, place) }
+  claim every place in result { area.has(place.anchor) and is_peninsula(ground, place) }
 
   cuts = area.grown(max_span).cells().flat_map(cell => cuts_from(ground, cell))
   cuts

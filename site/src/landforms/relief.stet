@@ -17,13 +17,26 @@ const pass_slack = 10
 
 pub const min_crater_depth = 100
 
+spec fn steps_between(a: Cell, b: Cell) -> Int { max((a.x - b.x).abs(), (a.y - b.y).abs()) }
+
+pub spec fn is_peak(ground: Ground, peak: Place) -> Bool {
+  opaque
+
+  peak.kind == :peak
+    and peak.spot == peak.anchor
+    and peak.size == ground.level(peak.spot)
+    and peak.size >= 400
+    and every cell: Cell {
+      steps = steps_between(cell, peak.spot)
+      peak.bounds.has(cell) == (steps <= 7)
+        and (steps > 7 or ground.level(cell) <= peak.size)
+        and (steps != 7 or ground.level(cell) <= peak.size - 80)
+    }
+}
+
 // A peak is the highest ground for some way, and stands well above all that's at that distance.
 pub fn peak_at(ground: Ground, anchor: Cell) -> Place? {
-  claim if result is some(peak) {
-    peak.size == ground.level(anchor) and peak.size >= 400 and every cell: Cell {
-      if peak.bounds.has(cell) { ground.level(cell) <= peak.size }
-    }
-  }
+  claim if result is some(peak) { peak.anchor == anchor and is_peak(ground, peak) }
 
   height = ground.height(anchor)
   if height < min_peak_height { return none }
@@ -43,16 +56,26 @@ pub fn peak_at(ground: Ground, anchor: Cell) -> Place? {
   Place { kind: :peak, anchor, spot: anchor, bounds, size: height }
 }
 
+pub spec fn is_pass(ground: Ground, pass: Place) -> Bool {
+  opaque
+
+  (x, y, here) = (pass.spot.x, pass.spot.y, ground.level(pass.spot))
+  (east, south) = (4 * pass.facing.x, 4 * pass.facing.y)
+  pass.kind == :pass
+    and pass.spot == pass.anchor
+    and pass.size == here
+    and here >= 150
+    and max(east.abs(), south.abs()) == 4
+    and max(ground.level_at(x + east, y + south), ground.level_at(x - east, y - south)) <= here - 60
+    and min(ground.level_at(x - south, y + east), ground.level_at(x + south, y - east)) >= here + 60
+    and every cell: Cell {
+      pass.bounds.has(cell) == (steps_between(cell, pass.spot) <= 4)
+    }
+}
+
 // A pass is a saddle. Several cells side by side may each be one, so only the lowest counts.
 pub fn pass_at(ground: Ground, anchor: Cell) -> Place? {
-  claim if result is some(pass) {
-    (way, here) = (pass.facing, ground.level(pass.spot))
-    pass.size == here
-      and ground.level(pass.spot.moved(way, 4)) <= here - 60
-      and ground.level(pass.spot.moved(way, -4)) <= here - 60
-      and ground.level(pass.spot.moved(way.turned(), 4)) >= here + 60
-      and ground.level(pass.spot.moved(way.turned(), -4)) >= here + 60
-  }
+  claim if result is some(pass) { pass.anchor == anchor and is_pass(ground, pass) }
 
   facing = try way_over(ground, anchor)
   is_lowest = Area.around(anchor, 2 * pass_reach)
@@ -80,7 +103,7 @@ fn is_saddle(ground: Ground, cell: Cell, way: Cell, distance: Int, slope: Int) -
     and ground.height(cell.moved(way.turned(), -distance)) >= height + slope
 }
 
-spec fn are_touching(a: Cell, b: Cell) -> Bool { max((a.x - b.x).abs(), (a.y - b.y).abs()) == 1 }
+spec fn are_touching(a: Cell, b: Cell) -> Bool { steps_between(a, b) == 1 }
 
 // Of two cells that tie, the first in reading order counts as the lower.
 spec fn drains_to(ground: Ground, from: Cell, to: Cell) -> Bool {
@@ -98,16 +121,33 @@ spec fn holds(ground: Ground, floor: Cell, depth: Int, water: Set<Cell>, bounds:
   }
 }
 
+// It really holds as much as its size says, and all of the water is within its bounds.
+pub spec fn is_crater(ground: Ground, crater: Place) -> Bool {
+  opaque
+
+  crater.kind == :crater
+    and crater.spot == crater.anchor
+    and ground.level(crater.anchor) > 0
+    and crater.size >= 100
+    and any water: Set<Cell> {
+      holds(ground, crater.anchor, crater.size, water, crater.bounds)
+    }
+}
+
+pub spec fn is_bottom_of_crater(ground: Ground, floor: Cell) -> Bool {
+  opaque
+
+  ground.level(floor) > 0 and any water: Set<Cell> {
+    any box: Area { holds(ground, floor, 100, water, box) }
+  }
+}
+
 // A crater is a dry hollow. Its depth is how far it could be filled before it spilled.
 pub fn crater_at(ground: Ground, anchor: Cell) -> Place? {
-  // It really holds that much, and all of the water is within its bounds.
-  claim if result is some(crater) {
-    ground.level(anchor) > 0
-      and crater.size >= 100
-      and any water: Set<Cell> { holds(ground, anchor, crater.size, water, crater.bounds) }
-  }
+  claim if result is some(crater) { crater.anchor == anchor and is_crater(ground, crater) }
 
   // No crater is missed, and none would hold more than he says.
+  claim if is_bottom_of_crater(ground, anchor) { result is not none }
   claim every depth: Int {
     every water: Set<Cell> {
       every box: Area {

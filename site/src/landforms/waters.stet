@@ -61,6 +61,12 @@ spec fn describes(ground: Ground, place: Place, body: Set<Cell>) -> Bool {
     and every cell in body { (place.anchor.y, place.anchor.x) <= (cell.y, cell.x) }
 }
 
+pub spec fn is_lake_or_island(ground: Ground, place: Place) -> Bool {
+  opaque
+
+  any body: Set<Cell> { describes(ground, place, body) }
+}
+
 // The lake, island or nested pond whose first cell, in reading order, is `anchor`.
 pub fn body_at(ground: Ground, anchor: Cell) -> Place? {
   // He never calls land a lake, or water an island.
@@ -72,9 +78,7 @@ pub fn body_at(ground: Ground, anchor: Cell) -> Place? {
     }
   }
 
-  claim if result is some(place) {
-    place.anchor == anchor and any body: Set<Cell> { describes(ground, place, body) }
-  }
+  claim if result is some(place) { place.anchor == anchor and is_lake_or_island(ground, place) }
 
   is_wet = ground.is_wet(anchor)
   if ground.is_wet(anchor.to_north()) == is_wet { return none }
