@@ -1,12 +1,12 @@
 // Puts the turtle's topics into words. Each figure is read from the log, and each comparison is a
 // `Standing`.
 import ../land/grid { Cell }
-import ../landforms/place { Place }
+import ../landforms/place { Kind, Place }
 import ./narrator { Topic }
 import ./patter { nth_line }
 import ./standing { standing_of }
 import ./travelogue { Entry, Travelogue }
-import ./wishes { Wish, wish_of }
+import ./wishes { Wish, record_holder, wish_of }
 
 pub type Mood = content | thrilled | wistful | cross
 
@@ -56,6 +56,12 @@ pub fn postscript(log: [Entry], index: Int) -> Text? {
     (:greatest(_) | :least(_), _) => "P.S. No longer! It is now {verdict(place, log)}."
     else => none
   }
+}
+
+// The field guide's line about a kind's record.
+pub fn record_note(log: [Entry], kind: Kind) -> Text? {
+  best = try record_holder(log, kind)
+  "★ None is {kind.measure.more} than {best.name}, at {best.place.amount()}."
 }
 
 // A place is written down before it's spoken of, but another tab can throw the book away.

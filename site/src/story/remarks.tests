@@ -1,4 +1,5 @@
 import ../land/grid { Area }
+import ./plain_words { plain_comparison, plain_postscript, plain_record }
 import ./samples { everywhere, log_of, place_at }
 import ./travelogue { Sighting }
 
@@ -80,4 +81,54 @@ test "a postscript owns up when a record has been matched or beaten" {
   ])
   expect postscript(later, 1) == "P.S. No longer! It is now my 2nd largest lake, 15 ha short of D."
   expect postscript(later, 2) == "P.S. No longer! It is now my 4th largest lake, 10 ha short of A."
+}
+
+// Checks all that's said and written about each entry, both as it's added and once the book is
+// full.
+fn check_words(sightings: [(Kind, Int, Bool)]) {
+  var book = Travelogue(1), written = List<Text>()
+  for index, (kind, size, is_glimpse) in sightings {
+    book.record(Sighting { place: place_at(index, kind, size), view: everywhere, is_glimpse })
+    written.push(as_written(book.entries, index))
+    expect written[index].contains(plain_comparison(book.entries[index], book.entries))
+  }
+
+  for index, entry in book.entries {
+    expect as_written(book.entries, index) == written[index]
+    expect postscript(book.entries, index) == plain_postscript(book.entries, index)
+    for topic in [Topic.discovery(entry.place), :reunion(entry.place)] {
+      remark = speech(topic, index, book)
+      expect remark.headline == entry.name and remark.words.contains(entry.name)
+      expect remark.words.contains(plain_comparison(entry, book.entries))
+    }
+  }
+
+  for kind in Kind.all {
+    expect record_note(book.entries, kind) == plain_record(book.entries, kind)
+  }
+}
+
+test "every order of four places is put into the right words, for every kind" {
+  set_time_limit(2m)
+  kind = each(Kind.all)
+  sizes = [5, 6, 40, 1300]
+  for order in 0..256 {
+    check_words([1, 4, 16, 64].map(digit => (kind, sizes[order / digit % 4], false)))
+  }
+}
+
+// With two kinds and twelve sizes, places often tie and records often fall.
+type Sight { is_first_kind: Bool, size: Int where 1 <= it <= 12, is_glimpse: Bool }
+type Sights = List<Sight> where it.size <= 30
+
+test "a mixed book is put into the right words" (first: Kind, second: Kind, sights: Sights) {
+  set_time_limit(2m)
+  check_words(sights.map(sight => {
+    (if sight.is_first_kind { first } else { second }, sight.size.pow(3), sight.is_glimpse)
+  }))
+}
+
+test "a long book is put into the right words, down to its 124th largest lake" {
+  set_time_limit(2m)
+  check_words(List.filled_by(125, index => (Kind.lake, 12 + index * 37 % 125, index % 3 == 0)))
 }

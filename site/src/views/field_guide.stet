@@ -2,6 +2,7 @@
 import ../book
 import ../landforms/definitions { definition }
 import ../landforms/place { Kind }
+import ../story/remarks { record_note }
 import ../story/wishes { record_holder }
 import ./entries { Card, FlyBack }
 import ./symbols { Symbol }
@@ -19,9 +20,7 @@ view KindCard(kind: Kind) {
     kind={kind}
     facts={if @count == 0 { "Not seen yet" } else { "{@count.with_commas()} in the book" }}
     words={definition(kind)}
-    postscript={@holder.map(
-      best => "★ None is {kind.measure.more} than {best.name}, at {best.place.amount()}."
-    )}
+    postscript={record_note(book.log.entries, kind)}
   >
     if @holder is some(best) {
       <FlyBack key={best.name} entry={best}/>
