@@ -2,11 +2,13 @@ import json
 import test_tabs { css, wait }
 import ./land/grid { Area, Cell }
 import ./land/terrain
-import ./landforms/place { Place }
+import ./landforms/place { Kind, Place }
 import ./landforms/relief
 import ./maps/figures
 import ./maps/insets { Inset }
 import ./playing { click_cell, drag_geese, headline, hover_with_book, saved_log, spoken }
+import ./story/plain_words { plain_comparison, plain_postscript, plain_record }
+import ./story/samples { everywhere, place_at }
 
 with test_tabs
 
@@ -90,4 +92,60 @@ test "a place in an older book answers a click, even if the survey no longer fin
   wait(1s)
   click_cell(tab, 0, 0)
   expect spoken(tab).starts_with("There is dear old Ploverdale Point again!")
+}
+
+// Sixty places that are all far from the start. The first and last are peaks, and the first was
+// only noted in passing.
+fn long_book(first_peak: Int, last_peak: Int) -> Travelogue {
+  rows = [(Kind.peak, first_peak)]
+    + List.filled_by(58, index => (Kind.pass, 200 + index * 7 % 58))
+    + [(Kind.peak, last_peak)]
+  var book = Travelogue(2018)
+  for index, (kind, size) in rows {
+    book.record(Sighting {
+      place: place_at(900 - 10 * index, kind, size),
+      view: everywhere,
+      is_glimpse: index == 0,
+    })
+  }
+
+  book
+}
+
+test "his speech, the entries, the field guide and the download all go by the whole book" {
+  set_time_limit(8m)
+  (first_peak, last_peak, verdict) = each(
+    (1300, 1240, "my 2nd highest peak, 47 m short of"),
+    (1200, 1240, "the highest peak so far, beating"),
+  )
+  tab = hover_with_book(json.encode(long_book(first_peak, last_peak)))
+  wait(1s)
+  click_cell(tab, 21, 6)
+  entries = saved_log(tab).entries
+  expect entries.size == 61 and spoken(tab).contains("At 1,253 m it is {verdict}")
+  expect spoken(tab).contains(plain_comparison(entries[60], entries))
+
+  // Only the newest few entries are drawn.
+  words = tab.texts(css(".entry .words"))
+  drawn = List.filled_by(words.size, row => 60 - row)
+  expect words.size >= 2
+  for row, index in drawn {
+    expect words[row].contains(plain_comparison(entries[index], entries[..index]))
+  }
+
+  expect tab.texts(css(".postscript"))
+    == drawn.filter_map(index => plain_postscript(entries, index))
+
+  tab.click("Field guide")
+  facts = tab.texts(css(".facts"))
+  expect facts[Int(Kind.peak)] == "3 in the book" and facts[Int(Kind.pass)] == "58 in the book"
+  expect tab.texts(css(".postscript")) == Kind.all.filter_map(kind => plain_record(entries, kind))
+
+  tab.click("Download the travelogue")
+  wait(2s)
+  articles = tab.downloads()[0].text().split_text("<article>").list()
+  for index, entry in entries {
+    expect articles[index + 1].contains(plain_comparison(entry, entries[..index]))
+    expect articles[index + 1].contains("<em>{plain_postscript(entries, index) else ""}</em>")
+  }
 }
