@@ -2,9 +2,10 @@
 // `Standing`.
 import ../land/grid { Cell }
 import ../landforms/place { Kind, Place }
+import ./meanings { has_true_comparison, is_true_comparison, is_true_record, is_true_verdict, nth }
 import ./narrator { Topic }
 import ./patter { nth_line }
-import ./standing { standing_of }
+import ./standing { is_greatest, is_least, standing_of }
 import ./travelogue { Entry, Travelogue }
 import ./wishes { Wish, record_holder, wish_of }
 
@@ -14,6 +15,13 @@ pub data Remark { headline: Text, words: Text, mood: Mood = :content }
 
 // What he's saying now. It's worked out from the log as it stands, so it can't go stale.
 pub fn speech(topic: Topic, turn: Int, log: Travelogue) -> Remark {
+  // He calls a place by its name in the book, and compares it with every other entry.
+  claim every entry in log.entries {
+    if topic.subject() is some(place) and entry.place.is_same(place) {
+      result.headline == entry.name and has_true_comparison(result.words, entry.place, log.entries)
+    }
+  }
+
   match topic {
     :greeting => greeting(log.entries.size)
     :discovery(place) => discovery(entry_for(place, log) else return lost_thread, log.entries)
@@ -34,6 +42,9 @@ pub fn speech(topic: Topic, turn: Int, log: Travelogue) -> Remark {
 
 // The words of an entry, which compare it with all that came before.
 pub fn as_written(log: [Entry], index: Int) -> Text {
+  require 0 <= index < log.size
+  claim has_true_comparison(result, log[index].place, log[..=index])
+
   (entry, so_far) = (log[index], log[..=index])
   if entry.is_glimpse {
     "Noted in passing. {comparison(entry.place, so_far)}"
@@ -48,6 +59,21 @@ pub fn caption(entry: Entry, index: Int) -> Text {
 
 // An old entry may boast of a record, so this says what has become of it.
 pub fn postscript(log: [Entry], index: Int) -> Text? {
+  require 0 <= index < log.size
+  spec subject = log[index].place
+  spec has_fallen = (is_greatest(subject, log[..=index]) and not is_greatest(subject, log))
+    or (is_least(subject, log[..=index]) and not is_least(subject, log))
+  claim if is_greatest(subject, log) {
+    result is some(note)
+      and note == "★ The {subject.kind.measure.most} {subject.kind.noun} in the book."
+  } else if has_fallen {
+    result is some(note) and any now: Text {
+      is_true_verdict(now, subject, log) and note == "P.S. No longer! It is now {now}."
+    }
+  } else {
+    result is none
+  }
+
   place = log[index].place
   (noun, measure) = (place.kind.noun, place.kind.measure)
   match (standing_of(place, log[..=index]), standing_of(place, log)) {
@@ -60,6 +86,11 @@ pub fn postscript(log: [Entry], index: Int) -> Text? {
 
 // The field guide's line about a kind's record.
 pub fn record_note(log: [Entry], kind: Kind) -> Text? {
+  claim match result {
+    some(note) => is_true_record(note, kind, log)
+    none => every entry in log { entry.place.kind != kind }
+  }
+
   best = try record_holder(log, kind)
   "★ None is {kind.measure.more} than {best.name}, at {best.place.amount()}."
 }
@@ -85,6 +116,8 @@ fn greeting(entry_count: Int) -> Remark {
 }
 
 fn discovery(entry: Entry, log: [Entry]) -> Remark {
+  claim result.headline == entry.name and has_true_comparison(result.words, entry.place, log)
+
   place = entry.place
   others = log.filter(other => not other.place.is_same(place))
   is_wish = wish_of(others).is_granted_by(place)
@@ -107,6 +140,8 @@ fn discovery(entry: Entry, log: [Entry]) -> Remark {
 }
 
 fn reunion(entry: Entry, log: [Entry], turn: Int) -> Remark {
+  claim result.headline == entry.name and has_true_comparison(result.words, entry.place, log)
+
   welcome = if entry.is_glimpse {
     "{entry.name}, which first went by in such a rush"
   } else {
@@ -119,10 +154,14 @@ fn reunion(entry: Entry, log: [Entry], turn: Int) -> Remark {
 }
 
 fn comparison(place: Place, log: [Entry]) -> Text {
+  claim is_true_comparison(result, place, log)
+
   "At {place.amount()} it is {verdict(place, log)}."
 }
 
 fn verdict(place: Place, log: [Entry]) -> Text {
+  claim is_true_verdict(result, place, log)
+
   (noun, measure) = (place.kind.noun, place.kind.measure)
   match standing_of(place, log) {
     :only => "the only {noun} I have met"
@@ -184,6 +223,8 @@ fn bearing(from_geese: Cell) -> Text {
 }
 
 fn ordinal(number: Int) -> Text {
+  claim result == nth(number)
+
   match number % 10 {
     _ if number % 100 is 11..=13 => "{number}th"
     1 => "{number}st"

@@ -14,6 +14,22 @@ pub spec fn is_rival(entry: Entry, place: Place) -> Bool {
   entry.place.kind == place.kind and entry.place.anchor != place.anchor
 }
 
+pub spec fn has_rival(place: Place, log: [Entry]) -> Bool {
+  any other in log { is_rival(other, place) }
+}
+
+pub spec fn is_greatest(place: Place, log: [Entry]) -> Bool {
+  has_rival(place, log) and every other in log {
+    if is_rival(other, place) { other.place.size < place.size }
+  }
+}
+
+pub spec fn is_least(place: Place, log: [Entry]) -> Bool {
+  has_rival(place, log) and every other in log {
+    if is_rival(other, place) { other.place.size > place.size }
+  }
+}
+
 // What each standing asserts about the whole log.
 pub spec fn is_true(standing: Standing, place: Place, log: [Entry]) -> Bool {
   match standing {
@@ -47,9 +63,9 @@ pub fn standing_of(place: Place, log: [Entry]) -> Standing {
   claim is_true(result, place, log)
 
   // He never boasts of a record that anything in the log matches, and never misses a real one.
-  claim (result is :greatest(_) | :only) == every other in log {
-    if is_rival(other, place) { other.place.size < place.size }
-  }
+  claim (result is :only) == not has_rival(place, log)
+  claim (result is :greatest(_)) == is_greatest(place, log)
+  claim (result is :least(_)) == is_least(place, log)
 
   rivals = log.filter(entry => entry.place.kind == place.kind and not entry.place.is_same(place))
   if rivals.first_where(rival => rival.place.size == place.size) is some(twin) {
