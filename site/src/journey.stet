@@ -27,6 +27,9 @@ var errand: Place? = none
 
 pub live in_view = @screen.view(@geese.position)
 
+// Whatever moves the geese or resizes the map has to tell the turtle.
+tested claim @turtle.view == @in_view
+
 // A name can reach into the view from a place that's outside it.
 pub live named = book.log.entries.filter(entry => @in_view.grown(24).has(entry.place.spot))
 

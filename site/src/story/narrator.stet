@@ -69,6 +69,10 @@ pub fn Narrator.notice(edit self, nearby: [Place]) {
     }
   }
 
+  claim every glimpse in @glimpses {
+    (old @glimpses).has(glimpse) or (nearby.has(glimpse.place) and glimpse.view == @view)
+  }
+
   for place in nearby {
     if @view.covers(place.bounds) and not @glimpses.any(glimpse => glimpse.place == place) {
       @glimpses.push(Sighting { place, view: @view, is_glimpse: true })
@@ -110,6 +114,9 @@ pub fn Narrator.take_up(edit self, topic: Topic) {
 // Lets time pass. `ahead` is the view that he'll have in a moment, so that he doesn't start on a
 // place that's about to leave it.
 pub fn Narrator.carry_on(edit self, seconds: F64, nearby: [Place], ahead: Area, log: [Entry]) {
+  // He only brings up a place that the survey has found.
+  claim if @topic != old @topic and @topic.subject() is some(place) { nearby.has(place) }
+
   @seconds += seconds
   if @seconds < seconds_for(@topic) { return }
 

@@ -27,11 +27,27 @@ pub Travelogue is StandIn {
   fn stand_in(self) -> Saved { Saved { seed: @seed, entries: @entries } }
 
   fn from_stand_in(take saved: Saved) -> Travelogue? {
+    // A sound book is never refused, which would lose it, and it comes back just as it was written.
+    spec written = (old saved).entries
+    claim if written.all_distinct(identity)
+        and written.all_distinct(entry => entry.name)
+        and every entry in written { entry.view.covers(entry.place.bounds) } {
+      result is some(book) and book.seed == (old saved).seed and book.entries == written
+    }
+
     var places = Set<(Kind, Cell)>(), taken = Set<Text>()
     for index, entry in saved.entries {
       spec done = saved.entries[..index]
 
       invariant every seen in done { places.has(identity(seen)) and taken.has(seen.name) }
+      invariant every place in places {
+        any seen in done { identity(seen) == place }
+      }
+
+      invariant every name in taken {
+        any seen in done { seen.name == name }
+      }
+
       invariant done.all_distinct(identity) and done.all_distinct(seen => seen.name)
 
       if not places.add(identity(entry)) or not taken.add(entry.name) { return none }
