@@ -36,3 +36,4 @@ fn length(cells: Int) -> Text {
 }
 
 expect [7, 28].map(length) == ["700 m", "2.8 km"]
+expect definition(:peninsula).ends_with("and the two together are at most 1.5 km across.")

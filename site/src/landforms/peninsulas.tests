@@ -104,3 +104,15 @@ test "a cut beside a spur doesn't replace peninsulas that an older book may have
   expect peninsulas_in(generate(13, area.grown(32)), area).map(place => (place.anchor, place.size))
     == [(at(-127, 79), 77), (at(-129, 80), 42)]
 }
+
+test "the head needn't be the first land on its side of the neck" {
+  (sea, head) = ("..~~~~~~~~~\n", "..~.......~\n".repeat(6))
+  expect found("{sea}....~\n...~\n..........~\n{head}{sea}") == [(at(2, 1), east, 49)]
+}
+
+test "a knob at the far end of a peninsula isn't another, wherever the search begins" {
+  (sea, side) = ("..~\n", "..~...........~..~\n".repeat(3))
+  ground = sketch("{sea}{side}.................~\n{side}{sea}")
+  expect peninsulas_in(ground, paper).map(place => (place.anchor, place.size)) == [(at(2, 4), 92)]
+  expect peninsulas_in(ground, Area { ..paper, left: each(3..=14) }) == []
+}
