@@ -142,8 +142,6 @@ pub fn Area.cells(self) -> List<Cell> {
 
   var cells = List<Cell>()
   for y in @top..=@bottom {
-    invariant every cell: Cell { cells.has(cell) == (@has(cell) and cell.y < y) }
-
     for x in @left..=@right {
       invariant every cell: Cell {
         cells.has(cell) == (@has(cell) and (cell.y, cell.x) < (y, x))

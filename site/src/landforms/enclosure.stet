@@ -47,7 +47,7 @@ pub proof fn goes_all_round(
 
   shore = Shore { ring, inner, bounds }
   has_no_loose_ends(ground, shore, inner_bounds, ground.level(first) <= 0)
-  first_is_inside(shore, first)
+  first_is_inside(shore, first)  // The way down to it crosses the shore just once.
   all_is_inside(ground, shore, first)
   none_is_inside_beyond_bounds(shore)
   keeps_walks_inside(shore)

@@ -171,7 +171,6 @@ pub fn gorge_at(ground: Ground, anchor: Cell) -> Place? {
   }
 
   prove is_deepest(ground, anchor, floor.cells)
-  prove describes(ground, gorge, floor.cells)
   gorge
 }
 

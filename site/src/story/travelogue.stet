@@ -48,8 +48,6 @@ pub Travelogue is StandIn {
         any seen in done { seen.name == name }
       }
 
-      invariant done.all_distinct(identity) and done.all_distinct(seen => seen.name)
-
       if not places.add(identity(entry)) or not taken.add(entry.name) { return none }
     }
 

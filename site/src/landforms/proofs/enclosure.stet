@@ -86,8 +86,8 @@ proof fn has_no_end_at(
     joins_like_to_like(ground, shore, inner_bounds, is_inner_wet, above, end)
     joins_like_to_like(ground, shore, inner_bounds, is_inner_wet, end, beside)
     joins_like_to_like(ground, shore, inner_bounds, is_inner_wet, beside, start)
-    joins_like_to_like(ground, shore, inner_bounds, is_inner_wet, start, end)
-    joins_like_to_like(ground, shore, inner_bounds, is_inner_wet, above, beside)
+    joins_like_to_like(ground, shore, inner_bounds, is_inner_wet, start, end)     // One diagonal.
+    joins_like_to_like(ground, shore, inner_bounds, is_inner_wet, above, beside)  // The other.
   }
 }
 
@@ -106,21 +106,13 @@ proof fn joins_like_to_like(
   prove are_joined(ground, a, b) == are_joined(ground, b, a)
 }
 
-proof fn agrees_anywhere(shore: Shore, corner: Point) {
-  require is_unbroken(shore)
-  claim agrees_at(shore, corner.x, corner.y)
-}
-
 proof fn counts_sideways(shore: Shore, x: Int, y: Int) {
   require is_unbroken(shore) and has_ring_in_bounds(shore)
   claim count(shore, x, y)
     == count(shore, x - 1, y) + crossing(side(shore, x - 1, y), side(shore, x, y))
   decreases y - shore.bounds.top + 1
 
-  if y >= shore.bounds.top {
-    counts_sideways(shore, x, y - 1)
-    agrees_anywhere(shore, Point { x, y })
-  }
+  if y >= shore.bounds.top { counts_sideways(shore, x, y - 1) }
 }
 
 proof fn counts_nothing(shore: Shore, x: Int, y: Int) {
@@ -139,9 +131,7 @@ proof fn counts_nothing_to_the_south(shore: Shore, x: Int, y: Int) {
   claim count(shore, x, y) == 0
   decreases x - shore.bounds.left + 1
 
-  if x < shore.bounds.left {
-    counts_nothing(shore, x, y)
-  } else {
+  if x < shore.bounds.left {} else {
     counts_nothing_to_the_south(shore, x - 1, y)
     counts_sideways(shore, x, y)
   }
@@ -178,14 +168,6 @@ proof fn changes_only_at_the_ring(shore: Shore, a: Cell, b: Cell) {
   claim count(shore, a.x, a.y) == count(shore, b.x, b.y)
 
   counts_sideways(shore, max(a.x, b.x), a.y)
-  counts_downward(shore, b.x, max(a.y, b.y))
-  prove side(shore, a.x, a.y) != -1 and side(shore, b.x, b.y) != -1
-}
-
-proof fn counts_downward(shore: Shore, x: Int, y: Int) {
-  require has_ring_in_bounds(shore)
-  claim count(shore, x, y)
-    == count(shore, x, y - 1) + crossing(side(shore, x, y - 1), side(shore, x, y))
 }
 
 proof fn all_is_inside(ground: Ground, shore: Shore, first: Cell) {
@@ -194,7 +176,6 @@ proof fn all_is_inside(ground: Ground, shore: Shore, first: Cell) {
   claim every cell in shore.inner { count(shore, cell.x, cell.y) == 1 }
 
   inside = shore.inner.keys().filter(cell => count(shore, cell.x, cell.y) == 1)
-  prove every cell in shore.inner { inside.has(cell) == (count(shore, cell.x, cell.y) == 1) }
   prove every a in shore.inner {
     every b in shore.inner {
       if are_joined(ground, a, b) { count(shore, a.x, a.y) == count(shore, b.x, b.y) }

@@ -53,7 +53,6 @@ proof fn is_long_if_the_whole_is(ground: Ground, floor: Set<Cell>, anchor: Cell)
       is_at_most_across(water, 5)
     }
   } by {
-    prove every cell in floor { is_within(cell, anchor, 4) }
     prove every a in floor {
       every b in water {
         if are_joined(ground, a, b) { is_within(b, anchor, 8) }

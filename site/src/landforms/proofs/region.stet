@@ -16,10 +16,6 @@ pub proof fn has_whole_piece(ground: Ground, piece: Set<Cell>, start: Cell, port
       portion.has(piece.key_at(index)) == portion.has(piece.key_at(0))
     }
   } by {
-    prove later == 0 or any earlier in 0..later {
-      are_joined(ground, piece.key_at(earlier), piece.key_at(later))
-    }
-
     prove every earlier in 0..later {
       if are_joined(ground, piece.key_at(earlier), piece.key_at(later)) {
         are_joined(ground, piece.key_at(later), piece.key_at(earlier))
@@ -29,13 +25,7 @@ pub proof fn has_whole_piece(ground: Ground, piece: Set<Cell>, start: Cell, port
   }
 }
 
-pub proof fn lies_within(
-  ground: Ground,
-  piece: Set<Cell>,
-  start: Cell,
-  body: Set<Cell>,
-  box: Area,
-) {
+proof fn lies_within(ground: Ground, piece: Set<Cell>, start: Cell, body: Set<Cell>, box: Area) {
   require is_one_piece(ground, piece) and piece.has(start)
   require is_cut_off(ground, body, box) and body.has(start)
   claim every cell in piece { body.has(cell) and box.has(cell) }
@@ -43,12 +33,6 @@ pub proof fn lies_within(
   prove every cell in piece { body.keys().has(cell) == body.has(cell) }
 
   has_whole_piece(ground, piece, start, body.keys())
-}
-
-pub proof fn is_smallest(bounds: Area, cells: Set<Cell>, beside: Area, box: Area) {
-  require is_tight(bounds, cells, beside) and box.covers(beside)
-  require every cell in cells { box.has(cell) }
-  claim box.covers(bounds)
 }
 
 // All that a flood has found so far belongs to the body at `start`.
@@ -68,7 +52,6 @@ proof fn has_not_strayed(
     }
   } by {
     lies_within(ground, cells, start, body, box)
-    is_smallest(bounds, cells, beside, box)
   }
 }
 

@@ -20,8 +20,6 @@ spec fn is_above(ground: Ground, body: Region, first: Cell, outside: Cell) -> Bo
 proof fn crosses_the_shore(ground: Ground, body: Region, first: Cell, outside: Cell) {
   require is_above(ground, body, first, outside)
   claim is_water(ground, body.cells) == (ground.level(outside) > 0)
-
-  prove not body.cells.has(outside) and not are_joined(ground, first, outside)
 }
 
 proof fn has_ring_round_it(ground: Ground, body: Region, first: Cell, outside: Cell, ring: Region) {
@@ -59,7 +57,5 @@ proof fn has_no_lake_round_it(ground: Ground, body: Region, first: Cell, outside
     } by {
       goes_all_round(ground, lake, box, body.cells, body.bounds, first)
     }
-
-    prove is_open_water(ground, outside)
   }
 }
