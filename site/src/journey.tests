@@ -173,3 +173,12 @@ test "a crater isn't spoken of, or noted in passing, unless all its water would 
   expect saved_log(tab).entries.any(entry => entry.place.anchor == Cell { x: 154, y: 81 })
     == is_whole
 }
+
+test "a place that has just gone by is saved when the tab is hidden, since it may never wake" {
+  set_time_limit(2m)
+  tab = hover_at_start()
+  wait(1s)
+  drag_geese(tab, 30, 0)
+  tab.hide()
+  expect (tab.stored(:local, "travelogue") else "").contains("Rumplestow Head")
+}
