@@ -1,4 +1,4 @@
-import test_tabs { css, wait }
+import test_tabs { css, open_blank_tab, wait }
 import ./land/grid { Area }
 import ./land/terrain
 import ./landforms/survey
@@ -181,4 +181,26 @@ test "a place that has just gone by is saved when the tab is hidden, since it ma
   drag_geese(tab, 30, 0)
   tab.hide()
   expect (tab.stored(:local, "travelogue") else "").contains("Rumplestow Head")
+}
+
+type Leaving = hide | close | reload
+
+test "however and whenever the page is left, all that has gone by is saved" {
+  set_time_limit(4m)
+  tab = hover_at_start()
+
+  // He's saying hello, or else describing the first peak.
+  wait(each(1s, 6s))
+  drag_geese(tab, 30, 0)
+  match each(Leaving.all) {
+    :hide => tab.hide()
+    :close => tab.close()
+    :reload => tab.reload()
+  }
+
+  start = Area { left: -32, top: -22, right: 32, bottom: 22 }
+  gone = survey.survey(terrain.generate(2018, start.grown(survey.reach)), start)
+    .filter(place => start.covers(place.bounds) and place.spot.x < start.left + 30)
+  saved = saved_log(open_blank_tab())
+  expect gone.size >= 2 and gone.filter(place => saved.find(place) is none) == []
 }
