@@ -64,10 +64,11 @@ task chart_country {
   while @country.work_toward(@in_view) { await sleep(5ms) }
 }
 
-// Otherwise whatever has gone by since his last remark would be forgotten.
+// Otherwise whatever has gone by since his last remark would be forgotten. A browser may end a
+// hidden tab with no further warning.
 task write_up_on_leaving {
   loop {
-    await Window.wait_for(["pagehide"])
+    await Window.wait_for(["visibilitychange", "pagehide"])
     write_up()
   }
 }
