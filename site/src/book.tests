@@ -1,12 +1,14 @@
 import json
-import test_tabs { css, wait }
+import test_tabs { BrowserTab, css, wait }
 import ./land/grid { Area, Cell }
 import ./land/terrain
 import ./landforms/place { Kind, Place }
 import ./landforms/relief
 import ./maps/figures
 import ./maps/insets { Inset }
-import ./playing { click_cell, drag_geese, headline, hover_with_book, saved_log, spoken }
+import ./playing {
+  click_cell, drag_geese, headline, hover_at_start, hover_with_book, saved_log, spoken,
+}
 import ./story/plain_words { plain_comparison, plain_postscript, plain_record }
 import ./story/samples { everywhere, place_at }
 
@@ -148,4 +150,19 @@ test "his speech, the entries, the field guide and the download all go by the wh
     expect articles[index + 1].contains(plain_comparison(entry, entries[..index]))
     expect articles[index + 1].contains("<em>{plain_postscript(entries, index) else ""}</em>")
   }
+}
+
+// Saves what another tab would, if it added a far-off peak without having seen the latest save.
+fn save_over(tab: BrowserTab, take stale: Travelogue, is_heard: Bool = true) {
+  stale.record(Sighting { place: place_at(900, :peak, 400), view: everywhere })
+  tab.store(:local, "travelogue", json.encode(stale), is_heard: is_heard)
+}
+
+test "a place stays in the book when another window saves at the same moment" {
+  set_time_limit(2m)
+  tab = hover_at_start()
+  wait(6s)
+  save_over(tab, Travelogue(2018))
+  wait(1s)
+  expect headline(tab) == "Pebbleley Tor" and saved_log(tab).entries.size == 2
 }
