@@ -166,3 +166,35 @@ test "a place stays in the book when another window saves at the same moment" {
   wait(1s)
   expect headline(tab) == "Pebbleley Tor" and saved_log(tab).entries.size == 2
 }
+
+test "whichever of its saves another window misses, the book ends up with all that both wrote" {
+  set_time_limit(4m)
+  tab = hover_at_start()
+  wait(1s)
+  var saves: List<Travelogue> = [Travelogue(2018)]
+  click_cell(tab, 21, 6)
+  saves.push(saved_log(tab))
+
+  // The next save has places that went by, as well as the one that he's asked about.
+  drag_geese(tab, 19, -9)
+  click_cell(tab, 0, 0)
+  saves.push(saved_log(tab))
+
+  // A window that doesn't hear of the other's save finds it when it next has something to write.
+  save_over(tab, saves[each(0..3)], is_heard: each(true, false))
+  wait(9s)
+  after = saved_log(tab).entries
+  expect saves[2].entries.size > 2 and saves[2].entries.filter(entry => not after.has(entry)) == []
+  expect after.any(entry => entry.place.anchor.x == 900)
+}
+
+test "a book that's thrown away in another window doesn't get its places back" {
+  set_time_limit(2m)
+  tab = hover_at_start()
+  wait(6s)
+  peak = saved_log(tab).entries[0]
+  tab.store(:local, "travelogue", each(none, some(json.encode(Travelogue(5)))))
+  wait(9s)
+  after = saved_log(tab).entries
+  expect after.size > 0 and not after.any(entry => entry.place == peak.place)
+}
