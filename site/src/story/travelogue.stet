@@ -64,6 +64,18 @@ pub fn Travelogue.find(self, place: Place) -> Int? {
   @entries.find_where(entry => entry.place.is_same(place))
 }
 
+// The sightings of places that aren't in the book.
+pub fn Travelogue.lacking(self, sightings: [Sighting]) -> List<Sighting> {
+  claim every sighting: Sighting {
+    result.has(sighting)
+      == (sightings.has(sighting)
+        and every entry in @entries { not entry.place.is_same(sighting.place) })
+  }
+
+  known = Set.of(@entries.map(identity))
+  sightings.filter(sighting => not known.has((sighting.place.kind, sighting.place.anchor)))
+}
+
 // Names the place and writes it down, unless it's out of view or has a name already.
 pub fn Travelogue.record(edit self, sighting: Sighting) {
   spec is_new = every entry in old @entries { not entry.place.is_same(sighting.place) }
