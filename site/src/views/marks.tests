@@ -1,9 +1,32 @@
-import test_tabs { css, wait }
+import json
+import test_tabs { BrowserTab, css, wait }
 import ../land/grid { Area }
 import ../landforms/survey
-import ../playing { click_cell, drag_geese, headline, hover_over }
+import ../playing { click_cell, drag_geese, headline, hover_over, hover_with_book }
+import ../story/travelogue { Sighting, Travelogue }
 
 with test_tabs
+
+// The places that are wholly within `view`, in this country.
+fn places_in(view: Area, seed: u32 = 2018) -> List<Place> {
+  survey.survey(terrain.generate(seed, view.grown(survey.reach)), view)
+    .filter(place => view.covers(place.bounds))
+}
+
+// The geese hover over the middle of `view`, with just these places in the book.
+fn hover_among(named: [Place], view: Area, window: (Int, Int), seed: u32 = 2018) -> BrowserTab {
+  var log = Travelogue(seed)
+  for place in named { log.record(Sighting { place, view }) }
+  tab = hover_with_book(json.encode(log))
+  tab.resize(window.0, window.1)
+  wait(1s)
+  tab
+}
+
+fn pin_at(spot: Cell, scale: Int) -> Text {
+  (left, top) = (spot.x * scale + scale / 2, spot.y * scale + scale / 2)
+  ".pin[style*='left: {left}px'][style*='top: {top}px']"
+}
 
 // In a real browser, `hover` fails if something else is drawn over its target.
 test "the name of a lake is on top of the geese that hover over it" {
@@ -18,16 +41,21 @@ test "the name of a lake is on top of the geese that hover over it" {
 
 test "nothing covers a place's question mark or its name, when the geese are right over it" {
   set_time_limit(4m)
-  around = Area { left: -32, top: -22, right: 32, bottom: 22 }
-  places = survey.survey(terrain.generate(2018, around.grown(survey.reach)), around)
-    .filter(place => around.covers(place.bounds))
-
-  spot = places[each(0..7)].spot
+  spot = places_in(Area { left: -32, top: -22, right: 32, bottom: 22 })[each(0..7)].spot
   tab = hover_over(spot)
   wait(1s)
-  pin = ".pin[style*='left: {spot.x * 13 + 6}px'][style*='top: {spot.y * 13 + 6}px']"
+  pin = pin_at(spot, 13)
   tab.hover(css("{pin} .unnamed"))
   click_cell(tab, 0, 0)
   tab.hover(css("{pin} .name"))
   expect tab.texts(css("{pin} .name")) == [headline(tab)]
+}
+
+test "on a phone, the name of the first pass isn't written across the gorge's question mark" {
+  set_time_limit(2m)
+  view = Area.around(Cell { x: 0, y: 0 }, 20)
+  tab = hover_among(places_in(view).filter(place => place.kind == :pass), view, (390, 664))
+  name = tab.bounding_box(css(".pin .name"))
+  marks = tab.bounding_boxes(css(".unnamed"))
+  expect marks.size >= 3 and marks.filter(mark => mark.overlaps(name)) == []
 }
