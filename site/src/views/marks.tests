@@ -1,6 +1,9 @@
 import json
 import test_tabs { BrowserTab, css, wait }
+import ../flight/flight
+import ../flight/viewport
 import ../land/grid { Area }
+import ../landforms/place { Kind }
 import ../landforms/survey
 import ../playing { click_cell, drag_geese, headline, hover_over, hover_with_book }
 import ../story/travelogue { Sighting, Travelogue }
@@ -58,4 +61,17 @@ test "on a phone, the name of the first pass isn't written across the gorge's qu
   name = tab.bounding_box(css(".pin .name"))
   marks = tab.bounding_boxes(css(".unnamed"))
   expect marks.size >= 3 and marks.filter(mark => mark.overlaps(name)) == []
+}
+
+test "whatever has been named, and however small the map, nothing covers a question mark" {
+  set_time_limit(4m)
+  window = each((320, 568), (390, 664), (844, 390))
+  screen = viewport.Viewport(window)
+  view = screen.view(flight.middle_of(Cell { x: 0, y: 0 }))
+  kinds: List<Kind> = each([:peak, :gorge], [:pass, :lake, :lake_island])
+  places = places_in(view)
+  tab = hover_among(places.filter(place => kinds.has(place.kind)), view, window)
+  for place in places.filter(found => not kinds.has(found.kind)) {
+    tab.hover(css("{pin_at(place.spot, screen.scale)} .unnamed"))
+  }
 }
