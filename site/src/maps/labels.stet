@@ -6,9 +6,11 @@ pub type Side = below | above | right | left
 
 pub data Label { key name: Text, spot: Cell, side: Side }
 
-// Each name takes the side of its mark where it covers the fewest marks and earlier names.
-pub fn arrange(entries: [Entry], scale: Int) -> List<Label> {
-  var taken = entries.map(entry => Area.around(pixel_of(entry, scale), 7))
+// Each name takes the side of its mark where it meets the fewest marks and earlier names. There's
+// a question mark at each spot that's `unnamed`.
+pub fn arrange(entries: [Entry], unnamed: [Cell], scale: Int) -> List<Label> {
+  var taken = entries.map(entry => Area.around(pixel_of(entry.place.spot, scale), 7))
+    + unnamed.map(spot => Area.around(pixel_of(spot, scale), 9))
   var labels = List<Label>()
   for entry in entries {
     side = Side.all.min_by(
@@ -21,13 +23,11 @@ pub fn arrange(entries: [Entry], scale: Int) -> List<Label> {
   labels
 }
 
-fn pixel_of(entry: Entry, scale: Int) -> Cell {
-  Cell { x: entry.place.spot.x * scale, y: entry.place.spot.y * scale }
-}
+fn pixel_of(spot: Cell, scale: Int) -> Cell { Cell { x: spot.x * scale, y: spot.y * scale } }
 
 // A guess at the pixels that the name will cover.
 fn box_for(entry: Entry, side: Side, scale: Int) -> Area {
-  (mark, width, height) = (pixel_of(entry, scale), 8 * entry.name.char_count(), 16)
+  (mark, width, height) = (pixel_of(entry.place.spot, scale), 8 * entry.name.char_count(), 16)
   (left, top) = match side {
     :below => (mark.x - width / 2, mark.y + 10)
     :above => (mark.x - width / 2, mark.y - 10 - height)

@@ -17,16 +17,18 @@ pub view RedLine(origin: Cell) {
 }
 
 pub view Marks(origin: Cell) {
-  for place in journey.unnamed key (place.kind, place.anchor) {
-    <Pin spot={place.spot} origin={origin}><span class="unnamed">"?"</span></Pin>
-  }
   for entry in journey.named key entry.name {
     <Pin spot={entry.place.spot} origin={origin}><Symbol kind={entry.place.kind}/></Pin>
   }
-  for label in labels.arrange(journey.named, @scale) {
+  for label in labels.arrange(journey.named, journey.unnamed.map(place => place.spot), @scale) {
     <Pin spot={label.spot} origin={origin}>
       <span class="name {label.side.name}">{label.name}</span>
     </Pin>
+  }
+
+  // These go on top, since on a crowded map a name may have no clear side.
+  for place in journey.unnamed key (place.kind, place.anchor) {
+    <Pin spot={place.spot} origin={origin}><span class="unnamed">"?"</span></Pin>
   }
 }
 

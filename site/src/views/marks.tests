@@ -71,7 +71,9 @@ test "whatever has been named, and however small the map, nothing covers a quest
   kinds: List<Kind> = each([:peak, :gorge], [:pass, :lake, :lake_island])
   places = places_in(view)
   tab = hover_among(places.filter(place => kinds.has(place.kind)), view, window)
-  for place in places.filter(found => not kinds.has(found.kind)) {
+  unnamed = places.filter(place => not kinds.has(place.kind))
+  expect tab.count(css(".unnamed")) == unnamed.size
+  for place in unnamed {
     tab.hover(css("{pin_at(place.spot, screen.scale)} .unnamed"))
   }
 }
