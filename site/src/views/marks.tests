@@ -5,7 +5,7 @@ import ../flight/viewport
 import ../land/grid { Area }
 import ../landforms/place { Kind }
 import ../landforms/survey
-import ../playing { click_cell, drag_geese, headline, hover_over, hover_with_book }
+import ../playing { click_cell, drag_geese, headline, hover_over, hover_with_book, spoken }
 import ../story/travelogue { Sighting, Travelogue }
 
 with test_tabs
@@ -76,4 +76,29 @@ test "whatever has been named, and however small the map, nothing covers a quest
   for place in unnamed {
     tab.hover(css("{pin_at(place.spot, screen.scale)} .unnamed"))
   }
+}
+
+// Clicks this share of the way along the target, from its left.
+fn click_along(tab: BrowserTab, target: Str, share: F64) {
+  box = tab.bounding_box(target)
+  tab.point_at(target, box.width * share, box.height / 2.0)
+  tab.pointer_down()
+  tab.pointer_up()
+}
+
+test "on a phone, a click on the start of a lake's name asks about the lake" {
+  set_time_limit(2m)
+  view = Area.around(Cell { x: 10, y: -9 }, 22)
+  tab = hover_among(places_in(view).filter(place => place.kind == :lake), view, (390, 664))
+  click_along(tab, css(".pin .name", text: "Lake Copperstow"), 0.05)
+  expect headline(tab) == "Lake Copperstow"
+}
+
+test "a lake and a gorge that are marked on one cell can each be asked about" {
+  set_time_limit(2m)
+  view = Area.around(Cell { x: -40, y: 58 }, 22)
+  lake = places_in(view, seed: 6).filter(place => place.kind == :lake and place.spot.x == -40)
+  tab = hover_among(lake, view, (1280, 800), seed: 6)
+  click_along(tab, css("{pin_at(view.middle(), 13)} .unnamed"), 0.5)
+  expect spoken(tab).contains("it is the only gorge")
 }
