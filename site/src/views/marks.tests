@@ -5,7 +5,9 @@ import ../flight/viewport
 import ../land/grid { Area }
 import ../landforms/place { Kind }
 import ../landforms/survey
-import ../playing { click_cell, drag_geese, headline, hover_over, hover_with_book, spoken }
+import ../playing {
+  click_cell, drag_geese, headline, hover_over, hover_with_book, saved_log, spoken,
+}
 import ../story/travelogue { Sighting, Travelogue }
 
 with test_tabs
@@ -101,4 +103,24 @@ test "a lake and a gorge that are marked on one cell can each be asked about" {
   tab = hover_among(lake, view, (1280, 800), seed: 6)
   click_along(tab, css("{pin_at(view.middle(), 13)} .unnamed"), 0.5)
   expect spoken(tab).contains("it is the only gorge")
+}
+
+test "every question mark, and each end of every name, answers for its own place" {
+  set_time_limit(4m)
+  window = each((390, 800), (1280, 800))
+  screen = viewport.Viewport(window)
+  view = screen.view(flight.middle_of(Cell { x: 8, y: -4 }))
+  places = places_in(view)
+  tab = hover_among(places[..1], view, window)
+  for place in places[1..] {
+    click_along(tab, css("{pin_at(place.spot, screen.scale)} .unnamed"), 0.5)
+    expect saved_log(tab).entries.last() is some(entry) and entry.place == place
+  }
+
+  for share in [0.05, 0.95] {
+    for entry in saved_log(tab).entries {
+      click_along(tab, css(".pin .name", text: entry.name), share)
+      expect headline(tab) == entry.name
+    }
+  }
 }
