@@ -3,10 +3,14 @@ import vectors { vec2 }
 import extra/gestures
 import ./flight/flight { Vector }
 import ./journey
+import ./landforms/place { Place }
 
 var held_keys = Set<Text>()
 var pointers = gestures.Pointers.new()
 var flick = gestures.Flick.new()
+
+// The place whose mark or name is being pressed.
+var pressed: Place? = none
 
 pub live is_holding = @pointers.count() > 0
 pub live steering = sum_of(@held_keys).normalize()
@@ -48,6 +52,11 @@ pub fn press(event: PointerEvent) {
   @flick = gestures.Flick.new()
 }
 
+// The press goes on to the map, since it may be the start of a drag.
+pub fn press_mark(event: PointerEvent, place: Place) {
+  if event.button == 0 { @pressed = place }
+}
+
 pub fn move(event: PointerEvent) {
   motion = @pointers.move(event) else return
   @flick.add(motion, event.time_stamp)
@@ -55,11 +64,15 @@ pub fn move(event: PointerEvent) {
 }
 
 pub fn lift(event: PointerEvent) {
+  mark = @pressed.take()
   if @pointers.lift(event) {
-    journey.tap(vec2(event.x, event.y))
+    if mark is some(place) { journey.tap_mark(place) } else { journey.tap(vec2(event.x, event.y)) }
   } else if @flick.speed(event.time_stamp) is some((across, down)) {
     journey.fling(vec2(across, down) * 1000.0)
   }
 }
 
-pub fn cancel(event: PointerEvent) { @pointers.cancel(event) }
+pub fn cancel(event: PointerEvent) {
+  @pressed = none
+  @pointers.cancel(event)
+}

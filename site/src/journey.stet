@@ -148,7 +148,17 @@ pub fn drag(pixels: Vector) {
 
 pub fn fling(pixels_a_second: Vector) { @geese.fling(pixels_a_second / -F64(@screen.scale)) }
 
-// Asks about the place there, or else turns the geese that way.
+// Asks about the place, or turns the geese toward it if he can't see all of it.
+pub fn tap_mark(marked: Place) {
+  place = in_full(@country.seed, marked)
+  if @in_view.covers(place.bounds) {
+    ask_about(place)
+  } else {
+    @geese.steer(middle_of(place.bounds.middle()) - @geese.position)
+  }
+}
+
+// Asks about a place that's near this bit of ground, or else turns the geese that way.
 pub fn tap(pixel: Vector) {
   point = @screen.point_at(@geese.position, pixel)
 

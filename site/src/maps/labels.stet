@@ -1,10 +1,11 @@
 // Finds room on the map for each name.
 import ../land/grid { Area, Cell }
+import ../landforms/place { Place }
 import ../story/travelogue { Entry }
 
 pub type Side = below | above | right | left
 
-pub data Label { key name: Text, spot: Cell, side: Side }
+pub data Label { key name: Text, place: Place, side: Side }
 
 // Each name takes the side of its mark where it meets the fewest marks and earlier names. There's
 // a question mark at each spot that's `unnamed`.
@@ -17,7 +18,7 @@ pub fn arrange(entries: [Entry], unnamed: [Cell], scale: Int) -> List<Label> {
       choice => taken.count(box => overlap(box, box_for(entry, choice, scale)))
     ) else panic("there are sides")
     taken.push(box_for(entry, side, scale))
-    labels.push(Label { name: entry.name, spot: entry.place.spot, side })
+    labels.push(Label { name: entry.name, place: entry.place, side })
   }
 
   labels

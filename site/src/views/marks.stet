@@ -1,4 +1,5 @@
 // What's written on the map. Everything here is placed in pixels from the cell `origin`.
+import ../controls
 import ../journey
 import ../land/grid { Cell }
 import ../land/terrain
@@ -18,25 +19,26 @@ pub view RedLine(origin: Cell) {
 
 pub view Marks(origin: Cell) {
   for entry in journey.named key entry.name {
-    <Pin spot={entry.place.spot} origin={origin}><Symbol kind={entry.place.kind}/></Pin>
+    <Pin place={entry.place} origin={origin}><Symbol kind={entry.place.kind}/></Pin>
   }
   for label in labels.arrange(journey.named, journey.unnamed.map(place => place.spot), @scale) {
-    <Pin spot={label.spot} origin={origin}>
+    <Pin place={label.place} origin={origin}>
       <span class="name {label.side.name}">{label.name}</span>
     </Pin>
   }
 
   // These go on top, since on a crowded map a name may have no clear side.
   for place in journey.unnamed key (place.kind, place.anchor) {
-    <Pin spot={place.spot} origin={origin}><span class="unnamed">"?"</span></Pin>
+    <Pin place={place} origin={origin}><span class="unnamed">"?"</span></Pin>
   }
 }
 
-view Pin(spot: Cell, origin: Cell, children: view()) {
+view Pin(place: Place, origin: Cell, children: view()) {
   <div
     class="pin"
-    style.left="{(spot.x - origin.x) * @scale + @scale / 2}px"
-    style.top="{(spot.y - origin.y) * @scale + @scale / 2}px"
+    style.left="{(place.spot.x - origin.x) * @scale + @scale / 2}px"
+    style.top="{(place.spot.y - origin.y) * @scale + @scale / 2}px"
+    on.pointerdown={controls.press_mark(event, place)}
   >
     children()
   </div>

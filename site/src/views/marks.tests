@@ -6,7 +6,7 @@ import ../land/grid { Area }
 import ../landforms/place { Kind }
 import ../landforms/survey
 import ../playing {
-  click_cell, drag_geese, headline, hover_over, hover_with_book, saved_log, spoken,
+  click_cell, drag_geese, headline, hover_over, hover_with_book, land_shift, saved_log, spoken,
 }
 import ../story/travelogue { Sighting, Travelogue }
 
@@ -123,4 +123,35 @@ test "every question mark, and each end of every name, answers for its own place
       expect headline(tab) == entry.name
     }
   }
+}
+
+test "a click on the name of a lake that's partly out of view turns the geese toward it" {
+  set_time_limit(2m)
+  view = Area.around(Cell { x: 19, y: 0 }, 30)
+  tab = hover_among(places_in(view).filter(place => place.kind == :lake), view, (1280, 800))
+  click_along(tab, css(".pin .name", text: "Lake Copperstow"), 0.05)
+  expect headline(tab) == "Ah, there you are."
+
+  // The middle of the lake is due north.
+  start = land_shift(tab)
+  tab.click("Fly on")
+  wait(2s)
+  expect land_shift(tab).0 == start.0 and land_shift(tab).1 > start.1
+}
+
+test "a drag that starts on a question mark moves the land, and doesn't ask about it" {
+  set_time_limit(2m)
+  tab = hover_over(Cell { x: 21, y: 6 })
+  wait(1s)
+  start = land_shift(tab)
+  tab.point_at(css("{pin_at(Cell { x: 21, y: 6 }, 13)} .unnamed"), 10.0, 10.0)
+  tab.pointer_down()
+  tab.point_at(css(".sky"), 535.5, 298.0)
+  wait(1s)
+  tab.pointer_up()
+  expect land_shift(tab).0.is_near(start.0 + 100.0, 1.0)
+
+  // Nor is it asked about at the next click, on empty ground.
+  click_cell(tab, 30, 20)
+  expect headline(tab) == "Ah, there you are."
 }
