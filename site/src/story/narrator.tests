@@ -1,5 +1,7 @@
 import ../land/grid { Cell }
+import ./remarks { speech }
 import ./samples { everywhere, log_of, place_at }
+import ./travelogue { Travelogue }
 
 const here = Area.around(Cell { x: 0, y: 0 }, 30)
 const log = log_of([("Old Peak", :peak, 600), ("Old Pass", :pass, 300)])
@@ -97,4 +99,23 @@ test "above the floor of a lopsided crater, he asks to be moved toward the rest 
 
   var narrator = Narrator(Area.around(crater.spot, 21))
   expect topics(edit narrator, 2, [crater]) == [:plea, :craning(Cell { x: 12, y: 0 })]
+}
+
+// What he asks of the geese when he can see only part of the place.
+fn craning_words(view: Area, place: Place) -> Text {
+  var narrator = Narrator(view)
+  speech(topics(edit narrator, 2, [place])[1], 0, Travelogue(1)).headline
+}
+
+test "above the south end of a long lake, he asks to be moved north" {
+  // This lake is in the country whose seed is 19.
+  lake = Place {
+    kind: :lake,
+    anchor: Cell { x: -154, y: 103 },
+    spot: Cell { x: -157, y: 125 },
+    bounds: Area { left: -166, top: 102, right: -141, bottom: 129 },
+    size: 217,
+  }
+
+  expect craning_words(Area.around(lake.spot, 22), lake) == "A little to the north, geese?"
 }
