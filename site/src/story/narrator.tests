@@ -119,3 +119,24 @@ test "above the south end of a long lake, he asks to be moved north" {
 
   expect craning_words(Area.around(lake.spot, 22), lake) == "A little to the north, geese?"
 }
+
+type Extent = Int where 0 <= it <= 29
+type Offset = Int where -21 <= it <= 21
+
+test "wherever a place runs out of view, he asks to go only ways that show more of it" (
+  kind: place.Kind,
+  spot: (Offset, Offset),
+  spans: (Extent, Extent),
+  before_spot: (Extent, Extent),
+) {
+  view = Area.around(Cell { x: 0, y: 0 }, 21)
+  (left, top) = (spot.0 - min(before_spot.0, spans.0), spot.1 - min(before_spot.1, spans.1))
+  bounds = Area { left, top, right: left + spans.0, bottom: top + spans.1 }
+  if view.covers(bounds) { return }
+
+  place = Place { ..place_at(500, kind), spot: Cell { x: spot.0, y: spot.1 }, bounds }
+  north_south = if bounds.top < -21 { "north" } else if bounds.bottom > 21 { "south" } else { "" }
+  east_west = if bounds.left < -21 { "west" } else if bounds.right > 21 { "east" } else { "" }
+  ways = [north_south, east_west, north_south + east_west].filter(way => way != "")
+  expect ways.map(way => "A little to the {way}, geese?").has(craning_words(view, place))
+}
