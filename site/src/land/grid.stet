@@ -94,6 +94,14 @@ pub fn Area.covers(self, other: Area) -> Bool {
   @left <= other.left and other.right <= @right and @top <= other.top and other.bottom <= @bottom
 }
 
+// The shortest move that would bring all of `other` into the area, if there's room for it.
+pub fn Area.move_to_cover(self, other: Area) -> Cell {
+  Cell {
+    x: min(0, other.left - @left) + max(0, other.right - @right),
+    y: min(0, other.top - @top) + max(0, other.bottom - @bottom),
+  }
+}
+
 pub fn Area.grown(self, margin: Int) -> Area {
   Area {
     left: @left - margin,

@@ -134,10 +134,7 @@ fn Narrator.next_plea(self, nearby: [Place], log: [Entry]) -> Topic {
   half_seen = nearby.filter(place => @view.has(place.spot) and not @view.covers(place.bounds))
   tempting =
     half_seen.first_where(place => topic_for(place, log) is :discovery(_)) else return :plea
-
-  // A crater is marked at its lowest cell, which can be a long way from the rest of it.
-  target = if tempting.kind == :crater { tempting.bounds.middle() } else { tempting.spot }
-  :craning(target.moved(@view.middle(), -1))
+  :craning(@view.move_to_cover(tempting.bounds))
 }
 
 fn Narrator.choose(self, places: [Place], ahead: Area, log: [Entry]) -> Topic {

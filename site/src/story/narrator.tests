@@ -88,7 +88,7 @@ test "a place that he saw whole is handed over once, when it has gone by" {
 
 test "between pleas, he asks to be moved toward a new place that's half in view" {
   var narrator = Narrator(here)
-  expect topics(edit narrator, 3, [place_at(30)]) == [:plea, :craning(Cell { x: 30, y: 0 }), :plea]
+  expect topics(edit narrator, 3, [place_at(30)]) == [:plea, :craning(Cell { x: 1, y: 0 }), :plea]
 }
 
 test "above the floor of a lopsided crater, he asks to be moved toward the rest of it" {
@@ -98,7 +98,7 @@ test "above the floor of a lopsided crater, he asks to be moved toward the rest 
   }
 
   var narrator = Narrator(Area.around(crater.spot, 21))
-  expect topics(edit narrator, 2, [crater]) == [:plea, :craning(Cell { x: 12, y: 0 })]
+  expect topics(edit narrator, 2, [crater]) == [:plea, :craning(Cell { x: 4, y: 0 })]
 }
 
 // What he asks of the geese when he can see only part of the place.

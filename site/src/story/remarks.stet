@@ -28,7 +28,7 @@ pub fn speech(topic: Topic, turn: Int, log: Travelogue) -> Remark {
     :reunion(place) => reunion(entry_for(place, log) else return lost_thread, log.entries, turn)
     :plea => plea(wish_of(log.entries), turn)
     :craning(toward) => Remark {
-      headline: "A little {bearing(toward)}, geese?",
+      headline: "A little {compass_point(toward)}, geese?",
       words: "I never pronounce on anything until I have seen all of it, and my neck only stretches so far.",
       mood: :wistful,
     }
@@ -197,10 +197,14 @@ pub fn request(wish: Wish) -> Text {
   }
 }
 
-// The nearest of the eight points of the compass.
 fn bearing(from_geese: Cell) -> Text {
-  (east, south) = (from_geese.x, from_geese.y)
-  if max(east.abs(), south.abs()) <= 4 { return "right below us" }
+  if max(from_geese.x.abs(), from_geese.y.abs()) <= 4 { return "right below us" }
+  compass_point(from_geese)
+}
+
+// The nearest of the eight points of the compass.
+fn compass_point(toward: Cell) -> Text {
+  (east, south) = (toward.x, toward.y)
 
   // Five twelfths is very nearly the tangent of a sixteenth of a turn.
   north_south = if 12 * south.abs() < 5 * east.abs() {
