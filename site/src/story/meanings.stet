@@ -74,3 +74,24 @@ pub spec fn is_true_record(words: [u8], kind: Kind, log: [Entry]) -> Bool {
       }
   }
 }
+
+// He begs for a kind that the log doesn't have, or for one that beats all that it has.
+pub spec fn is_true_plea(words: [u8], log: [Entry]) -> Bool {
+  opaque
+
+  (any kind: Kind {
+    words.starts_with("My book still hasn’t {kind.article} {kind.noun} in it.")
+      and every entry in log { entry.place.kind != kind }
+  })
+    or any best in log {
+      kind = best.place.kind
+      words.starts_with(
+        "Please find me {kind.article} {kind.noun} {kind.measure.more} than ".bytes
+          + figure(kind, best.place.size)
+          + "."
+      )
+        and every other in log {
+          other.place.kind != kind or other.place.size <= best.place.size
+        }
+    }
+}

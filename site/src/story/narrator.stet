@@ -84,6 +84,7 @@ pub fn Narrator.notice(edit self, nearby: [Place]) {
 pub fn Narrator.take_passed(edit self) -> List<Sighting> {
   claim every glimpse in old @glimpses { result.has(glimpse) or @glimpses.has(glimpse) }
   claim every glimpse in result { (old @glimpses).has(glimpse) }
+  claim every glimpse in @glimpses { @view.has(glimpse.place.spot) }
 
   passed = @glimpses.filter(glimpse => not @view.has(glimpse.place.spot))
   @glimpses = @glimpses.filter(glimpse => @view.has(glimpse.place.spot))

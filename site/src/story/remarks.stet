@@ -2,7 +2,9 @@
 // `Standing`.
 import ../land/grid { Cell }
 import ../landforms/place { Kind, Place }
-import ./meanings { has_true_comparison, is_true_comparison, is_true_record, is_true_verdict, nth }
+import ./meanings {
+  has_true_comparison, is_true_comparison, is_true_plea, is_true_record, is_true_verdict, nth,
+}
 import ./narrator { Topic }
 import ./patter { nth_line }
 import ./standing { is_greatest, is_least, standing_of }
@@ -22,11 +24,13 @@ pub fn speech(topic: Topic, turn: Int, log: Travelogue) -> Remark {
     }
   }
 
+  claim if topic == :plea { is_true_plea(result.words, log.entries) }
+
   match topic {
     :greeting => greeting(log.entries.size)
     :discovery(place) => discovery(entry_for(place, log) else return lost_thread, log.entries)
     :reunion(place) => reunion(entry_for(place, log) else return lost_thread, log.entries, turn)
-    :plea => plea(wish_of(log.entries), turn)
+    :plea => plea(log.entries, turn)
     :craning(toward) => Remark {
       headline: "A little {compass_point(toward)}, geese?",
       words: "I never pronounce on anything until I have seen all of it, and my neck only stretches so far.",
@@ -179,7 +183,10 @@ fn gap(place: Place, other: Entry) -> Text {
   place.kind.measure.amount((place.size - other.place.size).abs())
 }
 
-fn plea(wish: Wish, turn: Int) -> Remark {
+fn plea(log: [Entry], turn: Int) -> Remark {
+  claim is_true_plea(result.words, log)
+
+  wish = wish_of(log)
   words = match wish {
     :sight(kind) =>
       "My book still hasn’t {kind.one()} in it. Please may we find one? {patter.longings(kind)}"

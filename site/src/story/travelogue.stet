@@ -80,7 +80,10 @@ pub fn Travelogue.lacking(self, sightings: [Sighting]) -> List<Sighting> {
 pub fn Travelogue.record(edit self, sighting: Sighting) {
   spec is_new = every entry in old @entries { not entry.place.is_same(sighting.place) }
   claim if is_new and sighting.view.covers(sighting.place.bounds) {
-    @entries.size == old @entries.size + 1 and @entries[@entries.size - 1].place == sighting.place
+    @entries.size == old @entries.size + 1
+      and @entries.last() is some(added)
+      and Sighting { place: added.place, view: added.view, is_glimpse: added.is_glimpse }
+        == sighting
   } else {
     @entries.size == old @entries.size
   }

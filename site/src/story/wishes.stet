@@ -9,6 +9,12 @@ pub type Wish = sight(kind: Kind) | to_beat(holder: Entry)
 pub fn wish_of(log: [Entry]) -> Wish {
   // He only ever begs for something new.
   claim every entry in log { not result.is_granted_by(entry.place) }
+  claim match result {
+    :sight(kind) => every entry in log { entry.place.kind != kind }
+    :to_beat(holder) => log.has(holder) and every entry in log {
+      entry.place.kind != holder.place.kind or entry.place.size <= holder.place.size
+    }
+  }
 
   kind = Kind.all.min_by(candidate => last_seen(log, candidate)) else panic("there are kinds")
   if record_holder(log, kind) is some(holder) { :to_beat(holder) } else { :sight(kind) }
