@@ -4,6 +4,7 @@ import ./land/grid { Area, Cell }
 import ./land/terrain
 import ./landforms/place { Kind, Place }
 import ./landforms/relief
+import ./landforms/survey
 import ./maps/figures
 import ./maps/insets { Inset }
 import ./playing {
@@ -197,4 +198,32 @@ test "a book that's thrown away in another window doesn't get its places back" {
   wait(9s)
   after = saved_log(tab).entries
   expect after.size > 0 and not after.any(entry => entry.place == peak.place)
+}
+
+test "an older entry's island is an open-water island, and flying back doesn't enter it again" {
+  set_time_limit(4m)
+  around = Area.around(Cell { x: 71, y: -33 }, 22)
+  island = survey.survey(terrain.generate(2018, around.grown(survey.reach)), around)
+      .first_where(place => place.spot == around.middle())
+    else panic("there's no island")
+  var book = Travelogue(2018)
+  for index in 0..13 {
+    book.record(Sighting { place: place_at(900 - 10 * index, :peak, 400), view: everywhere })
+  }
+
+  book.record(Sighting { place: island, view: everywhere })
+  tab = hover_with_book(json.encode(book))
+  expect tab.texts(css(".entry .facts"))[0] == "No. 14 · open-water island · 66 ha"
+  tab.click("Fly back to Fenneldown Island")
+  wait(4s)
+  expect spoken(tab).starts_with("There is dear old Fenneldown Island again!")
+  expect saved_log(tab).entries.count(entry => entry.place.is_same(island)) == 1
+
+  entries = tab.screen()
+  tab.click("Field guide")
+  tab.click("Download the travelogue")
+  wait(2s)
+  for words in [entries, tab.screen(), tab.downloads()[0].text()] {
+    expect words.contains("open-water island") and not words.lower_ascii().contains("offshore")
+  }
 }

@@ -204,3 +204,19 @@ test "however and whenever the page is left, all that has gone by is saved" {
   saved = saved_log(open_blank_tab())
   expect gone.size >= 2 and gone.filter(place => saved.find(place) is none) == []
 }
+
+test "an island in a lake that's too wide to measure is an open-water island" {
+  tab = hover_over(Cell { x: 40, y: -273 })
+  wait(1s)
+  click_cell(tab, 0, 0)
+  expect spoken(tab).contains("At 4 ha it is the only open-water island I have met.")
+  expect tab.texts(css(".entry h3"))[0] == "Puddlebeck Island"
+}
+
+test "an island in a lake that he can measure is a lake island" {
+  tab = hover_over(Cell { x: 19, y: -14 })
+  wait(1s)
+  click_cell(tab, 0, 0)
+  expect tab.texts(css(".entry h3"))[0] == "Quinceby Holm"
+  expect tab.texts(css(".entry .facts"))[0] == "No. 2 · lake island · 30 ha"
+}

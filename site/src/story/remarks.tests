@@ -132,3 +132,8 @@ test "a long book is put into the right words, down to its 124th largest lake" {
   set_time_limit(2m)
   check_words(List.filled_by(125, index => (Kind.lake, 12 + index * 37 % 125, index % 3 == 0)))
 }
+
+test "he doesn't say that an island has no neighbors, when it nearly touches another" {
+  pair = [0, 4].map(x => Entry { place: place_at(x, :island), name: "Isle {x}", view: everywhere })
+  expect not as_written(pair, 1).contains("No neighbors")
+}
