@@ -137,3 +137,30 @@ test "he doesn't say that an island has no neighbors, when it nearly touches ano
   pair = [0, 4].map(x => Entry { place: place_at(x, :island), name: "Isle {x}", view: everywhere })
   expect not as_written(pair, 1).contains("No neighbors")
 }
+
+// No landform's test tells the sea from a wide lake, or looks at what else is near a place.
+const unknowable = """
+  offshore inshore sea seas seaside ocean oceans marine salt salty tide tides
+  neighbor neighbors alone lonely isolated remote solitary
+  """
+
+test "none of his lines, about any kind, claims the sea or tells what's near a place" {
+  kind = each(Kind.all)
+  var book = Travelogue(1), said: List<Text> = [kind.heading, patter.longings(kind)]
+  for turn in 0..24 {
+    place = place_at(turn, kind, 20 + turn * 7 % 11)
+    book.record(Sighting { place, view: everywhere, is_glimpse: turn >= 12 })
+    entry = book.entries[turn]
+    for topic in [Topic.discovery(place), :reunion(place), :plea, :cut_off] {
+      remark = speech(topic, turn, book)
+      said.append([remark.headline, remark.words])
+    }
+
+    said.append([caption(entry, turn), request(:sight(kind)), request(:to_beat(entry))])
+  }
+
+  letters =
+    said.join(" ").lower_ascii().bytes.map(byte => if byte is 'a'..='z' { byte } else { ' ' })
+  words = Set.of(letters.utf8_lossy().words().list().map(word => Text(word)))
+  expect unknowable.words().list().filter(word => words.has(word)) == []
+}
