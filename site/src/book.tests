@@ -212,6 +212,7 @@ test "an older entry's island is an open-water island, and flying back doesn't e
   }
 
   book.record(Sighting { place: island, view: everywhere })
+  expect json.encode(book).contains(`"kind":"island"`)
   tab = hover_with_book(json.encode(book))
   expect tab.texts(css(".entry .facts"))[0] == "No. 14 · open-water island · 66 ha"
   tab.click("Fly back to Fenneldown Island")

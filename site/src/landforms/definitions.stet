@@ -19,7 +19,8 @@ pub fn definition(kind: Kind) -> Text {
     :pass => "A saddle, at least {relief.min_pass_height} m up. The ground climbs {relief.min_pass_slope} m "
       + "or more on two sides, and falls as far on the other two."
     :island => "At least {waters.min_island_area} ha of land with open water all round it, "
-      + "and at most {length(waters.max_span)} across."
+      + "and at most {length(waters.max_span)} across. "
+      + "Open water may be the sea, or a lake that’s too wide to measure."
     :gorge => "Water that runs for {length(gorges.min_length)} or more between walls of at least "
       + "{gorges.min_depth} m, which are within about {length(gorges.wall_reach)} on both sides."
     :lake_island => "At least {waters.min_island_area} ha of land with a lake all round it."

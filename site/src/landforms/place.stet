@@ -11,16 +11,16 @@ pub table Measure | unit: Str | more: Str | most: Str | less: Str   | least: Str
 pub fn Measure.amount(self, size: Int) -> Text { "{size.with_commas()} {@unit}" }
 
 // These run roughly from the commonest to the rarest.
-pub table Kind | article: Str | noun: Str         | heading: Str       | measure: Measure {
-  peak         | "a"          | "peak"            | "Peaks"            | :height
-  lake         | "a"          | "lake"            | "Lakes"            | :area
-  peninsula    | "a"          | "peninsula"       | "Peninsulas"       | :area
-  pass         | "a"          | "pass"            | "Passes"           | :height
-  island       | "an"         | "offshore island" | "Offshore islands" | :area
-  gorge        | "a"          | "gorge"           | "Gorges"           | :depth
-  lake_island  | "a"          | "lake island"     | "Lake islands"     | :area
-  crater       | "a"          | "crater"          | "Craters"          | :depth
-  nested_pond  | "a"          | "nested pond"     | "Nested ponds"     | :area
+pub table Kind | article: Str | noun: Str           | heading: Str         | measure: Measure {
+  peak         | "a"          | "peak"              | "Peaks"              | :height
+  lake         | "a"          | "lake"              | "Lakes"              | :area
+  peninsula    | "a"          | "peninsula"         | "Peninsulas"         | :area
+  pass         | "a"          | "pass"              | "Passes"             | :height
+  island       | "an"         | "open-water island" | "Open-water islands" | :area
+  gorge        | "a"          | "gorge"             | "Gorges"             | :depth
+  lake_island  | "a"          | "lake island"       | "Lake islands"       | :area
+  crater       | "a"          | "crater"            | "Craters"            | :depth
+  nested_pond  | "a"          | "nested pond"       | "Nested ponds"       | :area
 }
 
 Kind is Json

@@ -19,7 +19,7 @@ pub const min_island_area = 3
 spec fn is_of_kind(ground: Ground, body: Set<Cell>, kind: Kind, bounds: Area) -> Bool {
   match kind {
     :lake => is_water(ground, body) and body.size >= 12
-    :island => is_land(ground, body) and body.size >= 3 and is_offshore(ground, body)
+    :island => is_land(ground, body) and body.size >= 3 and touches_open_water(ground, body)
     :lake_island => is_land(ground, body) and body.size >= 3 and any lake: Set<Cell> {
       is_water(ground, lake) and lake.size >= 12 and is_round(ground, lake, body, bounds)
     }
@@ -38,7 +38,7 @@ spec fn is_round(ground: Ground, ring: Set<Cell>, inner: Set<Cell>, bounds: Area
   is_body(ground, ring, bounds) and surrounds(ring, inner, bounds)
 }
 
-spec fn is_offshore(ground: Ground, island: Set<Cell>) -> Bool {
+spec fn touches_open_water(ground: Ground, island: Set<Cell>) -> Bool {
   opaque
 
   any shore in island {
@@ -130,7 +130,7 @@ fn surrounding(ground: Ground, body: Region) -> Region? {
       and is_land(ground, body.cells)
       and has_no_margin(body)
       and body.bounds.has_room_round_it() {
-    is_offshore(ground, body.cells)
+    touches_open_water(ground, body.cells)
   }
 
   first = body.first()

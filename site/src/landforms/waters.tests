@@ -71,6 +71,6 @@ test "a pond on an island in a lake is three places, and each needs the whole la
   expect bodies(nest).map(place => place.anchor) == [at(1, 1), at(2, 2), at(3, 3)]
 }
 
-test "once the lake opens to the sea, its island is offshore and the pond isn't nested" {
+test "once the lake opens to the sea, its island is in open water and the pond isn't nested" {
   expect found(nest.replace(".~.~~..~.", ".~.~~..~~")) == [(:island, 13)]
 }

@@ -47,7 +47,7 @@ pub fn asides(kind: Kind) -> Str {
       """
     :island => """
       Are we certain that it isn’t a relative?
-      No neighbors! But then, who would one talk to?
+      If I were marooned, I should be excellent company.
       I shall retire there, and describe the waves one at a time.
       I have been mistaken for one of those. A heron stayed a week.
       A beach on every side. Think of the basking!

@@ -8,7 +8,7 @@ table noun(kind: Kind) -> Str {
   :lake        => "lake"
   :peninsula   => "peninsula"
   :pass        => "pass"
-  :island      => "offshore island"
+  :island      => "open-water island"
   :gorge       => "gorge"
   :lake_island => "lake island"
   :crater      => "crater"

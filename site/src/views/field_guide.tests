@@ -28,6 +28,15 @@ test "the field guide says how wide a crater's water may be" {
       + "to ground lower than its floor, or the water was more than 2.8 km across."
 }
 
+test "the field guide doesn't say that open water is the sea" {
+  tab = hover_at_start()
+  tab.click("Field guide")
+  expect tab.texts(css(".entry h3"))[Int(Kind.island)] == "Open-water islands"
+  expect tab.texts(css(".words"))[Int(Kind.island)]
+    == "At least 3 ha of land with open water all round it, and at most 2.8 km across. "
+      + "Open water may be the sea, or a lake that’s too wide to measure."
+}
+
 test "an arrow key that moves between the tabs doesn't steer the geese too" {
   tab = hover_at_start()
   start = land_shift(tab)

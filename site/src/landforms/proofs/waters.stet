@@ -45,7 +45,7 @@ proof fn has_no_lake_round_it(ground: Ground, body: Region, first: Cell, outside
   }
 
   claim if is_land(ground, body.cells) and has_no_margin(body) and body.bounds.has_room_round_it() {
-    is_offshore(ground, body.cells)
+    touches_open_water(ground, body.cells)
   } by {
     crosses_the_shore(ground, body, first, outside)
     prove every lake: Set<Cell> {
