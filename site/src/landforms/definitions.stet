@@ -22,7 +22,8 @@ pub fn definition(kind: Kind) -> Text {
       + "and at most {length(waters.max_span)} across. "
       + "Open water may be the sea, or a lake that’s too wide to measure."
     :gorge => "Water that runs for {length(gorges.min_length)} or more between walls of at least "
-      + "{gorges.min_depth} m, which are within about {length(gorges.wall_reach)} on both sides."
+      + "{gorges.min_depth} m, which are within about {length(gorges.wall_reach)} on both sides. "
+      + "A long or broken valley may have several gorges."
     :lake_island => "At least {waters.min_island_area} ha of land with a lake all round it."
     :crater =>
       "A dry hollow that could be filled {relief.min_crater_depth} m deep before it spilled "

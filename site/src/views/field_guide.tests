@@ -37,6 +37,13 @@ test "the field guide doesn't say that open water is the sea" {
       + "Open water may be the sea, or a lake that’s too wide to measure."
 }
 
+test "the field guide says that a valley may have several gorges" {
+  tab = hover_at_start()
+  tab.click("Field guide")
+  expect tab.texts(css(".words"))[Int(Kind.gorge)]
+    .ends_with("on both sides. A long or broken valley may have several gorges.")
+}
+
 test "an arrow key that moves between the tabs doesn't steer the geese too" {
   tab = hover_at_start()
   start = land_shift(tab)
