@@ -41,6 +41,11 @@ pub fn hover_over(cell: Cell) -> BrowserTab {
 pub fn hover_with_book(saved: Str) -> BrowserTab {
   tab = open_blank_tab()
   tab.store(:local, "travelogue", saved)
+  hover_in(tab)
+}
+
+// Opens the page in a blank tab.
+pub fn hover_in(tab: BrowserTab) -> BrowserTab {
   tab.resize(1280, 800)
   tab.visit("/")
   tab.set_frame_rate(10)
@@ -72,4 +77,23 @@ pub fn spoken(tab: BrowserTab) -> Text { tab.texts(css(".lines p"))[0] }
 pub fn saved_log(tab: BrowserTab) -> Travelogue {
   json.try_decode<Travelogue>(tab.stored(:local, "travelogue") else "")
     else panic("no log is saved")
+}
+
+// A browser writes the texts in its storage to disk up to a minute late.
+pub type Texts = Map<Text, Text?>
+
+pub fn stored_texts(tab: BrowserTab) -> Texts {
+  Map.of(tab.stored_keys(:local), key => (copy key, tab.stored(:local, key)))
+}
+
+// The page gets no last chance to save, and the texts go back to those that were on disk. Returns
+// a blank tab in the restarted browser.
+pub fn kill_browser(tab: BrowserTab, on_disk: Texts) -> BrowserTab {
+  tab.set_storage_full(true)
+  tab.close()
+  restarted = open_blank_tab()
+  restarted.set_storage_full(false)
+  for key in restarted.stored_keys(:local) { restarted.store(:local, key, none) }
+  for key, text in on_disk { restarted.store(:local, key, text) }
+  restarted
 }

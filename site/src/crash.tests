@@ -1,0 +1,77 @@
+import json
+import test_tabs { BrowserTab, css, role, wait }
+import ./playing {
+  Texts, click_cell, drag_geese, headline, hover_at_start, hover_in, hover_with_book, kill_browser,
+  saved_log, spoken, stored_texts,
+}
+import ./story/samples { everywhere, place_at }
+import ./story/travelogue { Sighting, Travelogue }
+
+with test_tabs
+
+test "a long flight is all there after a crash, and his greeting counts it all" {
+  set_time_limit(8m)
+  tab = hover_at_start()
+  tab.set_frame_rate(4)
+  tab.key_down("right")
+  wait(10s)
+  while saved_log(tab).entries.size < 50 { wait(1s) }
+  noted = saved_log(tab).entries
+  wait(2s)
+  tab.key_up("right")
+
+  restarted = hover_in(kill_browser(tab, Texts()))
+  entries = saved_log(restarted).entries
+  expect entries.starts_with(noted)
+  expect spoken(restarted).starts_with("I have named {entries.size} places so far")
+}
+
+test "places keep their numbers across a crash, and the flight resumes from the last" {
+  set_time_limit(2m)
+  tab = hover_at_start()
+  wait(1s)
+  click_cell(tab, 21, 6)
+  click_cell(tab, 5, 1)
+  drag_geese(tab, 0, -4)
+  click_cell(tab, 19, -5)
+  words = tab.texts(css(".entry .words"))
+  wait(2s)
+
+  restarted = hover_in(kill_browser(tab, Texts()))
+  expect restarted.texts(css(".entry h3"))
+    == ["Lake Copperstow", "Mossford Ravine", "Pebbleley Tor"]
+  expect restarted.texts(css(".entry .facts")).map(facts => facts.first_bytes(5))
+    == ["No. 3", "No. 2", "No. 1"]
+  wait(1s)
+  expect restarted.texts(css(".entry .words")) == words
+  click_cell(restarted, 19, -5)
+  expect spoken(restarted).starts_with("There is dear old Lake Copperstow again!")
+}
+
+// Two places in country 7.
+fn older_book() -> Travelogue {
+  var book = Travelogue(7)
+  for x in [900, 910] {
+    book.record(Sighting { place: place_at(x, :peak, x), view: everywhere })
+  }
+
+  book
+}
+
+fn set_off(tab: BrowserTab) {
+  tab.click("New country")
+  tab.click("Set off")
+}
+
+test "a crash doesn't bring back a book that was thrown away" {
+  tab = hover_with_book(json.encode(older_book()))
+  on_disk = stored_texts(tab)
+  expect tab.texts(css(".entry h3")) == older_book().entries.reversed().map(entry => entry.name)
+  set_off(tab)
+  wait(2s)
+  new_book = saved_log(tab)
+
+  restarted = hover_in(kill_browser(tab, on_disk))
+  expect headline(restarted) == "We’re off!" and restarted.count(css(".entry")) == 0
+  expect saved_log(restarted) == new_book and restarted.count(role(:alert)) == 0
+}
