@@ -1,5 +1,5 @@
 import json
-import test_tabs { BrowserTab, css, role, wait }
+import test_tabs { BrowserTab, becomes_true, css, open_blank_tab, role, wait }
 import ./playing {
   Texts, click_cell, drag_geese, headline, hover_at_start, hover_in, hover_with_book, kill_browser,
   saved_log, spoken, stored_texts,
@@ -74,4 +74,54 @@ test "a crash doesn't bring back a book that was thrown away" {
   restarted = hover_in(kill_browser(tab, on_disk))
   expect headline(restarted) == "We’re off!" and restarted.count(css(".entry")) == 0
   expect saved_log(restarted) == new_book and restarted.count(role(:alert)) == 0
+}
+
+// He has only his greeting for the whole book, and the tally has only its size.
+fn shows_all_or_nothing(tab: BrowserTab, book: Travelogue) -> Bool {
+  count = book.entries.size.with_noun("place", "places")
+  greeting = if book.entries.is_empty() { "In the fable" } else { "I have named {count} so far" }
+  tab.texts(css(".lines p")).all(words => words.starts_with(greeting))
+    and tab.texts(css(".tally")).all(tally => tally == count)
+}
+
+type Event = place_named | new_country | reloaded | crashed
+
+test "whatever came before a crash, and however old the disk's texts, the book is as it was" {
+  set_time_limit(8m)
+  blank = open_blank_tab()
+  blank.store(:local, "travelogue", each(none, some(json.encode(older_book()))))
+  var history: List<Texts> = [stored_texts(blank)]
+  var tab = hover_in(blank)
+
+  events: List<Event> = each(
+    [:place_named, :place_named],
+    [:place_named, :crashed, :place_named],
+    [:place_named, :new_country, :place_named],
+    [:place_named, :new_country, :reloaded],
+    [:place_named, :new_country, :crashed, :place_named, :new_country],
+  )
+  for event in events {
+    match event {
+      :place_named => {
+        tally = tab.texts(css(".tally"))
+        tab.click("Fly on")
+        expect becomes_true(1m, () => tab.texts(css(".tally")) != tally)
+        tab.click("Hover")
+      }
+      :new_country => set_off(tab)
+      :reloaded => tab = hover_in(tab)
+      :crashed => tab = hover_in(kill_browser(tab, history[0]))
+    }
+
+    wait(2s)
+    history.push(stored_texts(tab))
+  }
+
+  book = saved_log(tab)
+  for on_disk in history {
+    restarted = kill_browser(tab, on_disk)
+    always(() => shows_all_or_nothing(restarted, book), () => restarted.visit("/"))
+    expect saved_log(restarted) == book and restarted.count(css(".lines p")) == 1
+    tab = restarted
+  }
 }
