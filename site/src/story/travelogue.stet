@@ -96,6 +96,19 @@ pub fn Travelogue.record(edit self, sighting: Sighting) {
   @entries.push(Entry { place, name: @unused_name(names.suggest(@seed, place)), view, is_glimpse })
 }
 
+// Adds the places that only another copy of the book has.
+pub fn Travelogue.take_in(edit self, other: Travelogue) {
+  claim @seed == old @seed and @entries.starts_with(old @entries)
+  claim every entry in other.entries { @find(entry.place) is not none }
+  claim if (old @entries).starts_with(other.entries) { @entries == old @entries }
+
+  if @entries.starts_with(other.entries) { return }
+  sightings = other.entries.map(entry => {
+    Sighting { place: entry.place, view: entry.view, is_glimpse: entry.is_glimpse }
+  })
+  for sighting in @lacking(sightings) { @record(sighting) }
+}
+
 // The country is endless and his vocabulary isn't, so in the end he has to number them.
 fn Travelogue.unused_name(self, suggestions: [Text]) -> Text {
   claim every entry in @entries { entry.name != result }
