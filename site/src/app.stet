@@ -1,6 +1,7 @@
 import icons { Icon }
 import widgets/dialog
 import widgets/tooltips
+import ./book
 import ./controls
 import ./journey
 import ./views/notebook { Notebook }
@@ -17,7 +18,7 @@ view Page() {
     <div id="stage" class="stage" style.width="{journey.screen.width}px">
       <TitleBar/>
       <Sky/>
-      <Speech/>
+      if book.is_open { <Speech/> }
     </div>
     <Notebook/>
     <dialog.ConfirmDialog/>

@@ -125,3 +125,76 @@ test "whatever came before a crash, and however old the disk's texts, the book i
     tab = restarted
   }
 }
+
+test "two windows that open after a crash share the whole book, and enter no place twice" {
+  set_time_limit(4m)
+  tab = hover_at_start()
+  wait(6s)
+  on_disk = stored_texts(tab)
+  wait(16s)
+  before = saved_log(tab).entries
+
+  (first, second) = (kill_browser(tab, on_disk), open_blank_tab())
+  for window in [first, second] { _ = hover_in(window) }
+  wait(80s)
+  after = saved_log(first).entries
+  expect before.size == 3 and after.starts_with(before) and after.size == 7
+  expect [first, second].all(window => window.texts(css(".tally")) == ["7 places"])
+}
+
+test "a place that's saved as the page closes, too late for the spare, is still in the book" {
+  tab = hover_with_book(json.encode(older_book()))
+  var longer = older_book()
+  longer.record(Sighting { place: place_at(920), view: everywhere })
+  tab.close()
+  expect saved_log(hover_with_book(json.encode(longer))) == longer
+}
+
+test "a book that's thrown away stays away, even if another window saves it at that moment" {
+  tab = hover_with_book(json.encode(older_book()))
+  set_off(tab)
+  new_book = saved_log(tab)
+  always(
+    () => shows_all_or_nothing(tab, new_book),
+    () => {
+      tab.store_file("book/spare/7", json.encode(older_book()).bytes)
+      tab.store(:local, "travelogue", json.encode(older_book()))
+      wait(1s)
+    },
+  )
+  expect saved_log(tab) == new_book and tab.texts(css(".tally")) == ["0 places"]
+  expect tab.stored_file("book/spare/7") is none
+}
+
+test "a window that couldn't save follows another to a new country" {
+  set_time_limit(2m)
+  full = hover_at_start()
+  wait(6s)
+  full.set_storage_full(true)
+  wait(8s)
+  full.set_storage_full(false)
+  other = hover_at_start()
+  set_off(other)
+  new_book = saved_log(other)
+  wait(1s)
+  expect full.texts(css(".tally")) == ["0 places"] and saved_log(full) == new_book
+}
+
+test "the page says so while it can't keep a spare" {
+  set_time_limit(2m)
+  tab = hover_at_start()
+  tab.set_storage_full(true)
+  wait(6s)
+  expect tab.has_text(css(".risk"), "a crash may lose the newest entries")
+  tab.set_storage_full(false)
+  wait(8s)
+  expect tab.count(css(".risk")) == 0
+}
+
+test "a book that's erased while the page is open doesn't come back from its spare" {
+  tab = hover_with_book(json.encode(older_book()))
+  tab.store(:local, "travelogue", none)
+  wait(1s)
+  tab.reload()
+  expect headline(tab) == "We’re off!" and tab.count(role(:alert)) == 0
+}

@@ -6,8 +6,11 @@ import ./flight/viewport { Viewport }
 import ./land/grid { Area, Cell }
 import ./landforms/place { Place }
 import ./maps/atlas { Atlas, in_full }
+import ./story/copies { first_seed }
 import ./story/narrator { Narrator, topic_for }
 import ./story/travelogue { Sighting }
+
+const start = Cell { x: 0, y: 0 }
 
 const sightseeing_speed = 2.6
 const cruising_speed = 5.0
@@ -17,8 +20,8 @@ const steered_speed = 24.0
 const tap_reach = 5.0
 
 pub var screen = Viewport(Window.size())
-pub var geese = Flight(last_stop())
-pub var country = Atlas(book.log.seed)
+pub var geese = Flight(start)
+pub var country = Atlas(first_seed)
 pub var turtle = Narrator(@screen.view(@geese.position))
 pub var is_hovering = Window.matches_media("(prefers-reduced-motion: reduce)")
 
@@ -37,15 +40,10 @@ pub live unnamed = @country.places.filter(place => {
   @in_view.covers(place.bounds) and not @named.any(entry => entry.place.is_same(place))
 })
 
-fn last_stop() -> Cell {
-  book.log.entries.last()?.view.middle() else Cell { x: 0, y: 0 }
-}
-
-// Moves to the book's country, if that has changed.
-pub fn follow_book() {
-  if @country.seed == book.log.seed { return }
+// Moves to the book's country, and to where its last entry was written.
+pub fn resume() {
   @country = Atlas(book.log.seed)
-  @geese = Flight(last_stop())
+  @geese = Flight(book.log.entries.last()?.view.middle() else start)
   @turtle = Narrator(@in_view)
   @errand = none
 }
@@ -59,6 +57,7 @@ task follow_window {
 }
 
 task chart_country {
+  run while book.is_open
   restart on @in_view, @country.seed
 
   while @country.work_toward(@in_view) { await sleep(5ms) }
@@ -74,6 +73,8 @@ task write_up_on_leaving {
 }
 
 task fly {
+  run while book.is_open
+
   var last_frame = await Window.next_frame()
   loop {
     now = await Window.next_frame()

@@ -106,6 +106,7 @@ pub fn Travelogue.take_in(edit self, other: Travelogue) {
   sightings = other.entries.map(entry => {
     Sighting { place: entry.place, view: entry.view, is_glimpse: entry.is_glimpse }
   })
+
   for sighting in @lacking(sightings) { @record(sighting) }
 }
 

@@ -4,6 +4,7 @@ h2 { margin: 0; font: bold 24px var(--serif); }
 .tally { margin: 4px auto 0 8px; color: #6b604a; font-size: 13px; }
 .wish { margin: 0 20px; font: italic 16px var(--serif); }
 .wish strong { color: var(--scarf); }
+.risk { margin: 6px 20px 0; color: var(--scarf); font-size: 13px; }
 .sections { padding: 0 20px; }
 .pages { margin: 0; padding: 0; }
 

@@ -1,6 +1,7 @@
 // The book that lies open beside the map.
 import widgets/tabs
 import ../book
+import ../spares
 import ../story/remarks
 import ../story/wishes { wish_of }
 import ./book_actions { BookActions }
@@ -16,6 +17,11 @@ pub view Notebook() {
   var section = Section.entries
 
   <aside class="notebook" aria-label="Travelogue">
+    if not book.is_open {
+      <header><h2>"Travelogue"</h2></header>
+      <p class="wish">"He is finding his place."</p>
+      return
+    }
     <header>
       <h2>"Travelogue"</h2>
       <p class="tally">{book.log.entries.size.with_noun("place", "places")}</p>
@@ -24,6 +30,11 @@ pub view Notebook() {
     <p class="wish">
       "He longs to see " <strong>{remarks.request(wish_of(book.log.entries))}</strong> "."
     </p>
+    if spares.has_failed {
+      <p class="risk" role="alert">
+        "This browser can’t keep a spare copy, so a crash may lose the newest entries."
+      </p>
+    }
     // The tabs have their own use for these keys, so they mustn't also steer the geese.
     <div
       class="sections"
