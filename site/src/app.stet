@@ -4,9 +4,11 @@ import widgets/tooltips
 import ./book
 import ./controls
 import ./journey
+import ./unread
 import ./views/notebook { Notebook }
 import ./views/sky { Sky }
 import ./views/speech { Speech }
+import ./views/unread_notice { UnreadNotice }
 
 view Page() {
   <main
@@ -17,6 +19,7 @@ view Page() {
   >
     <div id="stage" class="stage" style.width="{journey.screen.width}px">
       <TitleBar/>
+      if unread.notice is some(notice) { <UnreadNotice notice={notice}/> }
       <Sky/>
       if book.is_open { <Speech/> }
     </div>

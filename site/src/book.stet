@@ -5,9 +5,10 @@ import json
 import storage
 import ./journey
 import ./land/terrain { Seed }
-import ./spares
+import ./spares { Shelf }
 import ./story/copies { first_seed, reopen }
 import ./story/travelogue { Sighting, Travelogue }
+import ./unread
 
 const key = "travelogue"
 
@@ -34,14 +35,18 @@ action open() {
   restart if running
 
   shelf = await spares.read()
-  var found = List<Travelogue>()
-  for _, file in shelf.spares {
-    found.push(json.try_decode<Travelogue>(await Files.read_text(file) else continue) else continue)
+  await unread.load()
+  var found = await read_spares(shelf)
+  if await set_aside(unread.leftover_key, found) {
+    _ = Storage.set(:local, unread.leftover_key, none)
   }
 
+  @saved.read_again()
+  is_set_aside = @saved.is_unreadable and await set_aside(key, found)
+
   // This is read last, since another tab may have saved during those waits.
-  if json.try_decode<Travelogue>(Storage.get(:local, key) else "") is some(text) {
-    found.insert(0, text)
+  if json.try_decode<Travelogue>(Storage.get(:local, key) else "") is some(newest) {
+    found.insert(0, newest)
   }
 
   book = reopen(found, shelf.thrown_away)
@@ -49,9 +54,35 @@ action open() {
     if seed != book.seed { spares.throw_away(seed) }
   }
 
+  // The slot would make a copy of its own, for which there may be no room.
+  if is_set_aside { _ = Storage.set(:local, key, json.encode(book)) }
   @saved.read_again()
-  if @saved.value != book { @saved.set(book) }
+  if @saved.is_unreadable or @saved.value != book { @saved.set(book) }
   turn_to(book.seed)
+}
+
+fn read_spares(shelf: Shelf) -> List<Travelogue> {
+  var books = List<Travelogue>()
+  for seed, file in shelf.spares {
+    if shelf.thrown_away.has(seed) { continue }
+    if json.try_decode<Travelogue>(await Files.read_text(file) else "") is some(book) {
+      books.push(book)
+    } else {
+      bytes = await Files.read_bytes(file) else []
+      _ = await unread.keep(bytes, is_recovered: @saved.found?.seed == seed)
+    }
+  }
+
+  books
+}
+
+// Returns true if there's a text under this key, and it can now be let go.
+fn set_aside(damaged_key: Str, sound_spares: [Travelogue]) -> Bool {
+  text = Storage.get(:local, damaged_key) else return false
+
+  // A crash can bring back a text that has been dealt with, but then the next book has a spare.
+  if not sound_spares.is_empty() and unread.has(text) { return true }
+  await unread.keep(text, is_recovered: sound_spares.any(book => not book.entries.is_empty()))
 }
 
 fn turn_to(seed: Seed) {
@@ -68,6 +99,9 @@ pub fn record(seed: Seed, sightings: [Sighting]) {
   @written.get_or_insert(seed, []).append(fresh)
   save_written()
   keep_spare()
+
+  // That save may have gone over a text that was damaged while the page was open.
+  if Storage.get(:local, unread.leftover_key) is not none { open() }
 }
 
 fn save_written() {
@@ -84,18 +118,18 @@ fn save_written() {
 }
 
 fn keep_spare() {
-  if @is_open and @saved.found is not none { spares.keep(@log) }
+  if @is_open { spares.keep(@log) }
 }
 
 fn catch_up() {
   // A book that has been erased from the browser stays erased.
-  is_erased = @saved.found is none and not @saved.is_unreadable
-  if is_erased {
+  if @saved.found is none and not @saved.is_unreadable {
     @written.clear()
     if @opened is some(seed) { spares.erase(seed) }
+    return open()
   }
 
-  if is_erased or not @is_open { return open() }
+  if not @is_open and not open.running { open() }
   save_written()
   keep_spare()
 }

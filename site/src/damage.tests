@@ -1,6 +1,9 @@
 import json
-import test_tabs { BrowserTab, css, open_blank_tab, wait }
-import ./playing { Texts, headline, hover_in, hover_with_book, kill_browser, saved_log }
+import test_tabs { BrowserTab, css, open_blank_tab, role, wait }
+import ./flight/viewport { Viewport }
+import ./playing {
+  Texts, headline, hover_at_start, hover_in, hover_with_book, kill_browser, saved_log,
+}
 import ./story/samples { log_of }
 import ./story/travelogue { Saved }
 
@@ -42,7 +45,7 @@ test "a book in which two places share a name brings the same notice" {
 }
 
 fn sound_book() -> Text {
-  entries = log_of([("Cousin Horace’s Eggcup", :crater, 265), ("Pebbleley Tor", :peak, 1253)])
+  entries = log_of([("Cousin Horace’s Stile", :pass, 265), ("Pebbleley Tor", :peak, 1253)])
   json.encode(Saved { seed: 7, entries })
 }
 
@@ -54,8 +57,8 @@ test "whatever is wrong with a book, it's offered just as it was found" {
     "null",
     sound.first_bytes(sound.size - 1),
     "{Char(0xFEFF)} \r\n{sound.first_bytes(200)}\n",
-    sound.replace(`"crater"`, `"volcano"`),
-    sound.replace(`"crater"`, `"peak"`).replace(`"x":10`, `"x":0`),
+    sound.replace(`"pass"`, `"volcano"`),
+    sound.replace(`"pass"`, `"peak"`).replace(`"x":10`, `"x":0`),
     sound.replace(`"right":1000`, `"right":5`),
   )
   tab = hover_with_book(text)
@@ -114,4 +117,84 @@ test "wherever the damage is, it's told of until it's dismissed, through any rel
 
   wait(6s)
   expect saved_log(tab).entries.starts_with(kept)
+}
+
+test "a second damaged book has its own notice, even if nothing tells it from the first" {
+  tab = hover_with_book(cut_short)
+  tab.click("Dismiss")
+  tab.store_file("book/spare/2018", none)
+  tab.store(:local, "travelogue", cut_short, is_heard: false)
+  tab.reload()
+  expect notices(tab) == [begun_anew]
+}
+
+test "if both copies are damaged, each is offered in turn" {
+  tab = hover_with_book(sound_book())
+  tab.store_file("book/spare/7", [0xFF, 0x00])
+  tab.store(:local, "travelogue", cut_short, is_heard: false)
+  tab.reload()
+  var texts = List<List<u8>>()
+  for _ in 0..2 {
+    expect notices(tab) == [begun_anew]
+    texts.push(offered(tab))
+    tab.click("Dismiss")
+  }
+
+  expect notices(tab) == [] and texts.has([0xFF, 0x00]) and texts.has(cut_short.bytes)
+}
+
+test "a damaged book is offered, and stays where it is, while nothing can be stored" {
+  blank = open_blank_tab()
+  blank.store(:local, "travelogue", cut_short)
+  blank.set_storage_full(true)
+  tab = hover_in(blank)
+  expect offered(tab) == cut_short.bytes
+  tab.set_storage_full(false)
+  tab.reload()
+  expect notices(tab) == [begun_anew] and offered(tab) == cut_short.bytes
+}
+
+test "a notice that's dismissed in one window goes from the other" {
+  (first, second) = (hover_with_book(cut_short), hover_at_start())
+  expect notices(second) == [begun_anew]
+  first.click("Dismiss")
+  wait(1s)
+  expect notices(second) == []
+}
+
+test "a first visit, a sound book, a new country and an erased book bring no notice" {
+  tab = hover_at_start()
+  always(
+    () => tab.count(role(:alert)) == 0,
+    () => {
+      wait(6s)
+      tab.reload()
+      tab.click("New country")
+      tab.click("Set off")
+      tab.reload()
+      tab.store(:local, "travelogue", none)
+      wait(1s)
+      tab.reload()
+    },
+  )
+}
+
+test "on each screen, the notice is in sight, and covers and moves nothing but the map's edge" {
+  set_time_limit(2m)
+  (width, height) = each((320, 480), (390, 800), (540, 720), (667, 375), (844, 390), (1280, 800))
+  tab = hover_with_book(cut_short)
+  tab.resize(width, height)
+  (notice, sky) = (tab.bounding_box(css(".notice")), tab.bounding_box(css(".sky")))
+  expected = Viewport((width, height), has_notice: true)
+  expect sky.height == F64(expected.height) and notice.y + notice.height == sky.y
+  for part in tab.bounding_boxes(css(".notice > *")) {
+    expect notice.y <= part.y and part.y + part.height <= sky.y
+    expect part.x + part.width <= F64(expected.width)
+  }
+
+  others = css(".speech, .title-bar button, .notebook header button")
+  before = tab.bounding_boxes(others)
+  expect not before.any(other => other.overlaps(notice))
+  tab.click("Dismiss")
+  expect tab.bounding_boxes(others) == before
 }

@@ -9,6 +9,7 @@ import ./maps/atlas { Atlas, in_full }
 import ./story/copies { first_seed }
 import ./story/narrator { Narrator, topic_for }
 import ./story/travelogue { Sighting }
+import ./unread
 
 const start = Cell { x: 0, y: 0 }
 
@@ -49,10 +50,12 @@ pub fn resume() {
 }
 
 task follow_window {
+  restart on unread.notice is none
+
   loop {
-    await Window.wait_for(["resize"])
-    @screen = Viewport(Window.size())
+    @screen = Viewport(Window.size(), has_notice: unread.notice is not none)
     @turtle.look(@in_view)
+    await Window.wait_for(["resize"])
   }
 }
 

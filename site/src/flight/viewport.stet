@@ -17,22 +17,32 @@ pub data Viewport {
   height: Int,
   scale: Scale,
   speech_height: Int,
+  notice_height: Int,
   is_beside_book: Bool,
 }
 
-// Leaves room for the title, the turtle and the travelogue.
-pub fn Viewport.new(window: (Int, Int)) -> Viewport {
+// Leaves room for the title, the turtle and the travelogue. A notice takes its room from the map
+// alone, so that it moves nothing else.
+pub fn Viewport.new(window: (Int, Int), has_notice: Bool = false) -> Viewport {
   (window_width, window_height) = window
   (is_beside_book, is_short) = (window_width >= 900, window_height < 500)
   book_width = if is_beside_book { (window_width * 32 / 100).clamp(350, 500) } else { 0 }
   book_height = if is_beside_book or is_short { 0 } else { book_peek }
   width = window_width - book_width
   speech_height = if width < 540 { 190 } else if is_short and width >= 700 { 104 } else { 148 }
-  height = max(180, window_height - title_height - speech_height - book_height)
+  notice_height = if not has_notice { 0 } else if width < 540 { 84 } else { 48 }
+  height = max(180, window_height - title_height - speech_height - book_height) - notice_height
 
   // The widest landform has to fit both ways, with some room to spare.
   scale = min(min(width, height) / 44, max(13, width / 100))
-  Viewport { width, height, scale: scale.clamp(4, 40), speech_height, is_beside_book }
+  Viewport {
+    width,
+    height,
+    scale: scale.clamp(4, 40),
+    speech_height,
+    notice_height,
+    is_beside_book,
+  }
 }
 
 // Where the top left corner is when the geese are at `middle`, in pixels from the cell (0, 0).

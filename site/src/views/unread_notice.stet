@@ -1,0 +1,20 @@
+// Tells of a book that couldn't be read. It has its own room above the map, and so covers nothing.
+import browser
+import ../journey
+import ../unread { Notice }
+
+pub view UnreadNotice(notice: Notice) {
+  <div class="notice" role="alert" style.height="{journey.screen.notice_height}px">
+    <p>
+      if notice.is_recovered {
+        "One copy of the travelogue couldn’t be read, so the other has been opened."
+      } else {
+        "A saved travelogue couldn’t be read, so a new one has been begun."
+      }
+    </p>
+    <button class="small" on.click={Files.download(File([notice.file], "unread-travelogue.txt"))}>
+      "Download its text"
+    </button>
+    <button class="small" on.click={unread.dismiss(notice.key)}>"Dismiss"</button>
+  </div>
+}
