@@ -107,7 +107,15 @@ pub fn Travelogue.take_in(edit self, other: Travelogue) {
     Sighting { place: entry.place, view: entry.view, is_glimpse: entry.is_glimpse }
   })
 
-  for sighting in @lacking(sightings) { @record(sighting) }
+  missing = @lacking(sightings)
+  for index, sighting in missing {
+    invariant @seed == old @seed and @entries.starts_with(old @entries)
+    invariant every done in missing[..index] {
+      any entry in @entries { entry.place.is_same(done.place) }
+    }
+
+    @record(sighting)
+  }
 }
 
 // The country is endless and his vocabulary isn't, so in the end he has to number them.
