@@ -109,7 +109,6 @@ pub fn Travelogue.take_in(edit self, other: Travelogue) {
 
   missing = @lacking(sightings)
   for index, sighting in missing {
-    invariant @seed == old @seed and @entries.starts_with(old @entries)
     invariant every done in missing[..index] {
       any entry in @entries { entry.place.is_same(done.place) }
     }
