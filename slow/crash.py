@@ -1,0 +1,144 @@
+#!/usr/bin/env python3
+"""Kills a real browser, which the page tests can only pretend to do.
+
+    stet build && python3 -B slow/crash.py site/tmp/site
+"""
+import json
+import sys
+import tempfile
+import time
+
+from chromium import Browser, serve
+
+site = serve(sys.argv[1])
+
+
+def open_page(browser):
+    """Returns his first words."""
+    browser.visit(site)
+    browser.until(lambda: browser.texts(".lines p"))
+    return browser.texts(".lines p")[0]
+
+
+def saved_book(browser):
+    return json.loads(browser.run("localStorage.travelogue") or '{"entries": []}')
+
+
+def leave_text(profile, text):
+    """Leaves the browser as a page with no spare copies did."""
+    # Chromium doesn't always write a large text to disk, even as it quits.
+    for _ in range(5):
+        with Browser(profile) as browser:
+            browser.visit(f"{site}/licenses.txt")
+            if browser.run("localStorage.travelogue") == text:
+                return
+            browser.run(f"void (localStorage.travelogue = {json.dumps(text)})")
+            browser.quit()
+
+    raise AssertionError("the text never reached the disk")
+
+
+def book_of(seed, size):
+    """Made-up peaks, each as long to write as a real entry that's far from the start."""
+    def entry(number):
+        x, y = 100_000 + 15 * number, -20_000
+        area = lambda reach: {"left": x - reach, "top": y - reach, "right": x + reach, "bottom": y + reach}
+        place = {"kind": "peak", "anchor": {"x": x, "y": y}, "spot": {"x": x, "y": y}, "bounds": area(7),
+                 "size": 400 + number % 900, "facing": {"x": 0, "y": 0}}
+        return {"place": place, "name": f"Tor No. {number}", "view": area(22), "is_glimpse": True}
+
+    return json.dumps({"seed": seed, "entries": [entry(number) for number in range(size)]}, separators=",:")
+
+
+def fly_and_crash(profile, more):
+    with Browser(profile) as browser:
+        open_page(browser)
+        tally = lambda: int(browser.texts(".tally")[0].split()[0].replace(",", ""))
+        goal = tally() + more
+        browser.hold_key("ArrowRight")
+        browser.until(lambda: tally() >= goal)
+        noted = saved_book(browser)["entries"]
+        assert len(noted) >= goal and not browser.texts("[role=alert]")
+        time.sleep(2)
+
+    with Browser(profile) as browser:
+        greeting = open_page(browser)
+        entries = saved_book(browser)["entries"]
+        assert entries[:len(noted)] == noted, f"{len(entries)} entries are left of {len(noted)}"
+        assert greeting.startswith(f"I have named {len(entries):,} places"), greeting
+
+
+def a_first_flight(profile):
+    fly_and_crash(profile, 50)
+
+
+def a_book_that_is_nearly_full(profile):
+    leave_text(profile, book_of(2018, 17_000))
+    fly_and_crash(profile, 10)
+
+
+def a_new_country(profile):
+    leave_text(profile, book_of(7, 3))
+    with Browser(profile) as browser:
+        open_page(browser)
+        assert browser.texts(".entry h3") == ["Tor No. 2", "Tor No. 1", "Tor No. 0"]
+        browser.click("New country")
+        browser.until(lambda: browser.texts("dialog[open]"))
+        browser.click("Set off")
+        time.sleep(2)
+        new_book = saved_book(browser)
+
+    with Browser(profile) as browser:
+        open_page(browser)
+        assert saved_book(browser) == new_book and new_book["seed"] != 7 and not browser.texts("[role=alert]")
+
+
+def a_damaged_book_that_fills_the_storage(profile):
+    leave_text(profile, book_of(7, 17_000)[:-9])
+    with Browser(profile) as browser:
+        open_page(browser)
+        browser.until(lambda: browser.texts(".entry h3") == ["Pebbleley Tor"])
+        assert "travelogue.unread" not in browser.run("Object.keys(localStorage)") and saved_book(browser)["entries"]
+        time.sleep(2)
+
+    for notices in [1, 0]:
+        with Browser(profile) as browser:
+            open_page(browser)
+            assert len(browser.texts("[role=alert]")) == notices and "Pebbleley Tor" in browser.texts(".entry h3")
+            if notices:
+                browser.click("Dismiss")
+                time.sleep(2)
+
+
+def a_reload_straight_after_a_dismissal(profile):
+    with Browser(profile) as browser:
+        for number in range(10):
+            browser.visit(f"{site}/licenses.txt")
+            browser.run(f"localStorage.travelogue = 'damage {number}'")
+            open_page(browser)
+            browser.click("Dismiss")
+            open_page(browser)
+            assert not browser.texts("[role=alert]")
+
+
+def data_that_is_erased_while_the_page_is_open(profile):
+    leave_text(profile, book_of(7, 3))
+    with Browser(profile) as browser:
+        open_page(browser)
+        time.sleep(1)
+        browser.call("Storage.clearDataForOrigin", origin=site, storageTypes="all")
+        browser.until(lambda: browser.texts(".entry h3") == ["Pebbleley Tor"])
+        time.sleep(2)
+        assert not browser.texts("[role=alert]")
+
+    with Browser(profile) as browser:
+        open_page(browser)
+        assert browser.texts(".entry h3") == ["Pebbleley Tor"] and not browser.texts("[role=alert]")
+
+
+if __name__ == "__main__":
+    for case in [a_first_flight, a_book_that_is_nearly_full, a_new_country, a_damaged_book_that_fills_the_storage,
+                 a_reload_straight_after_a_dismissal, data_that_is_erased_while_the_page_is_open]:
+        with tempfile.TemporaryDirectory(ignore_cleanup_errors=True) as profile:
+            case(profile)
+        print("ok:", case.__name__.replace("_", " "), flush=True)
