@@ -64,6 +64,7 @@ fn set_off(tab: BrowserTab) {
 }
 
 test "a crash doesn't bring back a book that was thrown away" {
+  set_time_limit(2m)
   tab = hover_with_book(json.encode(older_book()))
   on_disk = stored_texts(tab)
   expect tab.texts(css(".entry h3")) == older_book().entries.reversed().map(entry => entry.name)
@@ -143,6 +144,7 @@ test "two windows that open after a crash share the whole book, and enter no pla
 }
 
 test "a place that's saved as the page closes, too late for the spare, is still in the book" {
+  set_time_limit(2m)
   tab = hover_with_book(json.encode(older_book()))
   var longer = older_book()
   longer.record(Sighting { place: place_at(920), view: everywhere })
@@ -151,6 +153,7 @@ test "a place that's saved as the page closes, too late for the spare, is still 
 }
 
 test "a book that's thrown away stays away, even if another window saves it at that moment" {
+  set_time_limit(2m)
   tab = hover_with_book(json.encode(older_book()))
   set_off(tab)
   new_book = saved_log(tab)

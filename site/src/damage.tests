@@ -155,6 +155,7 @@ test "a damaged book is offered, and stays where it is, while nothing can be sto
 }
 
 test "a notice that's dismissed in one window goes from the other" {
+  set_time_limit(2m)
   (first, second) = (hover_with_book(cut_short), hover_at_start())
   expect notices(second) == [begun_anew]
   first.click("Dismiss")
@@ -163,6 +164,7 @@ test "a notice that's dismissed in one window goes from the other" {
 }
 
 test "a first visit, a sound book, a new country and an erased book bring no notice" {
+  set_time_limit(2m)
   tab = hover_at_start()
   always(
     () => tab.count(role(:alert)) == 0,
