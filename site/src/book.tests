@@ -8,7 +8,7 @@ import ./landforms/survey
 import ./maps/figures
 import ./maps/insets { Inset }
 import ./playing {
-  click_cell, drag_geese, headline, hover_at_start, hover_with_book, saved_log, spoken,
+  as_read, click_cell, drag_geese, headline, hover_at_start, hover_with_book, saved_log, spoken,
 }
 import ./story/plain_words { plain_comparison, plain_postscript, plain_record }
 import ./story/samples { everywhere, place_at }
@@ -37,7 +37,8 @@ test "an older book opens as written, and flying back to a place doesn't enter i
   entry = before[each(0, 1)]
   tab.click("Fly back to {entry.name}")
   wait(4s)
-  expect spoken(tab).starts_with("There is dear old {entry.name} again! At {entry.place.amount()}")
+  expect spoken(tab)
+    .starts_with("There is dear old {entry.name} again! At {as_read(entry.place.amount())}")
   expect tab.count(css(".pen")) == 1
 
   // He greets it once, and then writes up all that he saw there.
@@ -126,23 +127,24 @@ test "his speech, the entries, the field guide and the download all go by the wh
   click_cell(tab, 21, 6)
   entries = saved_log(tab).entries
   expect entries.size == 61 and spoken(tab).contains("At 1,253 m it is {verdict}")
-  expect spoken(tab).contains(plain_comparison(entries[60], entries))
+  expect spoken(tab).contains(as_read(plain_comparison(entries[60], entries)))
 
   // Only the newest few entries are drawn.
   words = tab.texts(css(".entry .words"))
   drawn = List.filled_by(words.size, row => 60 - row)
   expect words.size >= 2
   for row, index in drawn {
-    expect words[row].contains(plain_comparison(entries[index], entries[..index]))
+    expect words[row].contains(as_read(plain_comparison(entries[index], entries[..index])))
   }
 
   expect tab.texts(css(".postscript"))
-    == drawn.filter_map(index => plain_postscript(entries, index))
+    == drawn.filter_map(index => plain_postscript(entries, index)).map(as_read)
 
   tab.click("Field guide")
   facts = tab.texts(css(".facts"))
   expect facts[Int(Kind.peak)] == "3 in the book" and facts[Int(Kind.pass)] == "58 in the book"
-  expect tab.texts(css(".postscript")) == Kind.all.filter_map(kind => plain_record(entries, kind))
+  expect tab.texts(css(".postscript"))
+    == Kind.all.filter_map(kind => plain_record(entries, kind)).map(as_read)
 
   tab.click("Download the travelogue")
   wait(2s)

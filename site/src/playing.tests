@@ -70,6 +70,9 @@ pub fn click_cell(tab: BrowserTab, east: Int, south: Int) {
   tab.pointer_up()
 }
 
+// `texts` gives an ordinary space in place of one at which a line can't break.
+pub fn as_read(words: Str) -> Text { words.replace("\u{a0}", " ") }
+
 pub fn headline(tab: BrowserTab) -> Text { tab.texts(css(".lines h2"))[0] }
 
 pub fn spoken(tab: BrowserTab) -> Text { tab.texts(css(".lines p"))[0] }

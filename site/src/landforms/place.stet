@@ -8,7 +8,8 @@ pub table Measure | unit: Str | more: Str | most: Str | less: Str   | least: Str
   depth           | "m"       | "deeper"  | "deepest" | "shallower" | "shallowest"
 }
 
-pub fn Measure.amount(self, size: Int) -> Text { "{size.with_commas()} {@unit}" }
+// The space is one at which a line can't break.
+pub fn Measure.amount(self, size: Int) -> Text { "{size.with_commas()}\u{a0}{@unit}" }
 
 // These run roughly from the commonest to the rarest.
 pub table Kind | article: Str | noun: Str           | heading: Str         | measure: Measure {

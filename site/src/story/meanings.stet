@@ -5,7 +5,7 @@ import ./standing { Standing, is_true }
 import ./travelogue { Entry }
 
 spec fn figure(kind: Kind, size: Int) -> [u8] {
-  decimal_with_commas(size) + " " + kind.measure.unit
+  decimal_with_commas(size) + "\u{a0}" + kind.measure.unit
 }
 
 pub spec fn nth(rank: Int) -> [u8] {

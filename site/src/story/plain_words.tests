@@ -50,7 +50,7 @@ fn plain_verdict(subject: Entry, log: [Entry]) -> Text {
   ahead = others.count(entry => entry.place.size > size)
   nearest = others[max(0, ahead - 1)].place.size
   rival = others.filter(entry => entry.place.size == nearest)[0].name
-  gap = "{(max(size, nearest) - min(size, nearest)).with_commas()} {unit}"
+  gap = "{(max(size, nearest) - min(size, nearest)).with_commas()}\u{a0}{unit}"
   if ahead == 0 {
     "the {more}est {noun(kind)} so far, beating {rival} by {gap}"
   } else if ahead == others.size {
@@ -62,7 +62,7 @@ fn plain_verdict(subject: Entry, log: [Entry]) -> Text {
 
 pub fn plain_comparison(subject: Entry, log: [Entry]) -> Text {
   unit = scale(subject.place.kind).0
-  "At {subject.place.size.with_commas()} {unit} it is {plain_verdict(subject, log)}."
+  "At {subject.place.size.with_commas()}\u{a0}{unit} it is {plain_verdict(subject, log)}."
 }
 
 // Goes by what the entry said when it was written, and what it would say now.
@@ -80,5 +80,5 @@ pub fn plain_record(log: [Entry], kind: Kind) -> Text? {
   entries = league(log, kind)
   best = try entries.first()
   (unit, more, _) = scale(kind)
-  "★ None is {more}er than {best.name}, at {best.place.size.with_commas()} {unit}."
+  "★ None is {more}er than {best.name}, at {best.place.size.with_commas()}\u{a0}{unit}."
 }

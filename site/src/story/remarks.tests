@@ -17,23 +17,23 @@ const log = log_of([
 
 test "each entry is compared with all that came before it" {
   expect List.filled_by(log.size, index => comparison(log[index].place, log[..=index])) == [
-    "At 50 ha it is the only lake I have met.",
-    "At 90 ha it is the largest lake so far, beating Alder by 40 ha.",
-    "At 1,200 m it is the only peak I have met.",
-    "At 20 ha it is the smallest lake so far, 30 ha smaller than Alder.",
-    "At 45 ha it is my 3rd largest lake, 5 ha short of Alder.",
-    "At 90 ha it is an exact match for Birch.",
-    "At 300 m it is the only gorge I have met.",
-    "At 450 m it is the lowest peak so far, 750 m lower than Crag.",
-    "At 301 m it is the deepest gorge so far, beating Gulf by 1 m.",
+    "At 50\u{a0}ha it is the only lake I have met.",
+    "At 90\u{a0}ha it is the largest lake so far, beating Alder by 40\u{a0}ha.",
+    "At 1,200\u{a0}m it is the only peak I have met.",
+    "At 20\u{a0}ha it is the smallest lake so far, 30\u{a0}ha smaller than Alder.",
+    "At 45\u{a0}ha it is my 3rd largest lake, 5\u{a0}ha short of Alder.",
+    "At 90\u{a0}ha it is an exact match for Birch.",
+    "At 300\u{a0}m it is the only gorge I have met.",
+    "At 450\u{a0}m it is the lowest peak so far, 750\u{a0}m lower than Crag.",
+    "At 301\u{a0}m it is the deepest gorge so far, beating Gulf by 1\u{a0}m.",
   ]
 }
 
 test "an entry keeps its words, but a reunion takes account of all that came later" {
   expect as_written(log, 0)
-    == "Look, a lake, right below us! I name it Alder. At 50 ha it is the only lake I have met. I could be in that. I merely mention it."
+    == "Look, a lake, right below us! I name it Alder. At 50\u{a0}ha it is the only lake I have met. I could be in that. I merely mention it."
   expect reunion(log[0], log, 0).words
-    == "There is dear old Alder again! At 50 ha it is my 3rd largest lake, 40 ha short of Birch. It hasn’t changed a bit."
+    == "There is dear old Alder again! At 50\u{a0}ha it is my 3rd largest lake, 40\u{a0}ha short of Birch. It hasn’t changed a bit."
 }
 
 test "he says that he wished for a place only if he did" {
@@ -62,13 +62,13 @@ test "bearings are taken from the middle of the view" {
   expect as_written([entry], 0).starts_with("Look, a lake, {expected}!")
 }
 
-expect request(:to_beat(log[2])) == "a peak higher than 1,200 m"
+expect request(:to_beat(log[2])) == "a peak higher than 1,200\u{a0}m"
 
 expect [2, 3, 4, 11, 12, 21, 113].map(ordinal)
   == ["2nd", "3rd", "4th", "11th", "12th", "21st", "113th"]
 
 expect as_written([Entry { ..log[0], is_glimpse: true }], 0)
-  == "Noted in passing. At 50 ha it is the only lake I have met."
+  == "Noted in passing. At 50\u{a0}ha it is the only lake I have met."
 
 test "a postscript owns up when a record has been matched or beaten" {
   expect postscript(log[..5], 1) == "★ The largest lake in the book."
@@ -79,8 +79,10 @@ test "a postscript owns up when a record has been matched or beaten" {
   later = log_of([
     ("A", :lake, 50), ("B", :lake, 60), ("C", :lake, 40), ("D", :lake, 75), ("E", :lake, 30),
   ])
-  expect postscript(later, 1) == "P.S. No longer! It is now my 2nd largest lake, 15 ha short of D."
-  expect postscript(later, 2) == "P.S. No longer! It is now my 4th largest lake, 10 ha short of A."
+  expect postscript(later, 1)
+    == "P.S. No longer! It is now my 2nd largest lake, 15\u{a0}ha short of D."
+  expect postscript(later, 2)
+    == "P.S. No longer! It is now my 4th largest lake, 10\u{a0}ha short of A."
 }
 
 // Checks all that's said and written about each entry, both as it's added and once the book is

@@ -1,5 +1,5 @@
 import test_tabs { css, wait }
-import ../playing { headline, hover_at_start, saved_log, spoken }
+import ../playing { as_read, headline, hover_at_start, saved_log, spoken }
 
 with test_tabs
 
@@ -12,7 +12,8 @@ test "the download has every entry, oldest first, each with a map" {
   [file] = tab.downloads()[..] else panic("there should be one download")
   articles = file.text().split_text("<article>").list()
   expect articles.size == 3 and articles[0].contains("a true account of 2 places")
-  expect articles[1].contains("<h2>Pebbleley Tor</h2>") and articles[2].contains(spoken(tab))
+  expect articles[1].contains("<h2>Pebbleley Tor</h2>")
+    and as_read(articles[2]).contains(spoken(tab))
   expect articles[1..].all(article => article.starts_with("<svg"))
 }
 
