@@ -31,7 +31,8 @@ fn sum_of(codes: Set<Text>) -> Vector {
 }
 
 pub fn press_key(event: KeyEvent) {
-  if event.ctrl or event.meta or event.alt or direction_of(event.code) is none { return }
+  if event.in_text_field or event.ctrl or event.meta or event.alt { return }
+  if direction_of(event.code) is none { return }
   event.prevent_default()
   @held_keys.add(event.code)
 }

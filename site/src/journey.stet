@@ -1,6 +1,7 @@
 // The state of the journey: where the geese are, what's below them, and what the turtle is saying.
 import ./book
 import ./controls
+import ./finder
 import ./flight/flight { Flight, Vector, middle_of }
 import ./flight/viewport { Viewport }
 import ./land/grid { Area, Cell }
@@ -47,6 +48,7 @@ pub fn resume() {
   @geese = Flight(book.log.entries.last()?.view.middle() else start)
   @turtle = Narrator(@in_view)
   @errand = none
+  finder.clear()
 }
 
 task follow_window {

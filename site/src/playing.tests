@@ -2,8 +2,8 @@
 import json
 import test_tabs { BrowserTab, css, open_blank_tab, open_tab, wait }
 import ./land/grid { Area, Cell }
-import ./landforms/place { Place }
-import ./story/travelogue { Sighting, Travelogue }
+import ./landforms/place { Kind, Place }
+import ./story/travelogue { Entry, Saved, Sighting, Travelogue }
 
 // The map in this window is 871 by 596 pixels, at 13 to a cell.
 pub fn take_off() -> BrowserTab {
@@ -36,6 +36,33 @@ pub fn hover_over(cell: Cell) -> BrowserTab {
   var log = Travelogue(2018)
   log.record(Sighting { place, view: Area.around(cell, 100) })
   hover_with_book(json.encode(log))
+}
+
+// Six real places, five near the start and one far to the north, as a page with no chart saved them.
+pub fn book_a() -> Text {
+  north = area_of((8, -295, 73, -251))
+  home = area_of((-20, -26, 45, 18))
+  rows = [
+    ("Puddlebeck Island", Kind.island, 4, (40, -273), (39, -274, 42, -271), north),
+    ("Ashfield Tor", Kind.peak, 785, (5, -8), (-2, -15, 12, -1), home),
+    ("Lanternwick Fell", Kind.peak, 1200, (-1, 10), (-8, 3, 6, 17), home),
+    ("Lake Copperstow", Kind.lake, 217, (19, -9), (9, -25, 30, -3), home),
+    ("Pebbleley Tor", Kind.peak, 1253, (21, 6), (14, -1, 28, 13), home),
+    ("Professor Octavia’s Stile", Kind.pass, 462, (36, 5), (32, 1, 40, 9), home),
+  ]
+  entries = rows.map(((name, kind, size, (x, y), bounds, view)) => {
+    spot = Cell { x, y }
+    anchor = if kind == :lake { Cell { x: 20, y: -24 } } else { spot }
+    facing = if kind == :pass { Cell { x: -1, y: 1 } } else { Cell { x: 0, y: 0 } }
+    place = Place { kind, anchor, spot, bounds: area_of(bounds), size, facing }
+    Entry { place, name, view }
+  })
+
+  json.encode(Saved { seed: 2018, entries })
+}
+
+fn area_of(edges: (Int, Int, Int, Int)) -> Area {
+  Area { left: edges.0, top: edges.1, right: edges.2, bottom: edges.3 }
 }
 
 pub fn hover_with_book(saved: Str) -> BrowserTab {

@@ -1,5 +1,6 @@
-// The travelogue's entries, with the newest first.
+// The travelogue's entries, or those of them that a search finds.
 import ../book
+import ../finder
 import ../journey
 import ../landforms/place { Kind }
 import ../story/remarks
@@ -8,16 +9,14 @@ import ./small_map { SmallMap }
 import ./symbols { Symbol }
 
 pub view Entries() {
-  live count = book.log.entries.size
-
-  if @count == 0 {
+  if book.log.entries.is_empty() {
     <p class="blank">
       "The first page is blank. It won’t be for long: he has never yet let a view go by in silence."
     </p>
   }
   <div>
-    for from_end, entry in book.log.entries.reversed() key entry.name row_height 190 {
-      <EntryRow entry={entry} index={@count - 1 - from_end}/>
+    for index in finder.matches key book.log.entries[index].name row_height 190 {
+      <EntryRow entry={book.log.entries[index]} index={index}/>
     }
   </div>
 }

@@ -7,6 +7,8 @@ import ../story/wishes { wish_of }
 import ./book_actions { BookActions }
 import ./entries { Entries }
 import ./field_guide { FieldGuide }
+import ./search_bar { SearchBar }
+import ../finder
 
 table Section | label: Str {
   entries     | "Entries"
@@ -15,6 +17,12 @@ table Section | label: Str {
 
 pub view Notebook() {
   var section = Section.entries
+
+  task show_first_result {
+    restart on finder.search
+
+    Window.scroll("sections-panel", 0, 0)
+  }
 
   <aside class="notebook" aria-label="Travelogue">
     if not book.is_open {
@@ -51,6 +59,7 @@ pub view Notebook() {
         view label(item) { {item.label} }
       </tabs.Tabs>
     </div>
+    if @section == :entries { <SearchBar/> }
     <tabs.Panel id="sections" class="pages" key={@section}>
       match @section {
         :entries => <Entries/>
