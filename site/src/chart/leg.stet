@@ -1,0 +1,69 @@
+// A stretch of one window's flight, as the chart remembers it. A leg only ever grows.
+import crc
+import json { Json }
+import ../flight/flight { Vector }
+import ../land/grid { Area, cell_meters }
+
+// Meters east and south of the corner of the cell (0, 0).
+pub type Point = (Int, Int)
+
+pub fn point_of(position: Vector) -> Point {
+  meters = position * F64(cell_meters)
+  (meters.x.round().to_int_clamped(), meters.y.round().to_int_clamped())
+}
+
+// How many cells the geese can move each way before anything more has to be written.
+pub type Slack = Int where 0 <= it <= 3
+
+pub data Stroke { is_flight_back: Bool, points: List<Point> }
+Stroke is Json
+
+// Each stroke begins where the one before it ends.
+pub data Leg { views: List<Area> = [], strokes: List<Stroke> = [] }
+Leg is Json { is_saved = true }
+
+// Returns whether the leg has grown.
+pub fn Leg.see(edit self, view: Area, slack: Slack) -> Bool {
+  if @views.last() is some(last) and last.covers(view.grown(-slack)) { return false }
+  @views.push(view)
+  true
+}
+
+// Returns whether the leg has grown.
+pub fn Leg.pass(edit self, point: Point, is_flight_back: Bool, slack: Slack) -> Bool {
+  end = @end() else {
+    @strokes.push(Stroke { is_flight_back, points: [point] })
+    return true
+  }
+
+  if max((point.0 - end.0).abs(), (point.1 - end.1).abs()) <= slack * cell_meters { return false }
+  edit stroke = @strokes[@strokes.size - 1]
+  if stroke.is_flight_back == is_flight_back {
+    stroke.points.push(point)
+  } else {
+    @strokes.push(Stroke { is_flight_back, points: [end, point] })
+  }
+
+  true
+}
+
+fn Leg.end(self) -> Point? { (try @strokes.last()).points.last() }
+
+pub fn Leg.size(self) -> Int { @views.size + @strokes.sum(stroke => stroke.points.size) }
+
+// A new leg, which begins where this one ends.
+pub fn Leg.sequel(self) -> Leg {
+  Leg { strokes: [Stroke { is_flight_back: false, points: [@end() else return Leg {}] }] }
+}
+
+// It begins with a checksum, since one wrong digit would chart ground that he has never seen.
+pub fn Leg.to_text(self) -> Text {
+  body = json.encode(self)
+  "{crc.crc32(0, body)} {body}"
+}
+
+pub fn Leg.from_text(text: Str) -> Leg? {
+  (checksum, some(body)) = text.cut(' ') else return none
+  if checksum != "{crc.crc32(0, body)}" { return none }
+  json.try_decode<Leg>(body)
+}
