@@ -5,6 +5,7 @@ import json
 import storage
 import ./journey
 import ./land/terrain { Seed }
+import ./legs
 import ./spares { Shelf }
 import ./story/copies { first_seed, reopen }
 import ./story/travelogue { Sighting, Travelogue }
@@ -59,6 +60,7 @@ action open() {
   @saved.read_again()
   if @saved.is_unreadable or @saved.value != book { @saved.set(book) }
   turn_to(book.seed)
+  legs.erase(shelf.thrown_away)
 }
 
 fn read_spares(shelf: Shelf) -> List<Travelogue> {
@@ -125,7 +127,11 @@ fn catch_up() {
   // A book that has been erased from the browser stays erased.
   if @saved.found is none and not @saved.is_unreadable {
     @written.clear()
-    if @opened is some(seed) { spares.erase(seed) }
+    if @opened is some(seed) {
+      spares.erase(seed)
+      legs.erase(Set.of([seed]))
+    }
+
     return open()
   }
 
@@ -135,7 +141,9 @@ fn catch_up() {
 }
 
 pub fn begin_another() {
-  spares.throw_away(@saved.value.seed)
+  old_seed = @saved.value.seed
+  spares.throw_away(old_seed)
   @saved.set(Travelogue(u32(Random.below(0x1_0000_0000))))
   turn_to(@saved.value.seed)
+  legs.erase(Set.of([old_seed]))
 }

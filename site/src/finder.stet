@@ -6,7 +6,11 @@ pub var search = Search {}
 
 pub live matches = @search.results(book.log.entries)
 
-pub live tally: Text? = if @search.is_blank() { none } else { finding.tally(@matches.size, book.log.entries.size) }
+pub live tally: Text? = if @search.is_blank() {
+  none
+} else {
+  finding.tally(@matches.size, book.log.entries.size)
+}
 
 pub fn look_for(search: Search) { @search = search }
 

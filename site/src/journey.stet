@@ -1,11 +1,13 @@
 // The state of the journey: where the geese are, what's below them, and what the turtle is saying.
 import ./book
+import ./chart/leg { Slack, point_of }
 import ./controls
 import ./finder
 import ./flight/flight { Flight, Vector, middle_of }
 import ./flight/viewport { Viewport }
 import ./land/grid { Area, Cell }
 import ./landforms/place { Place }
+import ./legs
 import ./maps/atlas { Atlas, in_full }
 import ./story/copies { first_seed }
 import ./story/narrator { Narrator, topic_for }
@@ -20,6 +22,8 @@ const steered_speed = 24.0
 
 // A tap within this many cells of a place asks about it.
 const tap_reach = 5.0
+
+const usual_slack = 3
 
 pub var screen = Viewport(Window.size())
 pub var geese = Flight(start)
@@ -49,6 +53,7 @@ pub fn resume() {
   @turtle = Narrator(@in_view)
   @errand = none
   finder.clear()
+  legs.turn_to(book.log.seed)
 }
 
 task follow_window {
@@ -92,10 +97,19 @@ task fly {
 
 fn advance(seconds: F64) {
   if controls.steering is some(direction) { @geese.steer(direction) }
+  is_flight_back = @geese.destination is not none
   @geese.advance(seconds, speed())
   @turtle.look(@in_view)
   @turtle.notice(@country.places)
+  has_arrived = is_flight_back and @geese.destination is none
+  log_position(is_flight_back, if has_arrived { 0 } else { usual_slack })
   if @geese.destination is none { narrate(seconds) }
+}
+
+// The land isn't drawn in time to be seen on the way back to a place, so it isn't charted.
+fn log_position(is_flight_back: Bool, slack: Slack) {
+  legs.pass(point_of(@geese.position), is_flight_back, slack)
+  if @geese.destination is none { legs.see(@in_view, slack) }
 }
 
 fn narrate(seconds: F64) {
@@ -139,6 +153,7 @@ fn ask_about(place: Place) {
 
 pub fn fly_back_to(written: Place) {
   place = in_full(@country.seed, written)
+  legs.pass(point_of(@geese.position), @geese.destination is not none, 0)
   @geese.head_for(place.bounds.middle())
   @errand = place
   @turtle.take_up(:turning_back)
@@ -150,6 +165,7 @@ pub fn toggle_hovering() { @is_hovering = not @is_hovering }
 pub fn drag(pixels: Vector) {
   @geese.drag(pixels / -F64(@screen.scale))
   @turtle.look(@in_view)
+  log_position(false, usual_slack)
 }
 
 pub fn fling(pixels_a_second: Vector) { @geese.fling(pixels_a_second / -F64(@screen.scale)) }

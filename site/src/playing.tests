@@ -38,7 +38,8 @@ pub fn hover_over(cell: Cell) -> BrowserTab {
   hover_with_book(json.encode(log))
 }
 
-// Six real places, five near the start and one far to the north, as a page with no chart saved them.
+// Six real places, five near the start and one far to the north, as a page with no chart saved
+// them.
 pub fn book_a() -> Text {
   north = area_of((8, -295, 73, -251))
   home = area_of((-20, -26, 45, 18))
@@ -107,6 +108,19 @@ pub fn spoken(tab: BrowserTab) -> Text { tab.texts(css(".lines p"))[0] }
 pub fn saved_log(tab: BrowserTab) -> Travelogue {
   json.try_decode<Travelogue>(tab.stored(:local, "travelogue") else "")
     else panic("no log is saved")
+}
+
+// The key of the leg that's being flown, which the page notes down whenever it's hidden.
+pub fn leg_key(tab: BrowserTab) -> Text {
+  tab.hide()
+  tab.show()
+  (tab.stored(:session, "last-leg") else panic("no leg is noted")).cut(' ').0
+}
+
+pub fn hold_key(tab: BrowserTab, key: Str, time: Duration) {
+  tab.key_down(key)
+  wait(time)
+  tab.key_up(key)
 }
 
 // A browser writes the texts in its storage to disk up to a minute late.
