@@ -25,7 +25,11 @@ main.spread { display: flex; }
 .title-bar button { flex: none; min-width: 6em; }
 .hint { margin: 0; color: var(--muted-foreground); font-size: 13px; line-height: 1.25; text-align: end; }
 
-@container (width < 660px) {
-  .title-bar { padding: 0 12px; }
+@container (width < 800px) {
+  .title-bar { gap: 8px; padding: 0 12px; }
   .hint { display: none; }
+}
+
+@container (width < 500px) {
+  .title-bar h1 { font-size: 17px; line-height: 1.1; white-space: normal; }
 }

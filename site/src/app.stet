@@ -2,9 +2,11 @@ import icons { Icon }
 import widgets/dialog
 import widgets/tooltips
 import ./book
+import ./charting
 import ./controls
 import ./journey
 import ./unread
+import ./views/chart { Chart }
 import ./views/notebook { Notebook }
 import ./views/sky { Sky }
 import ./views/speech { Speech }
@@ -14,13 +16,15 @@ view Page() {
   <main
     class="light"
     class.spread={journey.screen.is_beside_book}
-    on.keydown={controls.press_key(event)}
+    on.keydown={
+      if journey.is_chart_open { charting.press_key(event) } else { controls.press_key(event) }
+    }
     on.keyup={controls.lift_key(event)}
   >
     <div id="stage" class="stage" style.width="{journey.screen.width}px">
       <TitleBar/>
       if unread.notice is some(notice) { <UnreadNotice notice={notice}/> }
-      <Sky/>
+      if journey.is_chart_open { <Chart/> } else { <Sky/> }
       if book.is_open { <Speech/> }
     </div>
     <Notebook/>
@@ -32,7 +36,21 @@ view Page() {
 view TitleBar() {
   <header class="title-bar">
     <h1>"The Turtle Who Narrates"</h1>
-    <p class="hint">"Drag the land, or use the arrow keys."<br/>"Click a ? to ask about it."</p>
+    if journey.is_chart_open {
+      <p class="hint">
+        "Drag the chart, and scroll to zoom."<br/>"Click a mark to read its entry."
+      </p>
+    } else {
+      <p class="hint">"Drag the land, or use the arrow keys."<br/>"Click a ? to ask about it."</p>
+    }
+    <button
+      id="chart-button"
+      aria-pressed={journey.is_chart_open}
+      disabled={not book.is_open}
+      on.click={if journey.is_chart_open { journey.roll_up_chart() } else { charting.open() }}
+    >
+      <Icon name={icons.map}/>"Chart"
+    </button>
     <button on.click={journey.toggle_hovering()}>
       if journey.is_hovering {
         <Icon name={icons.play}/>"Fly on"

@@ -73,6 +73,12 @@ pub fn lift(event: PointerEvent) {
   }
 }
 
+// The map won't hear of a press ending once it has gone.
+pub fn let_go() {
+  @pressed = none
+  @pointers = gestures.Pointers.new()
+}
+
 pub fn cancel(event: PointerEvent) {
   @pressed = none
   @pointers.cancel(event)

@@ -31,6 +31,9 @@ pub var country = Atlas(first_seed)
 pub var turtle = Narrator(@screen.view(@geese.position))
 pub var is_hovering = Window.matches_media("(prefers-reduced-motion: reduce)")
 
+// The chart takes the map's place, so while it's open nothing is in view, and the flight waits.
+pub var is_chart_open = false
+
 // The place that they're flying back to.
 var errand: Place? = none
 
@@ -52,6 +55,7 @@ pub fn resume() {
   @geese = Flight(book.log.entries.last()?.view.middle() else start)
   @turtle = Narrator(@in_view)
   @errand = none
+  @is_chart_open = false
   finder.clear()
   legs.turn_to(book.log.seed)
 }
@@ -83,7 +87,7 @@ task write_up_on_leaving {
 }
 
 task fly {
-  run while book.is_open
+  run while book.is_open and not @is_chart_open
 
   var last_frame = await Window.next_frame()
   loop {
@@ -154,10 +158,20 @@ fn ask_about(place: Place) {
 pub fn fly_back_to(written: Place) {
   place = in_full(@country.seed, written)
   legs.pass(point_of(@geese.position), @geese.destination is not none, 0)
+  roll_up_chart()
   @geese.head_for(place.bounds.middle())
   @errand = place
   @turtle.take_up(:turning_back)
 }
+
+// Brings the book and the chart right up to date first.
+pub fn unroll_chart() {
+  write_up()
+  log_position(@geese.destination is not none, 0)
+  @is_chart_open = true
+}
+
+pub fn roll_up_chart() { @is_chart_open = false }
 
 pub fn toggle_hovering() { @is_hovering = not @is_hovering }
 

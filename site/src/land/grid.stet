@@ -120,6 +120,11 @@ pub fn Area.including(self, cell: Cell) -> Area {
   }
 }
 
+pub fn Area.joined(self, other: Area) -> Area {
+  @including(Cell { x: other.left, y: other.top })
+    .including(Cell { x: other.right, y: other.bottom })
+}
+
 pub fn Area.all(self, holds: pure fn(Cell) -> Bool) -> Bool {
   claim if result {
     every cell: Cell {

@@ -44,6 +44,11 @@ pub fn speech(topic: Topic, turn: Int, log: Travelogue) -> Remark {
   }
 }
 
+pub const over_the_chart = Remark {
+  headline: "Ah, my chart!",
+  words: "I drew it myself, with the pen in my mouth. The blank parts are where you haven’t taken me yet.",
+}
+
 // The words of an entry, which compare it with all that came before.
 pub fn as_written(log: [Entry], index: Int) -> Text {
   require 0 <= index < log.size

@@ -9,14 +9,19 @@ const ms_per_word = 85
 pub view Speech() {
   live topic = journey.turtle.topic
   live turn = journey.turtle.turn
-  live remark = remarks.speech(@topic, @turn, book.log)
+  live cue = (@turn, journey.is_chart_open)
+  live remark = if journey.is_chart_open {
+    remarks.over_the_chart
+  } else {
+    remarks.speech(@topic, @turn, book.log)
+  }
 
   <section class="speech" style.height="{journey.screen.speech_height}px" aria-label="The turtle">
-    <Portrait key={@turn} mood={@remark.mood}/>
+    <Portrait key={@cue} mood={@remark.mood}/>
     <div class="bubble">
       <div class="lines" role="status">
         <h2>{@remark.headline}</h2>
-        <p key={@turn}>
+        <p key={@cue}>
           for index, word in @remark.words.words().list() key index {
             <span style.animation-delay="{index * ms_per_word}ms">"{word} "</span>
           }
