@@ -21,7 +21,10 @@ pub fn open_chart(tab: BrowserTab) -> Reading {
 
 pub fn numbers_in(text: Str) -> List<F64> {
   var spaced = ""
-  for c in text.chars { spaced.push_char(if c is '0'..='9' | '.' | '-' { c } else { ' ' }) }
+  for c in text.chars {
+    spaced.push_char(if c is '0'..='9' | '.' | '-' { c } else { ' ' })
+  }
+
   spaced.words().list().filter_map(word => word.to_float())
 }
 
@@ -79,4 +82,23 @@ pub fn Reading.close_in_on(self, x: Int, y: Int) {
     @tab.point_at(sheet, to.x, to.y)
     @tab.pointer_up()
   }
+}
+
+// Whether any patch shows the middle of the cell, which has to be on the chart as it's framed.
+pub fn Reading.is_charted(self, x: Int, y: Int) -> Bool {
+  (pixel, box) = (@pixel(x, y), @tab.bounding_box(css(".chart")))
+  if not (0.0 < pixel.x < box.width and 0.0 < pixel.y < box.height) { panic("it's off the chart") }
+
+  // The patches come after their edges.
+  count = @tab.count(css(".patch"))
+  for place in count + 1..=2 * count {
+    patch = ".patch:nth-child({place})"
+    [left, top, scale] = @numbers(patch, "transform")[..] else panic("a patch has a place")
+    point = (pixel - vec2(left, top)) / scale
+    for part in @numbers("{patch} clipPath path", "d").chunks(5) {
+      if 0.0 <= point.x - part[0] <= part[2] and 0.0 <= point.y - part[1] <= part[3] { return true }
+    }
+  }
+
+  false
 }

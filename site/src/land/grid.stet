@@ -125,6 +125,24 @@ pub fn Area.joined(self, other: Area) -> Area {
     .including(Cell { x: other.right, y: other.bottom })
 }
 
+pub fn Area.meets(self, other: Area) -> Bool {
+  @left <= other.right and other.left <= @right and @top <= other.bottom and other.top <= @bottom
+}
+
+// The part that's in both.
+pub fn Area.within(self, other: Area) -> Area {
+  Area {
+    left: max(@left, other.left),
+    top: max(@top, other.top),
+    right: min(@right, other.right),
+    bottom: min(@bottom, other.bottom),
+  }
+}
+
+pub fn Area.nearest_to(self, cell: Cell) -> Cell {
+  Cell { x: max(@left, min(@right, cell.x)), y: max(@top, min(@bottom, cell.y)) }
+}
+
 pub fn Area.all(self, holds: pure fn(Cell) -> Bool) -> Bool {
   claim if result {
     every cell: Cell {
@@ -168,10 +186,12 @@ pub fn Area.cells(self) -> List<Cell> {
 }
 
 // The blocks of this size that the area touches.
-pub fn Area.in_blocks(self, size: Int) -> List<Cell> {
+pub fn Area.blocks(self, size: Int) -> Area {
   first = Cell { x: @left, y: @top }.block(size)
-  Area.around(first, 0).including(Cell { x: @right, y: @bottom }.block(size)).cells()
+  Area.around(first, 0).including(Cell { x: @right, y: @bottom }.block(size))
 }
+
+pub fn Area.in_blocks(self, size: Int) -> List<Cell> { @blocks(size).cells() }
 
 expect Area { left: -1, top: 0, right: 9, bottom: 9 }.in_blocks(10).map(block => block.x) == [-1, 0]
 expect Area.around(Cell { x: -3, y: 5 }, 2).middle() == Cell { x: -3, y: 5 }

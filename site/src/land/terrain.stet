@@ -14,11 +14,23 @@ const landmark_spacing = 46
 
 pub fn generate(seed: Seed, area: Area) -> Ground {
   country = Country(seed)
-  landmarks = area.grown(landmark_spacing / 2)
-    .in_blocks(landmark_spacing)
-    .filter_map(block => country.landmark(block))
+  landmarks = country.landmarks(blocks_near(area))
   Ground(area, cell => country.height(cell, landmarks))
 }
+
+// Gives the heights of scattered cells.
+pub type Sounder { country: Country, landmarks: Map<Area, List<Landmark>> = Map() }
+
+pub fn Sounder.new(seed: Seed) -> Sounder { Sounder { country: Country(seed) } }
+
+pub fn Sounder.height(edit self, cell: Cell) -> Int {
+  blocks = blocks_near(Area.around(cell, 0))
+  if not @landmarks.has(blocks) { @landmarks[blocks] = @country.landmarks(blocks) }
+  @country.height(cell, @landmarks[blocks])
+}
+
+// The blocks whose landmarks may reach into the area.
+fn blocks_near(area: Area) -> Area { area.grown(landmark_spacing / 2).blocks(landmark_spacing) }
 
 type Country {
   seed: Seed,
@@ -69,6 +81,10 @@ fn Country.carve_river(self, height: F64, x: F64, y: F64) -> F64 {
   from_bank = here.abs() / max(slope, 0.004) - 0.95
   valley = min(height, from_bank * 16.0)
   blend(valley, height, ramp(from_bank, 0.0, 3.6))
+}
+
+fn Country.landmarks(self, blocks: Area) -> List<Landmark> {
+  blocks.cells().filter_map(block => @landmark(block))
 }
 
 fn Country.landmark(self, block: Cell) -> Landmark? {

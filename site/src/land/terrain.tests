@@ -75,3 +75,10 @@ test "the pinned squares have every shape of landmark in them" {
     count => shapes.any(shape => shape is :basin(shores) and shores.size == count)
   )
 }
+
+test "a cell that's sounded by itself has the same height" {
+  area = Area.around(Cell { x: 0, y: 0 }, 70)
+  ground = generate(2018, area)
+  var sounder = Sounder(2018)
+  expect area.cells().all(cell => sounder.height(cell) == ground.height(cell))
+}

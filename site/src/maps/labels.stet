@@ -14,9 +14,8 @@ pub fn arrange(entries: [Entry], unnamed: [Cell], scale: Int) -> List<Label> {
     + unnamed.map(spot => Area.around(pixel_of(spot, scale), 9))
   var labels = List<Label>()
   for entry in entries {
-    side = Side.all.min_by(
-      choice => taken.count(box => overlap(box, box_for(entry, choice, scale)))
-    ) else panic("there are sides")
+    side = Side.all.min_by(choice => taken.count(box => box.meets(box_for(entry, choice, scale))))
+      else panic("there are sides")
     taken.push(box_for(entry, side, scale))
     labels.push(Label { name: entry.name, place: entry.place, side })
   }
@@ -37,8 +36,4 @@ fn box_for(entry: Entry, side: Side, scale: Int) -> Area {
   }
 
   Area { left, top, right: left + width, bottom: top + height }
-}
-
-fn overlap(a: Area, b: Area) -> Bool {
-  a.left <= b.right and b.left <= a.right and a.top <= b.bottom and b.top <= a.bottom
 }

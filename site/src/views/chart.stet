@@ -10,6 +10,7 @@ import ../charting
 import ../finder
 import ../journey
 import ../legs
+import ./chart_land { ChartLand }
 import ./geese { Geese }
 import ./inks { Inks }
 
@@ -40,6 +41,7 @@ pub view Chart() {
       on.pointercancel={@pointers.cancel(event)}
       on.wheel.prevent={charting.follow(gestures.wheel(event, always_zooms: true))}
     >
+      <ChartLand frame={@frame}/>
       <svg width={@frame.width} height={@frame.height}>
         <Inks inks={[@furniture.grid] + route.draw(legs.all, @frame)}/>
       </svg>

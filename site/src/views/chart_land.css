@@ -1,0 +1,4 @@
+svg { position: absolute; max-width: none; stroke-linejoin: round; pointer-events: none; }
+
+/* A patch's layers are flattened before it's trimmed, or the sea would show along a blurred edge. */
+.wash { opacity: 0.999; }
