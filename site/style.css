@@ -27,9 +27,13 @@ main.spread { display: flex; }
 
 @container (width < 800px) {
   .title-bar { gap: 8px; padding: 0 12px; }
+  .title-bar h1 { font-size: 21px; line-height: 1.1; white-space: normal; }
+}
+
+@container (width < 660px) {
   .hint { display: none; }
 }
 
 @container (width < 500px) {
-  .title-bar h1 { font-size: 17px; line-height: 1.1; white-space: normal; }
+  .title-bar h1 { font-size: 17px; }
 }

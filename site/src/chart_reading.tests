@@ -102,3 +102,9 @@ pub fn Reading.is_charted(self, x: Int, y: Int) -> Bool {
 
   false
 }
+
+// How many places the marks and counts add up to.
+pub fn Reading.total(self) -> Int {
+  @tab.count(css(".chart-pin .symbol"))
+    + @tab.texts(css(".chart-pin.count")).sum(count => count.to_int() else panic("it's a number"))
+}

@@ -1,13 +1,20 @@
-// The chart while it's open: what part of it shows, and the keys and gestures that change that.
+// The chart while it's open: what part of it shows, and what has been chosen on it.
 import extra/gestures { Motion }
 import ./book
-import ./chart/frame { Frame, whole_journey }
+import ./chart/frame { Frame, closest, whole_journey }
+import ./chart/pins { Pin }
 import ./controls
+import ./finder
 import ./journey
 import ./legs
 
 // Until it has been moved, the chart stays fitted to the journey, which another window may add to.
 var moved: Frame? = none
+
+// These are names, since another window can change an entry's number.
+var chosen_names = Set<Text>()
+
+pub live chosen = finder.matches.filter(index => @chosen_names.has(book.log.entries[index].name))
 
 live whole = whole_journey(book.log.entries, legs.all, journey.geese.position)
 live fitted = Frame.fitted(@whole, journey.screen.width, journey.screen.height)
@@ -19,6 +26,7 @@ pub live frame = match @moved {
 
 pub fn open() {
   @moved = none
+  @chosen_names.clear()
   controls.let_go()
   journey.unroll_chart()
 }
@@ -30,6 +38,23 @@ pub fn follow(motion: Motion) {
 
 pub fn zoom(scale: F64) {
   follow(Motion { x: F64(@frame.width) / 2.0, y: F64(@frame.height) / 2.0, scale })
+}
+
+pub fn choose_pin(pin: Pin) {
+  if pin.members.size == 1 or @frame.scale >= closest { return choose(pin.members) }
+  @chosen_names.clear()
+  @moved = pin.close_up(book.log.entries, @frame)
+}
+
+pub fn choose(members: [Int]) {
+  @chosen_names = Set.of(members.map(index => book.log.entries[index].name))
+  Window.focus("chart-card")
+}
+
+pub fn close_card() {
+  Window.focus("chart")
+  if @chosen.first() is some(index) { Window.focus("pin-{index}") }
+  @chosen_names.clear()
 }
 
 // The keys work wherever the focus is, except in a field.

@@ -10,19 +10,35 @@ import ../charting
 import ../finder
 import ../journey
 import ../legs
+import ../chart/pins { Pin }
+import ../flight/flight { middle_of }
+import ../land/grid { Area }
+import ./chart_card { ChartCard }
 import ./chart_land { ChartLand }
+import ./chart_pins { ChartPins }
 import ./geese { Geese }
 import ./inks { Inks }
 
 pub view Chart() {
   var pointers = gestures.Pointers.new()
 
+  // It's chosen at the click, which would otherwise land on the card that had just opened.
+  var pressed: Pin? = none
+
   live frame = charting.frame
   live subtitle = finder.tally else book.log.entries.size.with_noun("place", "places")
   live furniture = Furniture(@frame, @subtitle)
+  live under_tools = Area {
+    left: @frame.width - 140,
+    top: @frame.height - 60,
+    right: @frame.width,
+    bottom: @frame.height,
+  }
+
   live geese = @frame.pixel_of(journey.geese.position)
 
   <div
+    id="chart"
     class="chart"
     tabindex="0"
     autofocus
@@ -32,13 +48,25 @@ pub view Chart() {
     style.height="{@frame.height}px"
     style.background-color={ink.paper}
   >
+    <div class="tools">
+      <Buttons
+        can_zoom_in={@frame.scale < closest}
+        can_zoom_out={true}
+        on.zoom={charting.zoom(value)}
+      />
+    </div>
     <div
       class="sheet"
+      role="presentation"
       class.held={@pointers.count() > 0}
       on.pointerdown={if event.button == 0 { @pointers.press(event) }}
       on.pointermove={if @pointers.move(event) is some(motion) { charting.follow(motion) }}
-      on.pointerup={@pointers.lift(event)}
-      on.pointercancel={@pointers.cancel(event)}
+      on.pointerup={if not @pointers.lift(event) { @pressed = none }}
+      on.pointercancel={
+        @pressed = none
+        @pointers.cancel(event)
+      }
+      on.click={if @pressed.take() is some(pin) { charting.choose_pin(pin) }}
       on.wheel.prevent={charting.follow(gestures.wheel(event, always_zooms: true))}
     >
       <ChartLand frame={@frame}/>
@@ -61,13 +89,21 @@ pub view Chart() {
           </text>
         }
       </svg>
-    </div>
-    <div class="tools">
-      <Buttons
-        can_zoom_in={@frame.scale < closest}
-        can_zoom_out={true}
-        on.zoom={charting.zoom(value)}
+      <ChartPins
+        frame={@frame}
+        taken={@furniture.taken + [@under_tools]}
+        chosen={charting.chosen}
+        on.press={@pressed = value}
       />
     </div>
+    if charting.chosen.first() is some(first) {
+      mark = @frame.pixel_of(middle_of(book.log.entries[first].place.spot))
+      <ChartCard
+        members={charting.chosen}
+        is_at_top={mark.y > F64(@frame.height / 2)}
+        on.choose={charting.choose([value])}
+        on.close={charting.close_card()}
+      />
+    }
   </div>
 }

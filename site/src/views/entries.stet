@@ -21,7 +21,7 @@ pub view Entries() {
   </div>
 }
 
-view EntryRow(entry: Entry, index: Int) {
+pub view EntryRow(entry: Entry, index: Int) {
   <Card
     title={entry.name}
     kind={entry.place.kind}
