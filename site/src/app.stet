@@ -5,12 +5,13 @@ import ./book
 import ./charting
 import ./controls
 import ./journey
+import ./legs
 import ./unread
 import ./views/chart { Chart }
 import ./views/notebook { Notebook }
 import ./views/sky { Sky }
 import ./views/speech { Speech }
-import ./views/unread_notice { UnreadNotice }
+import ./views/unread_notice { ChartNotice, UnreadNotice }
 
 view Page() {
   <main
@@ -23,7 +24,7 @@ view Page() {
   >
     <div id="stage" class="stage" style.width="{journey.screen.width}px">
       <TitleBar/>
-      if unread.notice is some(notice) { <UnreadNotice notice={notice}/> }
+      if unread.notice is some(notice) { <UnreadNotice notice={notice}/> } else if legs.is_damaged { <ChartNotice/> }
       if journey.is_chart_open { <Chart/> } else { <Sky/> }
       if book.is_open { <Speech/> }
     </div>

@@ -60,11 +60,13 @@ pub fn resume() {
   legs.turn_to(book.log.seed)
 }
 
+live has_notice = unread.notice is not none or legs.is_damaged
+
 task follow_window {
-  restart on unread.notice is none
+  restart on @has_notice
 
   loop {
-    @screen = Viewport(Window.size(), has_notice: unread.notice is not none)
+    @screen = Viewport(Window.size(), has_notice: @has_notice)
     @turtle.look(@in_view)
     await Window.wait_for(["resize"])
   }

@@ -30,6 +30,21 @@ var unsaved = Set<Text>()
 // How big each file was when it was read, which tells whether it has grown.
 var sizes = Map<Text, Int>()
 
+// The keys of the files that aren't legs. They stay until their notice is dismissed.
+var damaged = List<Text>()
+var is_unavailable = false
+var has_write_failed = false
+
+pub live is_damaged = not @damaged.is_empty()
+
+pub live warning: Str? = if @is_unavailable {
+  "The chart couldn’t be read in this browser, and may not be saved."
+} else if @has_write_failed {
+  "The chart can’t be saved, so its newest parts may be lost."
+} else {
+  none
+}
+
 live other_tabs = storage.watch(folder, on.outside_change: refresh())
 
 fn folder_of(seed: Seed) -> Text { "{folder}{seed}/" }
@@ -43,6 +58,7 @@ pub fn turn_to(seed: Seed) {
   @all.clear()
   @unsaved.clear()
   @sizes.clear()
+  @damaged.clear()
   refresh()
 }
 
@@ -88,16 +104,18 @@ task save_on_leaving {
   }
 }
 
-fn save() {
-  for key in replace(edit @unsaved, Set<Text>()) { store(key) }
-}
-
-action store(key: Text) {
+// It stops at the first failure, and the next save tries again.
+action save() {
   overlap if running
 
-  leg = @all.get(key) else return
-  is_stored = await Storage.set_file(key, File([leg.to_text()], "leg.txt"))
-  if not is_stored { @unsaved.add(key) }
+  for key in @unsaved.keys() {
+    if not @unsaved.swap_remove(key) { continue }
+    is_stored = await Storage.set_file(key, File([@all[key].to_text()], "leg.txt"))
+    @has_write_failed = not is_stored
+    if is_stored { continue }
+    if @all.has(key) { @unsaved.add(key) }
+    return
+  }
 }
 
 action refresh() {
@@ -109,16 +127,21 @@ action refresh() {
 // Takes in what other visits have flown.
 pub fn read() {
   visit_at_start = copy @visit
-  files = await Storage.files(folder_of(@country else return)) else return
+  listing = await Storage.files(folder_of(@country else return))
+  @is_unavailable = listing is none
+  files = listing else return
 
-  var grown = List<(Text, Leg, Int)>()
+  var grown = List<(Text, Leg, Int)>(), unread = List<Text>()
   for (key, file) in files {
     if key.starts_with(@visit) or @sizes.get(key) == Files.size(file) { continue }
-    leg = Leg.from_text(await Files.read_text(file) else "") else continue
-    grown.push((key, leg, Files.size(file)))
+    match Leg.from_text(await Files.read_text(file) else "") {
+      some(leg) => grown.push((key, leg, Files.size(file)))
+      none => unread.push(key)
+    }
   }
 
   if @visit != visit_at_start { return }
+  @damaged = unread
   for (key, leg, size) in take grown {
     @all[key] = leg
     @sizes[key] = size
@@ -126,6 +149,7 @@ pub fn read() {
 
   kept = Set.of(files.map(((key, _)) => copy key))
   @all.retain((key, _) => key.starts_with(@visit) or kept.has(key))
+  @unsaved.retain(key => @all.has(key))
   take_over()
 }
 
@@ -137,8 +161,15 @@ fn take_over() {
   leg = Leg.from_text(text) else return
   if @all.get(key) is some(stored) and stored.size() < leg.size() {
     @all[key] = leg
-    store(key)
+    @unsaved.add(key)
+    save()
   }
+}
+
+pub action dismiss_damage() {
+  overlap if running
+
+  for key in replace(edit @damaged, []) { _ = await Storage.set_file(key, none) }
 }
 
 pub action erase(seeds: Set<Seed>) {

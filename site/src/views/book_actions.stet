@@ -25,7 +25,7 @@ action download() {
 action leave_country() {
   skip if running
 
-  detail = "This travelogue will be thrown away, and there’s no flying back. Download it first if you want to keep it."
+  detail = "This travelogue and its chart will be thrown away, and there’s no flying back. Download it first if you want to keep it."
   if book.log.entries.is_empty()
       or await dialog.confirm(
         "Set off for a new country?",

@@ -1,6 +1,7 @@
 // The book that lies open beside the map.
 import widgets/tabs
 import ../book
+import ../legs
 import ../spares
 import ../story/remarks
 import ../story/wishes { wish_of }
@@ -43,6 +44,7 @@ pub view Notebook() {
         "This browser can’t keep a spare copy, so a crash may lose the newest entries."
       </p>
     }
+    if legs.warning is some(warning) { <p class="risk" role="alert">{warning}</p> }
     // The tabs have their own use for these keys, so they mustn't also steer the geese.
     <div
       class="sections"

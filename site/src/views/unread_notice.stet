@@ -1,6 +1,8 @@
-// Tells of a book that couldn't be read. It has its own room above the map, and so covers nothing.
+// Tells of a book or a chart that couldn't be read. It has its own room above the map, and so
+// covers nothing.
 import browser
 import ../journey
+import ../legs
 import ../unread { Notice }
 
 pub view UnreadNotice(notice: Notice) {
@@ -16,5 +18,12 @@ pub view UnreadNotice(notice: Notice) {
       "Download its text"
     </button>
     <button class="small" on.click={unread.dismiss(notice.key)}>"Dismiss"</button>
+  </div>
+}
+
+pub view ChartNotice() {
+  <div class="notice" role="alert" style.height="{journey.screen.notice_height}px">
+    <p>"The saved chart couldn’t be read, so some of it may be missing. The book is unharmed."</p>
+    <button class="small" on.click={legs.dismiss_damage()}>"Dismiss"</button>
   </div>
 }
