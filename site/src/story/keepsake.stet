@@ -1,4 +1,4 @@
-// The travelogue as one HTML file, with its maps, to keep or to send to a friend.
+// The travelogue as one HTML file, with its chart and maps, to keep or to send to a friend.
 import markup
 import ../maps/insets { Inset }
 import ../maps/scenery
@@ -7,7 +7,7 @@ import ./travelogue { Travelogue }
 
 const style: Html = embed "keepsake_style.html"
 
-pub fn document(articles: List<Html>) -> Html {
+pub fn document(chart: Html, articles: List<Html>) -> Html {
   """
     <!doctype html>
     <html lang="en">
@@ -17,6 +17,7 @@ pub fn document(articles: List<Html>) -> Html {
     {style}
     <h1>A Turtle’s Travelogue</h1>
     <p class="subtitle">Being a true account of {articles.size.with_noun("place", "places")}, as seen from between two geese</p>
+    {chart}
     {articles}
     </html>
     """

@@ -8,4 +8,15 @@
   svg { flex: none; width: min(11rem, 32vw); border: 5px solid #fffdf7; box-shadow: 0 1px 4px #2a303a55; }
   .figure { fill: none; stroke: #b83d29; stroke-width: 6; stroke-linecap: round; }
   .scale-bar { fill: none; stroke: #33302a; stroke-width: 3; }
+  .chart { position: relative; left: 50%; display: block; width: min(960px, 100vw - 3rem); margin: 1.5rem 0; border: 0; translate: -50%; stroke-linejoin: round; }
+  .chart .wash { opacity: 0.999; }
+  .chart .scale-bar { stroke-width: 1; }
+  .chart text { fill: #4a3a28; stroke: #f6ecd2; stroke-width: 3; paint-order: stroke; font-style: italic; font-weight: bold; text-anchor: middle; }
+  .chart .place-name { text-anchor: start; }
+  .pin circle { fill: #fbf5e6d0; }
+  .pin .count { stroke: #4a3a28; }
+  .pin path { fill: none; stroke: #33281a; stroke-width: 1.7; stroke-linecap: round; }
+  .pin text { font-style: normal; }
+  .pin .star { fill: #b83d29; font-size: 13px; }
+  @media print { .chart { width: 100%; } }
 </style>

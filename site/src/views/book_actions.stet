@@ -3,6 +3,13 @@ import icons { Icon }
 import markup
 import widgets/dialog
 import ../book
+import ../chart/leg { Leg }
+import ../chart/patches { Patch, squares_for, views_near }
+import ../chart/print
+import ../flight/flight { Vector }
+import ../journey
+import ../legs
+import ../story/travelogue { Travelogue }
 import ../story/keepsake
 
 var percent_done = 0
@@ -11,7 +18,12 @@ var percent_done = 0
 action download() {
   skip if running
 
+  await legs.read()
+  if not book.is_open { return }
   log = copy book.log
+  @percent_done = 0
+  chart = await print_chart(log, copy legs.all, journey.geese.position)
+
   var articles = List<Html>()
   for index in 0..log.entries.size {
     @percent_done = 100 * index / log.entries.size
@@ -19,7 +31,21 @@ action download() {
     await sleep(1ms)
   }
 
-  Files.download(File([keepsake.document(articles).text()], "travelogue.html"))
+  Files.download(File([keepsake.document(chart, articles).text()], "travelogue.html"))
+}
+
+fn print_chart(log: Travelogue, flown: Map<Text, Leg>, geese: Vector) -> Html {
+  frame = print.frame_for(log, flown, geese)
+  views = views_near(frame, log.entries, flown)
+  var land = List<Patch>()
+  for square in squares_for(frame) {
+    parts = square.parts_of(views)
+    if parts.is_empty() { continue }
+    land.push(Patch(log.seed, square, parts))
+    await sleep(1ms)
+  }
+
+  print.picture(log, flown, geese, frame, land)
 }
 
 action leave_country() {

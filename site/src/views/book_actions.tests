@@ -1,5 +1,7 @@
 import test_tabs { css, wait }
-import ../playing { as_read, headline, hover_at_start, saved_log, spoken }
+import ../playing {
+  as_read, book_a, headline, hold_key, hover_at_start, hover_with_book, saved_log, spoken,
+}
 
 with test_tabs
 
@@ -41,4 +43,25 @@ test "another tab follows to the new country, and stops talking about the old on
   leader.click("Set off")
   wait(1s)
   expect headline(follower) == "We’re off!" and follower.texts(css(".tally")) == ["0 places"]
+}
+
+test "the download begins with the whole chart, and has every entry, whatever the search" {
+  tab = hover_with_book(book_a())
+  hold_key(tab, "down", 200ms)
+  wait(1s)
+  tab.type("Kind", "Peaks")
+  tab.type("Order", "Greatest first")
+  tab.type("Search by name", "fell")
+  tab.click("Download the travelogue")
+  wait(1s)
+  parts = tab.downloads()[0].text().split_text("<article>").list()
+  expect parts.size == 7 and parts[0].split_text("class='pin'").list().size == 7
+  for index, entry in saved_log(tab).entries {
+    expect parts[0].contains("<title>{entry.name}</title>")
+    expect parts[index + 1].contains("<h2>{entry.name}</h2>")
+  }
+
+  for drawn in [`class="coast" d="M`, `class="route" d="M`, `class="geese"`, ">N<", "km<", "★"] {
+    expect parts[0].contains(drawn)
+  }
 }

@@ -2,6 +2,7 @@
 import ../book
 import ../chart/frame { Frame }
 import ../chart/patches { Patch, Square, squares_for, views_near }
+import ../journey
 import ../legs
 import ./inks { Inks }
 
@@ -26,7 +27,7 @@ pub view ChartLand(frame: Frame) {
       if @drawn.any(patch => patch.square == square and patch.views == parts) { continue }
       @drawn.retain(patch => patch.square != square)
       if parts.is_empty() { continue }
-      @drawn.push(Patch(book.log.seed, square, parts))
+      @drawn.push(Patch(journey.country.seed, square, parts))
       await sleep(1ms)
     }
 

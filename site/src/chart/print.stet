@@ -1,0 +1,86 @@
+// The whole chart as one SVG picture, for the download.
+import markup
+import ../flight/flight { Vector }
+import ../maps/signs
+import ../story/travelogue { Travelogue }
+import ./frame { Frame, whole_journey }
+import ./furniture { Furniture }
+import ./ink { Ink, paper, sepia, xy }
+import ./leg { Leg }
+import ./patches { Patch }
+import ./pins { Pin, gather, name_size, names_for, starred }
+import ./route
+
+const width = 960
+
+// The sheet is taller for a journey that runs north and south.
+pub fn frame_for(log: Travelogue, legs: Map<Text, Leg>, geese: Vector) -> Frame {
+  whole = whole_journey(log.entries, legs, geese)
+  Frame.fitted(whole, width, (width * whole.height() / whole.width()).clamp(600, 1300))
+}
+
+pub fn picture(log: Travelogue, legs: Map<Text, Leg>, geese: Vector, frame: Frame, land: [Patch]) -> Html {
+  furniture = Furniture(frame, log.entries.size.with_noun("place", "places"))
+  edges = land.map(patch => edge(patch, frame))
+  washes = land.map(patch => wash(patch, frame))
+  lines = drawn([furniture.grid] + route.draw(legs, frame) + [birds(frame.pixel_of(geese))] + furniture.inks)
+  lettering: List<Html> = furniture.lettering.map(line => {
+    "<text class='{line.role}' x='{line.at.x}' y='{line.at.y}' font-size='{line.size}'>{line.text}</text>"
+  })
+
+  """
+    <svg class="chart" viewBox="0 0 {frame.width} {frame.height}" role="img" aria-label="The chart">
+    <rect width="100%" height="100%" fill="{paper}"/>{edges}{washes}{lines}{lettering}
+    {marks(log, frame, furniture)}</svg>
+    """
+}
+
+fn drawn(inks: [Ink]) -> List<Html> {
+  inks.map(ink => {
+    """
+      <path class="{ink.role}" d="{ink.path}" fill="{ink.fill}" stroke="{ink.stroke}" stroke-width="{ink.width}" stroke-dasharray="{ink.dashes}" vector-effect="non-scaling-stroke"/>
+      """
+  })
+}
+
+fn edge(patch: Patch, frame: Frame) -> Html {
+  "<g transform='{patch.square.placement(frame)}'>{drawn([patch.edge()])}</g>"
+}
+
+fn wash(patch: Patch, frame: Frame) -> Html {
+  (x, y) = (patch.square.position.x, patch.square.position.y)
+  """
+    <g transform="{patch.square.placement(frame)}"><clipPath id="mask_{x}_{y}"><path d="{patch.mask}"/></clipPath>
+    <g clip-path="url(#mask_{x}_{y})"><g class="wash" transform="scale({patch.square.ink_scale()})">{drawn(patch.inks)}</g></g></g>
+    """
+}
+
+fn birds(at: Vector) -> Ink {
+  wings = "q7 -9 12 1q5 -10 12 -1q-7 -3 -12 6q-5 -9 -12 -6z"
+  Ink { role: "geese", path: "M{xy(at)}m-22 2{wings}m20 -7{wings}", fill: "#fffdf6", stroke: sepia }
+}
+
+fn marks(log: Travelogue, frame: Frame, furniture: Furniture) -> List<Html> {
+  all = gather(log.entries, List.filled_by(log.entries.size, index => index), frame.scale)
+  stars = starred(log)
+  names: List<Html> = names_for(all, log.entries, frame, furniture.taken).map(name => {
+    """
+      <text class="place-name" x="{name.box.left}" y="{name.baseline()}" font-size="{name_size}" textLength="{name.box.width() - 1}" lengthAdjust="spacingAndGlyphs">{name.text}</text>
+      """
+  })
+
+  names + all.map(pin => mark(pin, log, frame, has_star: stars.has(log.entries[pin.members[0]].place)))
+}
+
+// Nothing can be chosen here, so each pin names its places when it's pointed at.
+fn mark(pin: Pin, log: Travelogue, frame: Frame, has_star: Bool) -> Html {
+  star: Html = if has_star { "<text class='star' x='8' y='-3'>★</text>" } else { "" }
+  face: Html = if pin.members is [member] {
+    "<circle r='11'/><path d='{signs.strokes(log.entries[member].place.kind)}'/>{star}"
+  } else {
+    "<circle class='count' r='12'/><text dy='.34em' font-size='{pin.digit_size()}'>{pin.members.size}</text>"
+  }
+
+  names = pin.members.map(member => log.entries[member].name).join(", ")
+  "<g class='pin' transform='translate({xy(pin.at(log.entries, frame))})'><title>{names}</title>{face}</g>"
+}
