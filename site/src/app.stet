@@ -24,7 +24,11 @@ view Page() {
   >
     <div id="stage" class="stage" style.width="{journey.screen.width}px">
       <TitleBar/>
-      if unread.notice is some(notice) { <UnreadNotice notice={notice}/> } else if legs.is_damaged { <ChartNotice/> }
+      if unread.notice is some(notice) {
+        <UnreadNotice notice={notice}/>
+      } else if legs.is_damaged {
+        <ChartNotice/>
+      }
       if journey.is_chart_open { <Chart/> } else { <Sky/> }
       if book.is_open { <Speech/> }
     </div>

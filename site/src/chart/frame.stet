@@ -32,7 +32,7 @@ fn cell_at(position: Vector) -> Cell {
 
 // Shows all of the area, with a margin for the title, the scale bar and the buttons.
 pub fn Frame.fitted(area: Area, width: Int, height: Int) -> Frame {
-  room = vec2(F64(width - 2 * min(56, width / 7)), F64(height - 2 * min(56, height / 7)))
+  room = vec2(F64(width - 2 * min(56, width / 7)), F64(height - 2 * min(72, height / 7)))
   size = vec2(F64(area.width()), F64(area.height()))
   Frame {
     width,

@@ -82,14 +82,7 @@ pub fn Square.ink_scale(self) -> F64 { F64(@step) / F64(units_per_cell) }
 
 // `views` are the square's parts of what's charted.
 pub fn Patch.new(seed: Seed, square: Square, views: List<Area>) -> Patch {
-  area = square.area()
-  trim = area.grown(square.step)
-  mask = views.filter(part => part.meets(trim)).map(part => {
-    view = part.within(trim)
-    "M{view.left - area.left} {view.top - area.top}h{view.width()}v{view.height()}h{-view.width()}z"
-  })
-
-  shown = area.blocks(square.step)
+  shown = square.area().blocks(square.step)
   known = shown.grown(margin)
   cells = cells_to_sound(known, square.step, views)
   var sounder = Sounder(seed)
@@ -98,7 +91,43 @@ pub fn Patch.new(seed: Seed, square: Square, views: List<Area>) -> Patch {
     sounder.height(cell)
   })
 
-  Patch { square, views, mask: mask.join(""), inks: paint(ground, shown) }
+  Patch { square, views, mask: mask(square, views), inks: paint(ground, shown) }
+}
+
+// Thousands of views can overlap in one patch, which would be slow to draw, so they're joined on a
+// grid. Its grain is one cell, or else well under a pixel.
+fn mask(square: Square, views: [Area]) -> Text {
+  (area, grain) = (square.area(), max(1, square.step / 4))
+  grains = area.grown(square.step).blocks(grain)
+  var is_charted = List.filled(grains.width() * grains.height(), false)
+  for view in views {
+    part = view.blocks(grain).within(grains)
+    if part.width() <= 0 { continue }
+    for y in part.top..=part.bottom {
+      start = index_in(grains, Cell { x: part.left, y })
+      is_charted[start..start + part.width()].fill(true)
+    }
+  }
+
+  // Each run of grains takes in the rows below it that are just the same.
+  var path = ""
+  rows = is_charted.chunks(grains.width()).list()
+  var y = 0
+  while y < rows.size {
+    height = rows[y..].find_where(row => row != rows[y]) else rows.size - y
+    var x = 0
+    while rows[y][x..].find(true) is some(gap) {
+      x += gap
+      width = rows[y][x..].find(false) else grains.width() - x
+      (left, top) = ((grains.left + x) * grain - area.left, (grains.top + y) * grain - area.top)
+      path.add("M{left} {top}h{width * grain}v{height * grain}h{-width * grain}z")
+      x += width
+    }
+
+    y += height
+  }
+
+  path
 }
 
 // For each sounding that's near a view, the charted cell that's nearest to its middle. So no height

@@ -10,7 +10,7 @@ test "a patch's mask has just the cells that have been in view" (
   x: i8,
   y: i8,
 ) {
-  (cell, views, step) = (Cell { x, y }, glances.map(glance => glance.view()), each(1, 8))
+  (cell, views, step) = (Cell { x, y }, glances.map(glance => glance.view()), each(1, 4))
   square = Square { step, position: cell.block(step * soundings_across) }
   inside = Cell { x: cell.x - square.area().left, y: cell.y - square.area().top }
   is_shown = numbers_in(Patch(2018, square, square.parts_of(views)).mask).chunks(5).any(part => {
@@ -74,4 +74,10 @@ test "soundings are never more than two and a half pixels apart, unless they're 
   squares = squares_for(frame)
   expect squares[0].step == 1 or F64(squares[0].step) * frame.scale < 2.5
   expect squares.size <= 16 * 11
+}
+
+test "from afar, a mask is rounded to a quarter of a sounding, and views that overlap are joined" {
+  views = List.filled_by(1000, x => Area { left: x + 20, top: 17, right: x + 85, bottom: 61 })
+  square = Square { step: 64, position: Cell { x: 0, y: 0 } }
+  expect mask(square, square.parts_of(views)) == "M16 16h1072v48h-1072z"
 }

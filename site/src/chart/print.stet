@@ -19,11 +19,19 @@ pub fn frame_for(log: Travelogue, legs: Map<Text, Leg>, geese: Vector) -> Frame 
   Frame.fitted(whole, width, (width * whole.height() / whole.width()).clamp(600, 1300))
 }
 
-pub fn picture(log: Travelogue, legs: Map<Text, Leg>, geese: Vector, frame: Frame, land: [Patch]) -> Html {
+pub fn picture(
+  log: Travelogue,
+  legs: Map<Text, Leg>,
+  geese: Vector,
+  frame: Frame,
+  land: [Patch],
+) -> Html {
   furniture = Furniture(frame, log.entries.size.with_noun("place", "places"))
   edges = land.map(patch => edge(patch, frame))
   washes = land.map(patch => wash(patch, frame))
-  lines = drawn([furniture.grid] + route.draw(legs, frame) + [birds(frame.pixel_of(geese))] + furniture.inks)
+  lines = drawn(
+    [furniture.grid] + route.draw(legs, frame) + [birds(frame.pixel_of(geese))] + furniture.inks
+  )
   lettering: List<Html> = furniture.lettering.map(line => {
     "<text class='{line.role}' x='{line.at.x}' y='{line.at.y}' font-size='{line.size}'>{line.text}</text>"
   })
@@ -69,7 +77,8 @@ fn marks(log: Travelogue, frame: Frame, furniture: Furniture) -> List<Html> {
       """
   })
 
-  names + all.map(pin => mark(pin, log, frame, has_star: stars.has(log.entries[pin.members[0]].place)))
+  names
+    + all.map(pin => mark(pin, log, frame, has_star: stars.has(log.entries[pin.members[0]].place)))
 }
 
 // Nothing can be chosen here, so each pin names its places when it's pointed at.

@@ -97,7 +97,9 @@ pub view Chart() {
       />
     </div>
     // The travelogue says this too, but on a phone that's out of sight.
-    if legs.warning is some(warning) and not journey.screen.is_beside_book { <p class="unsaved">{warning}</p> }
+    if legs.warning is some(warning) and not journey.screen.is_beside_book {
+      <p class="unsaved">{warning}</p>
+    }
     if charting.chosen.first() is some(first) {
       mark = @frame.pixel_of(middle_of(book.log.entries[first].place.spot))
       <ChartCard
