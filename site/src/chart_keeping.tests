@@ -69,6 +69,15 @@ test "two windows that fly at the same time each keep their own route" {
   expect [-60, -30, 30, 60].all(y => chart.passes("route", 0, y) and chart.is_charted(20, y))
 }
 
+test "an open chart follows a flight in another window" {
+  set_time_limit(2m)
+  (watcher, flier) = (hover_at_start(), hover_at_start())
+  chart = open_chart(watcher)
+  hold_key(flier, "right", 3s)
+  wait(3s)
+  expect chart.passes("route", 60, 0) and chart.is_charted(90, 0)
+}
+
 test "a damaged chart is told of until that's dismissed, and the entries' views are still charted" {
   set_time_limit(4m)
   tab = fly_east()

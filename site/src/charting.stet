@@ -29,6 +29,7 @@ pub fn open() {
   @chosen_names.clear()
   controls.let_go()
   journey.unroll_chart()
+  legs.refresh()
 }
 
 // A motion that scales by 0 fits the chart again.

@@ -5,12 +5,11 @@
 // over each other.
 import browser
 import page
-import storage
 import ./chart/leg { Leg, Point, Slack }
 import ./land/grid { Area }
 import ./land/terrain { Seed }
 
-const folder = "chart/"
+pub const folder = "chart/"
 
 // A leg is written whole each time, so a new one is begun once it's this long.
 const longest = 400
@@ -44,8 +43,6 @@ pub live warning: Str? = if @is_unavailable {
 } else {
   none
 }
-
-live other_tabs = storage.watch(folder, on.outside_change: refresh())
 
 fn folder_of(seed: Seed) -> Text { "{folder}{seed}/" }
 
@@ -118,7 +115,7 @@ action save() {
   }
 }
 
-action refresh() {
+pub action refresh() {
   queue if running
 
   await read()
@@ -169,18 +166,21 @@ fn take_over() {
 pub action dismiss_damage() {
   overlap if running
 
+  // A window that's still open may have written one of them afresh.
+  await read()
   for key in replace(edit @damaged, []) { _ = await Storage.set_file(key, none) }
 }
 
 pub action erase(seeds: Set<Seed>) {
   overlap if running
 
-  if @country is some(seed) and seeds.has(seed) { turn_to(copy seed) }
-  for (key, _) in await Storage.files(folder) else [] {
-    if seeds.any(erased => key.starts_with(folder_of(erased))) {
+  is_open = @country is some(seed) and seeds.has(seed)
+  if is_open { turn_to(@country else return) }
+  for seed in seeds {
+    for (key, _) in await Storage.files(folder_of(seed)) else [] {
       _ = await Storage.set_file(key, none)
     }
   }
 
-  refresh()
+  if is_open { refresh() }
 }

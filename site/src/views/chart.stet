@@ -1,4 +1,5 @@
 // The chart of the whole journey, which takes the map's place.
+import storage
 import extra/gestures
 import extra/zoomable/buttons { Buttons }
 import ../book
@@ -25,6 +26,8 @@ pub view Chart() {
   // It's chosen at the click, which would otherwise land on the card that had just opened.
   var pressed: Pin? = none
 
+  // Going through the files would jolt a flight, so other windows are followed only from here.
+  live other_tabs = storage.watch(legs.folder, on.outside_change: legs.refresh())
   live frame = charting.frame
   live subtitle = finder.tally else book.log.entries.size.with_noun("place", "places")
   live furniture = Furniture(@frame, @subtitle)

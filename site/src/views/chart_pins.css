@@ -1,3 +1,4 @@
+.pins { position: absolute; inset: 0; }
 svg { position: absolute; max-width: none; pointer-events: none; }
 text { fill: #33281a; stroke: #f6ecd2; stroke-width: 3; stroke-linejoin: round; paint-order: stroke; font-family: var(--serif); font-style: italic; font-weight: bold; cursor: pointer; pointer-events: auto; }
 
