@@ -24,6 +24,17 @@ Leg is Json { is_saved = true }
 
 // Returns whether the leg has grown.
 pub fn Leg.see(edit self, view: Area, slack: Slack) -> Bool {
+  // Nothing is charted but the view, and no more than 300 m at its edge is left off.
+  claim @views == if result { old @views + [view] } else { old @views }
+  claim any charted in @views {
+    charted.left <= view.left + 3
+      and charted.top <= view.top + 3
+      and charted.right >= view.right - 3
+      and charted.bottom >= view.bottom - 3
+  }
+
+  claim @strokes == old @strokes
+
   if @views.last() is some(last) and last.covers(view.grown(-slack)) { return false }
   @views.push(view)
   true
@@ -31,6 +42,18 @@ pub fn Leg.see(edit self, view: Area, slack: Slack) -> Bool {
 
 // Returns whether the leg has grown.
 pub fn Leg.pass(edit self, point: Point, is_flight_back: Bool, slack: Slack) -> Bool {
+  // The route ends where the geese are, or else it's unchanged and ends within 300 m each way.
+  claim if result {
+    @end() == point and @strokes[@strokes.size - 1].is_flight_back == is_flight_back
+  } else {
+    @strokes == old @strokes
+      and @end() is some((x, y))
+      and -300 <= x - point.0 <= 300
+      and -300 <= y - point.1 <= 300
+  }
+
+  claim @views == old @views
+
   end = @end() else {
     @strokes.push(Stroke { is_flight_back, points: [point] })
     return true

@@ -28,6 +28,18 @@ pub data Patch { key square: Square, views: List<Area>, mask: Text, inks: List<I
 
 // Every view that's charted, and that this frame's patches may reach.
 pub fn views_near(frame: Frame, log: [Entry], legs: Map<Text, Leg>) -> List<Area> {
+  claim every view in result {
+    (any entry in log { entry.view == view }) or any _, leg in legs { leg.views.has(view) }
+  }
+
+  claim every entry in log {
+    not entry.view.meets(frame.cells()) or result.has(entry.view)
+  }
+
+  claim every _, leg in legs {
+    every view in leg.views { not view.meets(frame.cells()) or result.has(view) }
+  }
+
   near = frame.cells().grown((soundings_across + margin) * step_for(frame))
   var views = log.map(entry => entry.view).filter(view => view.meets(near))
   for _, leg in legs { views.append(leg.views.filter(view => view.meets(near))) }
@@ -58,6 +70,19 @@ pub fn Square.area(self) -> Area {
 
 // The parts of the views that are in the square or its margin.
 pub fn Square.parts_of(self, views: [Area]) -> List<Area> {
+  require @step >= 1
+
+  // They have no ground that isn't in a view, and leave out none of the square's that is.
+  claim every part in result {
+    any view in views { view.covers(part) }
+  }
+
+  claim every cell: Cell {
+    if @area().has(cell) and any view in views { view.has(cell) } {
+      any part in result { part.has(cell) }
+    }
+  }
+
   reach = @area().grown(margin * @step)
   var parts = List<Area>()
   for view in views {
@@ -133,8 +158,13 @@ fn mask(square: Square, views: [Area]) -> Text {
 // For each sounding that's near a view, the charted cell that's nearest to its middle. So no height
 // that he hasn't seen has any effect on the chart.
 fn cells_to_sound(soundings: Area, step: Int, views: [Area]) -> List<Cell?> {
+  claim every sounded in result {
+    sounded is not some(cell) or any view in views { view.has(cell) }
+  }
+
   var cells = List<Cell?>.filled(soundings.width() * soundings.height(), none)
   for view in views {
+    if view.width() <= 0 or view.height() <= 0 { continue }
     near = view.blocks(step).grown(2).within(soundings)
     for y in near.top..=near.bottom {
       for x in near.left..=near.right {

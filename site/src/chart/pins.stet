@@ -2,7 +2,7 @@
 import ../flight/flight { Vector, middle_of }
 import ../land/grid { Area, Cell }
 import ../landforms/place { Kind, Place }
-import ../story/standing { standing_of }
+import ../story/standing { is_greatest, standing_of }
 import ../story/travelogue { Entry, Travelogue }
 import ../story/wishes { record_holder }
 import ./frame { Frame, closest }
@@ -18,10 +18,30 @@ const spacing = pin_size + 1
 // spot of the first, and `pixel` is how far that is from the cell (0, 0).
 pub data Pin { pixel: Cell, members: List<Int> }
 
+spec fn are_apart(a: Cell, b: Cell) -> Bool {
+  a.x - b.x > pin_size or b.x - a.x > pin_size or a.y - b.y > pin_size or b.y - a.y > pin_size
+}
+
 // It doesn't depend on what part of the chart shows, so panning never regroups anything.
 pub fn gather(log: [Entry], matches: [Int], scale: F64) -> List<Pin> {
+  // Every match is on the chart exactly once, and nothing else is.
+  claim every place: Int {
+    result.sum(pin => pin.members.count(member => member == place))
+      == matches.count(member => member == place)
+  }
+
+  claim every pin in result { not pin.members.is_empty() }
+  claim every later in 0..result.size {
+    every earlier in 0..later { are_apart(result[earlier].pixel, result[later].pixel) }
+  }
+
   var pins = List<Pin>(), by_block = Map<Cell, Int>()
   for member in matches {
+    invariant is_indexed(pins, by_block)
+    invariant every later in 0..pins.size {
+      every earlier in 0..later { are_apart(pins[earlier].pixel, pins[later].pixel) }
+    }
+
     pixel = rounded(middle_of(log[member].place.spot) * scale)
     if pin_near(pixel, pins, by_block) is some(index) {
       pins[index].members.push(member)
@@ -34,11 +54,31 @@ pub fn gather(log: [Entry], matches: [Int], scale: F64) -> List<Pin> {
   pins
 }
 
+spec fn is_indexed(pins: [Pin], by_block: Map<Cell, Int>) -> Bool {
+  every index in 0..pins.size { by_block.get(pins[index].pixel.block(spacing)) == index }
+}
+
 // A block is too small for two pins, and one that would overlap is in this block or next to it.
 fn pin_near(pixel: Cell, pins: [Pin], by_block: Map<Cell, Int>) -> Int? {
+  claim if result is none and is_indexed(pins, by_block) {
+    every pin in pins { are_apart(pin.pixel, pixel) }
+  }
+
   block = pixel.block(spacing)
   for y in block.y - 1..=block.y + 1 {
+    invariant if is_indexed(pins, by_block) {
+      every pin in pins {
+        pin.pixel.block(spacing).y >= y or are_apart(pin.pixel, pixel)
+      }
+    }
+
     for x in block.x - 1..=block.x + 1 {
+      invariant if is_indexed(pins, by_block) {
+        every pin in pins {
+          not pin.pixel.block(spacing).is_before(Cell { x, y }) or are_apart(pin.pixel, pixel)
+        }
+      }
+
       index = by_block.get(Cell { x, y }) else continue
       if Area.around(pixel, spacing - 1).has(pins[index].pixel) { return index }
     }
@@ -72,6 +112,10 @@ pub fn Pin.close_up(self, log: [Entry], frame: Frame) -> Frame {
 
 // The places whose entries have a star.
 pub fn starred(book: Travelogue) -> List<Place> {
+  claim every entry in book.entries {
+    result.has(entry.place) == is_greatest(entry.place, book.entries)
+  }
+
   var places = List<Place>()
   for kind in Kind.all {
     holder = record_holder(book.entries, kind) else continue
@@ -95,6 +139,12 @@ pub fn Name.baseline(self) -> Int { @box.bottom - 4 }
 // Each lone mark is named on its first side that's clear of the border, of all that's `taken`, and
 // of the pins and the other names.
 pub fn names_for(pins: [Pin], log: [Entry], frame: Frame, take taken: List<Area>) -> List<Name> {
+  claim every later in 0..result.size {
+    every earlier in 0..later { not result[earlier].box.meets(result[later].box) }
+  }
+
+  claim every name in result { name.text == log[name.member].name }
+
   sheet = Area { left: 0, top: 0, right: frame.width, bottom: frame.height }.grown(-border)
   for pin in pins {
     taken.push(Area.around(rounded(pin.at(log, frame)), pin_size / 2))
@@ -102,6 +152,11 @@ pub fn names_for(pins: [Pin], log: [Entry], frame: Frame, take taken: List<Area>
 
   var names = List<Name>()
   for pin in pins {
+    invariant every name in names { taken.has(name.box) and name.text == log[name.member].name }
+    invariant every later in 0..names.size {
+      every earlier in 0..later { not names[earlier].box.meets(names[later].box) }
+    }
+
     [member] = pin.members[..] else continue
     text = log[member].name
     box = sides(rounded(pin.at(log, frame)), width_of(text)).first_where(
