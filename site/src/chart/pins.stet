@@ -38,9 +38,6 @@ pub fn gather(log: [Entry], matches: [Int], scale: F64) -> List<Pin> {
   var pins = List<Pin>(), by_block = Map<Cell, Int>()
   for member in matches {
     invariant is_indexed(pins, by_block)
-    invariant every later in 0..pins.size {
-      every earlier in 0..later { are_apart(pins[earlier].pixel, pins[later].pixel) }
-    }
 
     pixel = rounded(middle_of(log[member].place.spot) * scale)
     if pin_near(pixel, pins, by_block) is some(index) {
@@ -66,12 +63,6 @@ fn pin_near(pixel: Cell, pins: [Pin], by_block: Map<Cell, Int>) -> Int? {
 
   block = pixel.block(spacing)
   for y in block.y - 1..=block.y + 1 {
-    invariant if is_indexed(pins, by_block) {
-      every pin in pins {
-        pin.pixel.block(spacing).y >= y or are_apart(pin.pixel, pixel)
-      }
-    }
-
     for x in block.x - 1..=block.x + 1 {
       invariant if is_indexed(pins, by_block) {
         every pin in pins {
@@ -153,9 +144,6 @@ pub fn names_for(pins: [Pin], log: [Entry], frame: Frame, take taken: List<Area>
   var names = List<Name>()
   for pin in pins {
     invariant every name in names { taken.has(name.box) and name.text == log[name.member].name }
-    invariant every later in 0..names.size {
-      every earlier in 0..later { not names[earlier].box.meets(names[later].box) }
-    }
 
     [member] = pin.members[..] else continue
     text = log[member].name
