@@ -9,8 +9,8 @@ import ../chart/print
 import ../flight/flight { Vector }
 import ../journey
 import ../legs
-import ../story/travelogue { Travelogue }
 import ../story/keepsake
+import ../story/travelogue { Travelogue }
 
 var percent_done = 0
 

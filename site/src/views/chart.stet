@@ -6,14 +6,14 @@ import ../book
 import ../chart/frame { closest }
 import ../chart/furniture { Furniture }
 import ../chart/ink
+import ../chart/pins { Pin }
 import ../chart/route
 import ../charting
 import ../finder
-import ../journey
-import ../legs
-import ../chart/pins { Pin }
 import ../flight/flight { middle_of }
+import ../journey
 import ../land/grid { Area }
+import ../legs
 import ./chart_card { ChartCard }
 import ./chart_land { ChartLand }
 import ./chart_pins { ChartPins }
@@ -62,7 +62,10 @@ pub view Chart() {
       class="sheet"
       role="presentation"
       class.held={@pointers.count() > 0}
-      on.pointerdown={if event.button == 0 { @pointers.press(event) }}
+      on.pointerdown={
+        if event.target_is_self { @pressed = none }
+        if event.button == 0 { @pointers.press(event) }
+      }
       on.pointermove={if @pointers.move(event) is some(motion) { charting.follow(motion) }}
       on.pointerup={if not @pointers.lift(event) { @pressed = none }}
       on.pointercancel={

@@ -101,3 +101,17 @@ test "the route is drawn where they flew, and a flight back is dashed" {
   expect tab.attribute(css(".flight-back"), "stroke-dasharray") == "6 7"
   expect tab.attribute(css(".route"), "stroke-dasharray") == "none"
 }
+
+test "Escape closes the chart wherever the focus is, and leaves the search as it was" {
+  set_time_limit(2m)
+  tab = hover_with_book(book_a())
+  tab.type("Search by name", "island")
+  for target in ["Search by name", "Zoom in", css(".chart-pin"), "Entries"] {
+    tab.click("Chart")
+    tab.hover(target)
+    wait(1s)
+    tab.press_in(target, "enter")
+    tab.press("escape")
+    expect tab.count(css(".chart")) == 0 and tab.value("Search by name") == "island"
+  }
+}
