@@ -23,6 +23,7 @@ main.spread { display: flex; }
 .title-bar { display: flex; flex: none; align-items: center; gap: 16px; height: 56px; padding: 0 20px; }
 .title-bar h1 { margin: 0 auto 0 0; font-size: clamp(17px, 5.2vw, 26px); font-style: italic; white-space: nowrap; }
 .title-bar button { flex: none; min-width: 6em; }
+.title-bar [aria-pressed="true"] { background: var(--scarf); color: var(--paper); }
 .hint { margin: 0; color: var(--muted-foreground); font-size: 13px; line-height: 1.25; text-align: end; }
 
 @container (width < 800px) {

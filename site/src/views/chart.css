@@ -9,5 +9,6 @@ text { fill: #4a3a28; stroke: #f6ecd2; stroke-width: 3; paint-order: stroke; fon
 
 .perch { position: absolute; width: 2px; height: 2px; margin: -1px; pointer-events: none; }
 .perch :global(svg) { max-width: none; }
+.perch :global(.shadow) { display: none; }
 .tools { position: absolute; z-index: 1; right: 12px; bottom: 12px; }
 .unsaved { position: absolute; inset: 0 0 auto; margin: 0; padding: 2px 12px; background: #f8dfc4; font-size: 12px; pointer-events: none; }
