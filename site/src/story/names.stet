@@ -1,5 +1,6 @@
-// Thinks of names for places. Keeping them distinct is the travelogue's job.
+// Thinks of names for places, and tells them apart. Keeping them distinct is the travelogue's job.
 import random { Rng }
+import unicode
 import ../land/terrain { Seed, dice_for }
 import ../landforms/place { Kind, Place }
 
@@ -78,3 +79,36 @@ fn invent(edit dice: Rng, kind: Kind) -> Text {
 fn pick_word(edit dice: Rng, words: Str) -> Text { pick(edit dice, words.words().list()) }
 
 fn pick(edit dice: Rng, choices: [Str]) -> Text { choices[dice.below(choices.size)] }
+
+// Whether a reader would take these for the same name.
+pub fn are_alike(a: Str, b: Str) -> Bool {
+  claim if a == b { result }
+
+  a == b or (not start_differently(a, b) and gist(a) == gist(b))
+}
+
+// A new name is compared with all of a long book's, and this settles most of them quickly.
+fn start_differently(a: Str, b: Str) -> Bool {
+  for at in 0..min(a.size, b.size) {
+    (left, right) = (a[at], b[at])
+    if left is not ' '..='~' or right is not ' '..='~' { return false }
+
+    // A letter's two cases differ only in this bit.
+    if (left | 0x20) != (right | 0x20) { return true }
+  }
+
+  false
+}
+
+fn gist(name: Str) -> Text {
+  var seen = ""
+  for c in name.chars {
+    if shows(c) { seen.push_char(c) }
+  }
+
+  unicode.name_key(seen).replace("’", "'")
+}
+
+pub fn shows(c: Char) -> Bool {
+  c is not '\u{0}'..='\u{1f}' | '\u{7f}'..='\u{9f}' and not unicode.is_default_ignorable(c)
+}

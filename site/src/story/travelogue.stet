@@ -3,7 +3,7 @@ import json { Json }
 import ../land/grid { Area, Cell }
 import ../land/terrain { Seed }
 import ../landforms/place { Kind, Place }
-import ./names
+import ./names { are_alike }
 
 // `view` is what he could see when he saw the place. A glimpse is a place that went by before he
 // could talk about it.
@@ -62,6 +62,11 @@ pub fn Travelogue.new(seed: Seed) -> Travelogue { Travelogue { seed, entries: []
 
 pub fn Travelogue.find(self, place: Place) -> Int? {
   @entries.find_where(entry => entry.place.is_same(place))
+}
+
+// The name in the book that could be taken for this one.
+pub fn Travelogue.name_like(self, name: Str) -> Text? {
+  @entries.first_where(entry => are_alike(entry.name, name))?.name
 }
 
 // The sightings of places that aren't in the book.
