@@ -2,7 +2,7 @@
 import unicode
 import ../landforms/place { Kind }
 import ./names { are_alike, shows }
-import ./travelogue { Travelogue }
+import ./travelogue { Sighting, Travelogue }
 
 const most_characters = 40
 
@@ -10,6 +10,10 @@ const most_characters = 40
 const most_parts = 10
 
 pub data Gift { kind: Kind, name: Text }
+
+pub fn Gift.is_for(self, sighting: Sighting) -> Bool {
+  sighting.place.kind == @kind and not sighting.is_glimpse
+}
 
 pub type Refusal = empty | too_long | taken(name: Text)
 

@@ -3,11 +3,13 @@ import json { Json }
 import ../land/grid { Area, Cell }
 import ../land/terrain { Seed }
 import ../landforms/place { Kind, Place }
+import ./gifts { Gift }
 import ./names { are_alike }
 
 // `view` is what he could see when he saw the place. A glimpse is a place that went by before he
-// could talk about it.
-pub data Sighting { place: Place, view: Area, is_glimpse: Bool = false }
+// could talk about it. `gift` is the name that was waiting when he came to write it down, which may
+// not be for this place.
+pub data Sighting { place: Place, view: Area, is_glimpse: Bool = false, gift: Gift? = none }
 
 pub data Entry { place: Place, name: Text, view: Area, is_glimpse: Bool = false }
 Entry is Json
@@ -87,8 +89,9 @@ pub fn Travelogue.record(edit self, sighting: Sighting) {
   claim if is_new and sighting.view.covers(sighting.place.bounds) {
     @entries.size == old @entries.size + 1
       and @entries.last() is some(added)
-      and Sighting { place: added.place, view: added.view, is_glimpse: added.is_glimpse }
-        == sighting
+      and added.place == sighting.place
+      and added.view == sighting.view
+      and added.is_glimpse == sighting.is_glimpse
   } else {
     @entries.size == old @entries.size
   }
@@ -96,9 +99,22 @@ pub fn Travelogue.record(edit self, sighting: Sighting) {
   // A place keeps its name, since what's written is never changed.
   claim @seed == old @seed and @entries[..old @entries.size] == old @entries
 
-  Sighting { place, view, is_glimpse } = sighting
+  // A given name goes to a place of its kind that he names aloud, and to no other.
+  claim if sighting.gift is some(gift) and @entries.size > old @entries.size {
+    (@entries[old @entries.size].name == gift.name)
+      == (sighting.place.kind == gift.kind
+        and not sighting.is_glimpse
+        and every entry in old @entries { not are_alike(entry.name, gift.name) })
+  }
+
+  Sighting { place, view, is_glimpse, .. } = sighting
   if @find(place) is not none or not view.covers(place.bounds) { return }
-  @entries.push(Entry { place, name: @unused_name(names.suggest(@seed, place)), view, is_glimpse })
+  name = match sighting.gift {
+    some(gift) if gift.is_for(sighting) and @name_like(gift.name) is none => gift.name
+    else => @unused_name(names.suggest(@seed, place), reserved: sighting.gift?.name)
+  }
+
+  @entries.push(Entry { place, name, view, is_glimpse })
 }
 
 // Adds the places that only another copy of the book has.
@@ -123,14 +139,16 @@ pub fn Travelogue.take_in(edit self, other: Travelogue) {
 }
 
 // The country is endless and his vocabulary isn't, so in the end he has to number them.
-fn Travelogue.unused_name(self, suggestions: [Text]) -> Text {
+fn Travelogue.unused_name(self, suggestions: [Text], reserved: Text? = none) -> Text {
   claim every entry in @entries { entry.name != result }
+  claim reserved != result
 
   var number = 1
   loop {
     for suggestion in suggestions {
       name = if number == 1 { suggestion } else { "{suggestion} No. {number}" }
-      if @entries.all(entry => entry.name != name) { return name }
+      if reserved is some(waiting) and are_alike(waiting, name) { continue }
+      if @name_like(name) is none { return name }
     }
 
     number += 1

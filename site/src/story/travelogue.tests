@@ -44,3 +44,45 @@ test "a saved log reads back, unless it's been made to share a name" {
   expect json.try_decode<Travelogue>(saved.replace(log.entries[0].name, log.entries[1].name))
     is none
 }
+
+// The name that a lake gets in this book, if `gift` is waiting.
+fn lake_name(take log: Travelogue, gift: Gift?, is_glimpse: Bool = false) -> Text {
+  log.record(Sighting { place: place_at(0), view: everywhere, is_glimpse, gift })
+  log.entries[log.entries.size - 1].name
+}
+
+test "a given name goes to its kind of place, unless that's only noted in passing" {
+  (log, gift) = (Travelogue(1), Gift { kind: :lake, name: "Loch Bea" })
+  expect lake_name(log, gift) == "Loch Bea"
+  expect lake_name(log, gift, is_glimpse: true) == lake_name(log, none)
+  expect lake_name(log, Gift { ..gift, kind: :lake_island }) == lake_name(log, none)
+}
+
+test "he keeps clear of a name that's waiting or has been used, however it's typed" {
+  his = names.suggest(1, place_at(0))
+  gift = Gift { kind: :peak, name: each(his[0], his[0].upper_ascii()) }
+  var log = Travelogue(1)
+  expect lake_name(log, gift) == his[1]
+  log.record(Sighting { place: place_at(10, :peak), view: everywhere, gift })
+  expect log.entries[0].name == gift.name and lake_name(log, none) == his[1]
+}
+
+test "a given name isn't used twice" {
+  gift = Gift { kind: :lake, name: "Loch Bea" }
+  var log = Travelogue(1)
+  log.record(Sighting { place: place_at(10), view: everywhere, gift })
+  expect lake_name(log, gift) == names.suggest(1, place_at(0))[0]
+}
+
+test "given names change nothing in a book but names" (rows: List<(Bool, Bool, u8, Gift?)>) {
+  var plain = Travelogue(1), gifted = Travelogue(1)
+  for index, (is_peak, is_glimpse, size, gift) in rows {
+    place = place_at(index, if is_peak { :peak } else { :lake }, size % 4)
+    plain.record(Sighting { place, view: everywhere, is_glimpse })
+    gifted.record(Sighting { place, view: everywhere, is_glimpse, gift })
+  }
+
+  expect gifted.entries.map(entry => Entry { ..entry, name: "" })
+    == plain.entries.map(entry => Entry { ..entry, name: "" })
+  expect json.try_decode<Travelogue>(json.encode(gifted)) == gifted
+}
