@@ -1,3 +1,4 @@
+import ./gifts { Gift }
 import ./samples { everywhere, place_at }
 import ./travelogue { Sighting }
 
@@ -29,4 +30,21 @@ test "the first copy chooses the country, unless that book was thrown away" {
 test "with no copy to go by, a book is begun in a country that hasn't been left" {
   expect reopen([], nothing) == Travelogue(2018)
   expect reopen([book_of(2018, [1])], Set.of([2018, 2019])) == Travelogue(2020)
+}
+
+// Adds a lake that's given this name.
+fn with_name(take book: Travelogue, x: Int, name: Str) -> Travelogue {
+  book.record(Sighting { place: place_at(x), view: everywhere, gift: Gift { kind: :lake, name } })
+  book
+}
+
+test "a given name is kept when only the shorter copy has its place" {
+  (shorter, longer) = (with_name(book_of(7, [1]), 4, "Loch Bea"), book_of(7, [1, 2, 3]))
+  expect reopen([shorter, longer], nothing) == with_name(longer, 4, "Loch Bea")
+}
+
+test "if the copies gave one name to two places, the longer one's keeps it" {
+  shorter = with_name(book_of(7, [1]), 4, each("Loch Bea", "loch bea"))
+  longer = with_name(book_of(7, [1, 2]), 3, "Loch Bea")
+  expect reopen([shorter, longer], nothing).entries == longer.entries + book_of(7, [4]).entries
 }

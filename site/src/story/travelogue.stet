@@ -123,18 +123,24 @@ pub fn Travelogue.take_in(edit self, other: Travelogue) {
   claim every entry in other.entries { @find(entry.place) is not none }
   claim if (old @entries).starts_with(other.entries) { @entries == old @entries }
 
-  if @entries.starts_with(other.entries) { return }
-  sightings = other.entries.map(entry => {
-    Sighting { place: entry.place, view: entry.view, is_glimpse: entry.is_glimpse }
-  })
+  // Each comes just as it was written, since its name may be a given one, unless that's taken.
+  claim every entry in other.entries {
+    (old self).find(entry.place) is not none or @entries.has(entry) or any rival in @entries {
+      not rival.place.is_same(entry.place) and are_alike(rival.name, entry.name)
+    }
+  }
 
-  missing = @lacking(sightings)
-  for index, sighting in missing {
-    invariant every done in missing[..index] {
-      any entry in @entries { entry.place.is_same(done.place) }
+  if @entries.starts_with(other.entries) { return }
+  known = Set.of(@entries.map(identity))
+  for entry in other.entries {
+    if known.has(identity(entry)) { continue }
+    name = if @name_like(entry.name) is none {
+      entry.name
+    } else {
+      @unused_name(names.suggest(@seed, entry.place))
     }
 
-    @record(sighting)
+    @entries.push(Entry { ..entry, name })
   }
 }
 
