@@ -20,21 +20,23 @@ main.spread { display: flex; }
 
 .stage { container-type: inline-size; display: flex; flex: none; flex-direction: column; }
 
-.title-bar { display: flex; flex: none; align-items: center; gap: 16px; height: 56px; padding: 0 20px; }
+.title-bar { display: flex; flex: none; align-items: center; gap: 8px; height: 56px; padding: 0 20px; }
 .title-bar h1 { margin: 0 auto 0 0; font-size: clamp(17px, 5.2vw, 26px); font-style: italic; white-space: nowrap; }
 .title-bar button { flex: none; min-width: 6em; }
 .title-bar [aria-pressed="true"] { background: var(--scarf); color: var(--paper); }
-.hint { margin: 0; color: var(--muted-foreground); font-size: 13px; line-height: 1.25; text-align: end; }
+.hint { margin: 0 8px 0 0; color: var(--muted-foreground); font-size: 13px; line-height: 1.25; text-align: end; }
 
-@container (width < 800px) {
-  .title-bar { gap: 8px; padding: 0 12px; }
+@container (width < 860px) {
+  .title-bar { padding: 0 12px; }
   .title-bar h1 { font-size: 21px; line-height: 1.1; white-space: normal; }
 }
 
-@container (width < 660px) {
+@container (width < 720px) {
   .hint { display: none; }
 }
 
 @container (width < 500px) {
+  .title-bar { gap: 4px; }
   .title-bar h1 { font-size: 17px; }
+  .title-bar button { flex-direction: column; gap: 0; min-width: 48px; height: 44px; padding: 0 6px; font-size: 12px; }
 }

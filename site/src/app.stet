@@ -6,8 +6,10 @@ import ./charting
 import ./controls
 import ./journey
 import ./legs
+import ./naming
 import ./unread
 import ./views/chart { Chart }
+import ./views/name_box { NameBox }
 import ./views/notebook { Notebook }
 import ./views/sky { Sky }
 import ./views/speech { Speech }
@@ -33,6 +35,7 @@ view Page() {
       if book.is_open { <Speech/> }
     </div>
     <Notebook/>
+    if naming.is_box_open { <NameBox/> }
     <dialog.ConfirmDialog/>
     <tooltips.Tooltips/>
   </main>
@@ -48,6 +51,14 @@ view TitleBar() {
     } else {
       <p class="hint">"Drag the land, or use the arrow keys."<br/>"Click a ? to ask about it."</p>
     }
+    <button
+      id="name-button"
+      aria-haspopup="dialog"
+      disabled={not book.is_open}
+      on.click={naming.open_box()}
+    >
+      <Icon name={icons.feather}/>"Name one"
+    </button>
     <button
       id="chart-button"
       aria-pressed={journey.is_chart_open}

@@ -6,6 +6,7 @@ import storage
 import ./journey
 import ./land/terrain { Seed }
 import ./legs
+import ./naming
 import ./spares { Shelf }
 import ./story/copies { first_seed, reopen }
 import ./story/travelogue { Sighting, Travelogue }
@@ -127,6 +128,7 @@ fn catch_up() {
   // A book that has been erased from the browser stays erased.
   if @saved.found is none and not @saved.is_unreadable {
     @written.clear()
+    naming.drop()
     if @opened is some(seed) {
       spares.erase(seed)
       legs.erase(Set.of([seed]))

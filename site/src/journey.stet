@@ -9,6 +9,7 @@ import ./land/grid { Area, Cell }
 import ./landforms/place { Place }
 import ./legs
 import ./maps/atlas { Atlas, in_full }
+import ./naming
 import ./story/copies { first_seed }
 import ./story/narrator { Narrator, topic_for }
 import ./story/travelogue { Sighting }
@@ -57,6 +58,7 @@ pub fn resume() {
   @errand = none
   @is_chart_open = false
   finder.clear()
+  naming.drop()
   legs.turn_to(book.log.seed)
 }
 
@@ -89,7 +91,7 @@ task write_up_on_leaving {
 }
 
 task fly {
-  run while book.is_open and not @is_chart_open
+  run while book.is_open and not @is_chart_open and not naming.is_box_open
 
   var last_frame = await Window.next_frame()
   loop {
@@ -148,7 +150,7 @@ fn view_ahead(cells: F64) -> Area {
 fn write_up() {
   var sightings = @turtle.take_passed()
   if @turtle.topic is :discovery(place) { sightings.push(Sighting { place, view: @turtle.view }) }
-  book.record(@country.seed, sightings)
+  book.record(@country.seed, naming.offer(sightings))
 }
 
 fn ask_about(place: Place) {

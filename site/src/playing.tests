@@ -98,6 +98,15 @@ pub fn click_cell(tab: BrowserTab, east: Int, south: Int) {
   tab.pointer_up()
 }
 
+pub fn give_name(tab: BrowserTab, name: Str, kind: Kind) {
+  tab.click("Name one")
+  tab.type("Kind of place", kind.noun)
+  tab.type("Name", name)
+  tab.press_in("Name", "enter")
+}
+
+pub fn waiting_name(tab: BrowserTab) -> Text? { tab.texts(css(".waiting-name p")).first() }
+
 // `texts` gives an ordinary space in place of one at which a line can't break.
 pub fn as_read(words: Str) -> Text { words.replace("\u{a0}", " ") }
 

@@ -9,6 +9,7 @@ import ./book_actions { BookActions }
 import ./entries { Entries }
 import ./field_guide { FieldGuide }
 import ./search_bar { SearchBar }
+import ./waiting_name { WaitingName }
 import ../finder
 
 table Section | label: Str {
@@ -31,6 +32,7 @@ pub view Notebook() {
       <p class="wish">"He is finding his place."</p>
       return
     }
+    <WaitingName/>
     <header>
       <h2>"Travelogue"</h2>
       <p class="tally">{book.log.entries.size.with_noun("place", "places")}</p>
