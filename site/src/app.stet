@@ -14,6 +14,7 @@ import ./views/notebook { Notebook }
 import ./views/sky { Sky }
 import ./views/speech { Speech }
 import ./views/unread_notice { ChartNotice, UnreadNotice }
+import ./views/waiting_name { WaitingName }
 
 view Page() {
   <main
@@ -44,6 +45,7 @@ view Page() {
 view TitleBar() {
   <header class="title-bar">
     <h1>"The Turtle Who Narrates"</h1>
+    if journey.screen.is_on_its_side { <WaitingName/> }
     if journey.is_chart_open {
       <p class="hint">
         "Drag the chart, and scroll to zoom."<br/>"Click a mark to read its entry."

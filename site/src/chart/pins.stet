@@ -1,4 +1,5 @@
 // Puts the book's places on the chart, with their names where there's room.
+import unicode
 import ../flight/flight { Vector, middle_of }
 import ../land/grid { Area, Cell }
 import ../landforms/place { Kind, Place }
@@ -172,7 +173,8 @@ fn sides(mark: Cell, width: Int) -> List<Area> {
 }
 
 fn width_of(name: Str) -> Int {
-  var hundredths = 0
+  // A given name may have characters that are twice as wide, or that join the one before.
+  var hundredths = 51 * (unicode.display_width(name) - name.char_count())
   for c in name.chars {
     hundredths += match c {
       ' ' | '.' | '’' | 'f' | 'i' | 'j' | 'l' | 't' => 29

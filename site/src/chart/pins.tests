@@ -67,3 +67,5 @@ test "a mark has a star just when its entry has" (rows: List<(Bool, u8)>) {
       == (plain_postscript(book.entries, index) else "").starts_with("★")
   }
 }
+
+expect width_of("富士👩‍👩‍👧") == width_of("banana") and width_of("Zoe\u{308}") == width_of("Zoe")

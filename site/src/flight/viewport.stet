@@ -19,6 +19,7 @@ pub data Viewport {
   speech_height: Int,
   notice_height: Int,
   is_beside_book: Bool,
+  is_on_its_side: Bool,  // It's a phone, with a wide title bar and no room for the travelogue.
 }
 
 // Leaves room for the title, the turtle and the travelogue. A notice takes its room from the map
@@ -42,6 +43,7 @@ pub fn Viewport.new(window: (Int, Int), has_notice: Bool = false) -> Viewport {
     speech_height,
     notice_height,
     is_beside_book,
+    is_on_its_side: is_short and not is_beside_book and width >= 540,
   }
 }
 

@@ -1,7 +1,7 @@
 <style>
   body { max-width: 42rem; margin: 3rem auto; padding: 0 1rem; background: #f3ead3; color: #33302a; font: 18px/1.4 Palatino, Georgia, serif; }
   h1, .subtitle { margin: 0 0 0.5rem; font-style: italic; text-align: center; }
-  article { display: flex; align-items: start; gap: 1.5rem; padding: 1.5rem 0; border-bottom: 1px solid #dccfae; break-inside: avoid; }
+  article { display: flex; align-items: start; gap: 1.5rem; padding: 1.5rem 0; border-bottom: 1px solid #dccfae; break-inside: avoid; overflow-wrap: anywhere; }
   h2 { margin: 0; font-size: 1.4rem; }
   article p { margin: 0.4rem 0; }
   em { color: #b83d29; }

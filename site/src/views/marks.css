@@ -13,7 +13,9 @@
 .name {
   position: absolute;
   font: italic bold 15px/16px var(--serif);
-  white-space: nowrap;
+  width: max-content;
+  max-width: 300px;
+  text-align: center;
   -webkit-text-stroke: 4px var(--paper);
   paint-order: stroke;
   stroke-linejoin: round;

@@ -1,6 +1,7 @@
 // The book that lies open beside the map.
 import widgets/tabs
 import ../book
+import ../journey
 import ../legs
 import ../spares
 import ../story/remarks
@@ -32,7 +33,7 @@ pub view Notebook() {
       <p class="wish">"He is finding his place."</p>
       return
     }
-    <WaitingName/>
+    if not journey.screen.is_on_its_side { <WaitingName/> }
     <header>
       <h2>"Travelogue"</h2>
       <p class="tally">{book.log.entries.size.with_noun("place", "places")}</p>

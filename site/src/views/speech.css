@@ -27,6 +27,7 @@ p { margin: 0; font-size: 18px; line-height: 1.33; }
   .speech { padding: 0 8px 0 0; }
   .bubble { margin: 8px 0; }
   .bubble::before { top: 32px; }
+  .crowded :is(h2, p) { font-size: 13px; line-height: 1.2; }
 }
 
 @media (prefers-reduced-motion: no-preference) {

@@ -16,13 +16,18 @@ pub view Speech() {
     remarks.speech(@topic, @turn, book.log)
   }
 
+  live words = @remark.words.words().list()
+
+  // A given name may be one word that takes several lines.
+  live is_crowded = @words.any(word => word.char_count() > 20)
+
   <section class="speech" style.height="{journey.screen.speech_height}px" aria-label="The turtle">
     <Portrait key={@cue} mood={@remark.mood}/>
     <div class="bubble">
-      <div class="lines" role="status">
+      <div class="lines" class.crowded={@is_crowded} role="status">
         <h2>{@remark.headline}</h2>
         <p key={@cue}>
-          for index, word in @remark.words.words().list() key index {
+          for index, word in @words key index {
             <span style.animation-delay="{index * ms_per_word}ms">"{word} "</span>
           }
         </p>

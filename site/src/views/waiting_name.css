@@ -3,3 +3,8 @@
 p { flex: 1; margin: 0; font: italic 16px/1.15 var(--serif); }
 strong { color: var(--scarf); }
 button { flex: none; }
+
+/* Three lines fit in the room that a phone has. */
+@media (width < 900px) {
+  p { font-size: 14px; line-height: 1.1; }
+}
