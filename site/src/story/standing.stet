@@ -81,3 +81,18 @@ pub fn standing_of(place: Place, log: [Entry]) -> Standing {
     (some(above), some(_)) => :ranked(greater.size + 1, above)
   }
 }
+
+// Two logs of the same places give the same standings and stars, whatever the names in them.
+pub proof fn names_change_no_standing(place: Place, his: [Entry], mine: [Entry]) {
+  require his.size == mine.size
+  require every index in 0..his.size { his[index].place == mine[index].place }
+  claim is_greatest(place, his) == is_greatest(place, mine)
+  claim match (standing_of(place, his), standing_of(place, mine)) {
+    (:only, :only) => true
+    (:greatest(a), :greatest(b)) | (:least(a), :least(b)) | (:tied(a), :tied(b)) =>
+      a.place.size == b.place.size
+    (:ranked(his_rank, a), :ranked(my_rank, b)) =>
+      his_rank == my_rank and a.place.size == b.place.size
+    else => false
+  }
+}

@@ -107,6 +107,11 @@ pub fn Travelogue.record(edit self, sighting: Sighting) {
         and every entry in old @entries { not are_alike(entry.name, gift.name) })
   }
 
+  // Whoever chose the name, it can't be taken for an earlier one.
+  claim if @entries.size > old @entries.size {
+    every entry in old @entries { not are_alike(entry.name, @entries[old @entries.size].name) }
+  }
+
   Sighting { place, view, is_glimpse, .. } = sighting
   if @find(place) is not none or not view.covers(place.bounds) { return }
   name = match sighting.gift {
@@ -125,14 +130,21 @@ pub fn Travelogue.take_in(edit self, other: Travelogue) {
 
   // Each comes just as it was written, since its name may be a given one, unless that's taken.
   claim every entry in other.entries {
-    (old self).find(entry.place) is not none or @entries.has(entry) or any rival in @entries {
-      not rival.place.is_same(entry.place) and are_alike(rival.name, entry.name)
-    }
+    (old self).find(entry.place) is not none or @has_kept(entry)
   }
 
   if @entries.starts_with(other.entries) { return }
   known = Set.of(@entries.map(identity))
-  for entry in other.entries {
+  for index, entry in other.entries {
+    invariant every done in other.entries[..index] {
+      any kept in @entries { kept.place.is_same(done.place) }
+    }
+
+    invariant every done in other.entries[..index] { known.has(identity(done)) or @has_kept(done) }
+    invariant every kept in @entries {
+      known.has(identity(kept)) or any done in other.entries[..index] { done.place == kept.place }
+    }
+
     if known.has(identity(entry)) { continue }
     name = if @name_like(entry.name) is none {
       entry.name
@@ -144,9 +156,15 @@ pub fn Travelogue.take_in(edit self, other: Travelogue) {
   }
 }
 
+spec fn Travelogue.has_kept(self, entry: Entry) -> Bool {
+  any kept in @entries {
+    kept == entry or (not kept.place.is_same(entry.place) and are_alike(kept.name, entry.name))
+  }
+}
+
 // The country is endless and his vocabulary isn't, so in the end he has to number them.
 fn Travelogue.unused_name(self, suggestions: [Text], reserved: Text? = none) -> Text {
-  claim every entry in @entries { entry.name != result }
+  claim every entry in @entries { entry.name != result and not are_alike(entry.name, result) }
   claim reserved != result
 
   var number = 1
