@@ -33,6 +33,7 @@ def leave_text(profile, text):
             if browser.run("localStorage.travelogue") == text:
                 return
             browser.run(f"void (localStorage.travelogue = {json.dumps(text)})")
+            time.sleep(1)
             browser.quit()
 
     raise AssertionError("the text never reached the disk")
@@ -75,6 +76,29 @@ def a_first_flight(profile):
 def a_book_that_is_nearly_full(profile):
     leave_text(profile, book_of(2018, 17_000))
     fly_and_crash(profile, 10)
+
+
+def a_given_name_in_a_book_that_is_nearly_full(profile):
+    leave_text(profile, book_of(2018, 17_000))
+    with Browser(profile) as browser:
+        open_page(browser)
+        browser.click("Name one")
+        for name, answer in [("tor no. 16999", ".refusal"), ("Mount Zoë", ".waiting-name")]:
+            browser.until(lambda: browser.texts("dialog[open]"))
+            browser.run("document.querySelector('#given-name').select()")
+            browser.call("Input.insertText", text=name)
+            start = time.monotonic()
+            browser.click("Give it to him")
+            browser.until(lambda: browser.texts(answer))
+            print(f"  {name}: answered in {time.monotonic() - start:.2f} s", flush=True)
+            assert time.monotonic() - start < 1
+
+        browser.until(lambda: browser.texts(".lines h2") == ["Mount Zoë"], seconds=240)
+        time.sleep(2)
+
+    with Browser(profile) as browser:
+        open_page(browser)
+        assert [entry["name"] for entry in saved_book(browser)["entries"]].count("Mount Zoë") == 1
 
 
 def a_new_country(profile):
@@ -137,8 +161,9 @@ def data_that_is_erased_while_the_page_is_open(profile):
 
 
 if __name__ == "__main__":
-    for case in [a_first_flight, a_book_that_is_nearly_full, a_new_country, a_damaged_book_that_fills_the_storage,
-                 a_reload_straight_after_a_dismissal, data_that_is_erased_while_the_page_is_open]:
+    for case in [a_first_flight, a_book_that_is_nearly_full, a_given_name_in_a_book_that_is_nearly_full,
+                 a_new_country, a_damaged_book_that_fills_the_storage, a_reload_straight_after_a_dismissal,
+                 data_that_is_erased_while_the_page_is_open]:
         with tempfile.TemporaryDirectory(ignore_cleanup_errors=True) as profile:
             case(profile)
         print("ok:", case.__name__.replace("_", " "), flush=True)
