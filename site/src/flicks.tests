@@ -1,0 +1,60 @@
+// However fast the land is moved, he notes just the places that were wholly in view.
+import test_tabs { BrowserTab, css, wait }
+import ./land/grid { Cell }
+import ./playing { hover_at_start, saved_log }
+
+with test_tabs
+
+// Flicks the land to the left, across 70% of the map. No time passes, as if the machine were too
+// slow to do anything but follow the hand.
+fn flick(tab: BrowserTab, times: Int) {
+  sky = tab.bounding_box(css(".sky"))
+  for _ in 0..times {
+    tab.point_at(css(".sky"), 0.85 * sky.width, 20.0)
+    tab.pointer_down()
+    tab.point_at(css(".sky"), 0.15 * sky.width, 20.0)
+    tab.pointer_up()
+  }
+}
+
+fn has_place(tab: BrowserTab, caption: Str, x: Int, y: Int) -> Bool {
+  saved_log(tab).entries.any(entry => {
+    place = entry.place
+    place.spot == Cell { x, y } and "{place.size} {place.kind.noun}" == caption and entry.is_glimpse
+  })
+}
+
+test "places that are flicked past on a phone are noted in passing" {
+  set_time_limit(4m)
+  tab = hover_at_start()
+  tab.resize(844, 390)
+  flick(tab, 12)
+  wait(15s)
+  expect has_place(tab, "145 crater", 154, -9) and has_place(tab, "457 pass", 157, -9)
+  expect has_place(tab, "1000 peak", 161, -12) and has_place(tab, "549 gorge", 164, -7)
+
+  // This one's foot was off the top of the map.
+  expect not has_place(tab, "1439 peak", 674, -23)
+}
+
+test "the pond that he longs for isn't lost to a flick, and nor is the highest peak" {
+  set_time_limit(4m)
+  tab = hover_at_start()
+  tab.resize(1920, 1080)
+  flick(tab, 15)
+  wait(15s)
+  expect has_place(tab, "17 nested pond", 951, -18) and has_place(tab, "1439 peak", 674, -23)
+  expect tab.texts(css(".wish strong"))[0].contains(" than ")
+}
+
+test "nothing that was flicked past gets into the book of a new country" {
+  set_time_limit(4m)
+  tab = hover_at_start()
+  wait(6s)
+  flick(tab, 12)
+  tab.click("New country")
+  tab.click("Set off")
+  wait(15s)
+  log = saved_log(tab)
+  expect log.seed != 2018 and log.entries.all(entry => entry.view.middle() == Cell { x: 0, y: 0 })
+}
