@@ -1,6 +1,9 @@
 // However fast the land is moved, he notes just the places that were wholly in view.
+import random
 import test_tabs { BrowserTab, css, wait }
-import ./land/grid { Cell }
+import ./land/grid { Area, Cell }
+import ./land/terrain
+import ./landforms/survey
 import ./playing { hover_at_start, saved_log }
 
 with test_tabs
@@ -57,4 +60,56 @@ test "nothing that was flicked past gets into the book of a new country" {
   wait(15s)
   log = saved_log(tab)
   expect log.seed != 2018 and log.entries.all(entry => entry.view.middle() == Cell { x: 0, y: 0 })
+}
+
+// Drags the land about at random, with too little time for the survey. Returns each view.
+fn dash_about(tab: BrowserTab, seed: u64) -> List<Area> {
+  var dice = random.new(seed), geese = Cell { x: 0, y: 0 }
+  var views: List<Area> = [view_over(geese)]
+  wait(200ms)
+  for step in 0..12 {
+    if step > 0 { tab.pointer_up() }
+    move = Cell { x: dice.below(90) - 30, y: dice.below(70) - 30 }
+    (across, down) = (F64(move.x) * 6.5, F64(move.y) * 6.5)
+    tab.point_at(css(".sky"), 435.5 + across, 298.0 + down)
+    tab.pointer_down()
+    tab.point_at(css(".sky"), 435.5 - across, 298.0 - down)
+    wait([0ms, 0ms, 10ms, 40ms][dice.below(4)])
+    geese = geese.moved(move)
+    views.push(view_over(geese))
+  }
+
+  // The land is still held, so it doesn't coast on.
+  views
+}
+
+fn view_over(cell: Cell) -> Area {
+  Area { left: cell.x - 33, top: cell.y - 22, right: cell.x + 33, bottom: cell.y + 22 }
+}
+
+type Afterward = hover | open_chart | open_name_box | hide
+
+test "wherever the land is dragged, the book gets all that went by in full view, and no more" {
+  set_time_limit(8m)
+  afterward = each(Afterward.all)
+  tab = hover_at_start()
+  views = dash_about(tab, u64(Int(afterward)))
+  match afterward {
+    :hover => {}
+    :open_chart => tab.press_in("Chart", "enter")
+    :open_name_box => tab.press_in("Name one", "enter")
+    :hide => tab.hide()
+  }
+
+  wait(10s)
+  seen = views.flat_map(view => {
+    survey.survey(terrain.generate(2018, view.grown(survey.reach)), view)
+      .filter(place => view.covers(place.bounds))
+  })
+
+  gone_by = seen.filter(place => not views[views.size - 1].has(place.spot))
+  entries = saved_log(tab).entries
+  expect gone_by.size >= 10
+  expect gone_by.filter(place => entries.count(entry => entry.place == place) != 1) == []
+  expect entries.filter(entry => not seen.has(entry.place) or not views.has(entry.view)) == []
 }
