@@ -62,6 +62,16 @@ test "nothing that was flicked past gets into the book of a new country" {
   expect log.seed != 2018 and log.entries.all(entry => entry.view.middle() == Cell { x: 0, y: 0 })
 }
 
+test "he still catches up on what was flicked past if the geese then fly back" {
+  set_time_limit(4m)
+  tab = hover_at_start()
+  wait(6s)
+  flick(tab, 8)
+  tab.click("Fly back to Pebbleley Tor")
+  wait(10s)
+  expect has_place(tab, "145 crater", 154, -9) and has_place(tab, "549 gorge", 164, -7)
+}
+
 // Drags the land about at random, with too little time for the survey. Returns each view.
 fn dash_about(tab: BrowserTab, seed: u64) -> List<Area> {
   var dice = random.new(seed), geese = Cell { x: 0, y: 0 }
@@ -84,7 +94,7 @@ fn dash_about(tab: BrowserTab, seed: u64) -> List<Area> {
 }
 
 fn view_over(cell: Cell) -> Area {
-  Area { left: cell.x - 33, top: cell.y - 22, right: cell.x + 33, bottom: cell.y + 22 }
+  Area { left: cell.x - 32, top: cell.y - 22, right: cell.x + 33, bottom: cell.y + 22 }
 }
 
 type Afterward = hover | open_chart | open_name_box | hide

@@ -9,6 +9,7 @@ import ./land/grid { Area, Cell }
 import ./landforms/place { Place }
 import ./legs
 import ./maps/atlas { Atlas, in_full }
+import ./maps/backlog { Backlog }
 import ./naming
 import ./story/copies { first_seed }
 import ./story/narrator { Narrator, topic_for }
@@ -35,6 +36,8 @@ pub var is_hovering = Window.matches_media("(prefers-reduced-motion: reduce)")
 // The chart takes the map's place, so while it's open nothing is in view, and the flight waits.
 pub var is_chart_open = false
 
+var backlog = Backlog()
+
 // The place that they're flying back to.
 var errand: Place? = none
 
@@ -55,6 +58,7 @@ pub fn resume() {
   @country = Atlas(book.log.seed)
   @geese = Flight(book.log.entries.last()?.view.middle() else start)
   @turtle = Narrator(@in_view)
+  @backlog = Backlog()
   @errand = none
   @is_chart_open = false
   finder.clear()
@@ -69,16 +73,32 @@ task follow_window {
 
   loop {
     @screen = Viewport(Window.size(), has_notice: @has_notice)
-    @turtle.look(@in_view)
+    look()
     await Window.wait_for(["resize"])
   }
+}
+
+// On the way back to a place, he notices only what the survey finds in time.
+fn look() {
+  @turtle.look(@in_view)
+  if not book.is_open or @is_chart_open { return }
+  @turtle.notice(@country.places)
+  if @geese.destination is none { @country.defer(@in_view, edit @backlog) }
 }
 
 task chart_country {
   run while book.is_open
   restart on @in_view, @country.seed
 
-  while @country.work_toward(@in_view) { await sleep(5ms) }
+  while @country.work_toward(@in_view, edit @backlog) is some(late) {
+    @turtle.recall(late)
+
+    // A hidden tab has no frames to make room for, and its timers can be a minute apart.
+    if Window.is_visible() { await sleep(5ms) }
+  }
+
+  // His next remark would write up what he has caught up on, but none may be coming.
+  if not @is_flying or not Window.is_visible() { write_up() }
 }
 
 // Otherwise whatever has gone by since his last remark would be forgotten. A browser may end a
@@ -90,8 +110,10 @@ task write_up_on_leaving {
   }
 }
 
+live is_flying = book.is_open and not @is_chart_open and not naming.is_box_open
+
 task fly {
-  run while book.is_open and not @is_chart_open and not naming.is_box_open
+  run while @is_flying
 
   var last_frame = await Window.next_frame()
   loop {
@@ -107,8 +129,7 @@ fn advance(seconds: F64) {
   if controls.steering is some(direction) { @geese.steer(direction) }
   is_flight_back = @geese.destination is not none
   @geese.advance(seconds, speed())
-  @turtle.look(@in_view)
-  @turtle.notice(@country.places)
+  look()
   has_arrived = is_flight_back and @geese.destination is none
   log_position(is_flight_back, if has_arrived { 0 } else { usual_slack })
   if @geese.destination is none { narrate(seconds) }
@@ -182,7 +203,7 @@ pub fn toggle_hovering() { @is_hovering = not @is_hovering }
 // The land follows the hand, so the geese go the other way.
 pub fn drag(pixels: Vector) {
   @geese.drag(pixels / -F64(@screen.scale))
-  @turtle.look(@in_view)
+  look()
   log_position(false, usual_slack)
 }
 

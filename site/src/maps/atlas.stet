@@ -5,6 +5,8 @@ import ../land/terrain { Seed, generate }
 import ../landforms/place { Place }
 import ../landforms/relief { crater_at }
 import ../landforms/survey { reach }
+import ../story/travelogue { Sighting }
+import ./backlog { Backlog }
 import ./scenery { Layer }
 
 pub const tile_size = 32
@@ -25,37 +27,78 @@ pub type Atlas {
 
 pub fn Atlas.new(seed: Seed) -> Atlas { Atlas { seed } }
 
-// Does one piece of the work that this view needs, which is short enough to fit between two frames.
-// Returns false if there was none left.
-pub fn Atlas.work_toward(edit self, view: Area) -> Bool {
+// Leaves the view with each of its tiles that has still to be surveyed.
+pub fn Atlas.defer(self, view: Area, edit backlog: Backlog) {
+  claim every cell: Cell {
+    tile = cell.block(tile_size)
+    if view.has(cell) { @surveyed.has(tile) or backlog.has(tile, view) }
+  }
+
+  claim every tile: Cell {
+    every seen: Area {
+      if (old backlog).has(tile, seen) {
+        backlog.has(tile, seen)
+      } else if backlog.has(tile, seen) {
+        seen == view
+      }
+    }
+  }
+
+  tiles = view.in_blocks(tile_size)
+  for index, tile in tiles {
+    invariant every done in tiles[..index] { @surveyed.has(done) or backlog.has(done, view) }
+
+    if not @surveyed.has(tile) { backlog.add(tile, view) }
+  }
+}
+
+// Does one piece of work, which is short enough to fit between two frames. What this view needs
+// comes before the backlog. Returns the places that turn out to have been wholly in view already,
+// or none if there was no work left.
+pub fn Atlas.work_toward(edit self, view: Area, edit backlog: Backlog) -> List<Sighting>? {
+  // It doesn't rest while any view is waiting, and reports only from views that were.
+  claim if result is none { backlog.next() is none }
+  claim if result is some(sightings) {
+    every sighting in sightings {
+      sighting.view.covers(sighting.place.bounds)
+        and any tile: Cell { (old backlog).has(tile, sighting.view) }
+    }
+  }
+
   middle = view.middle().block(tile_size)
   wanted = view.grown(lead)
     .in_blocks(tile_size)
     .sorted_by(tile => (tile.x - middle.x).abs() + (tile.y - middle.y).abs())
 
+  var late = List<Sighting>()
   if wanted.first_where(position => not @tiles.any(tile => tile.position == position))
       is some(position) {
     area = area_of(position)
     layers = scenery.paint(@ground(area.grown(scenery.margin)), area)
     @tiles.push(Tile { position, layers: Frozen.of(layers) })
-  } else if wanted.first_where(position => not @surveyed.has(position)) is some(position) {
-    area = area_of(position)
-    @places.append(survey.survey(@ground(area.grown(reach)), area))
-    @surveyed.push(position)
   } else {
-    return false
+    position = try (wanted.first_where(position => not @surveyed.has(position)) else backlog.next())
+    area = area_of(position)
+    found = survey.survey(@ground(area.grown(reach)), area)
+    late = backlog.settle(position, found)
+    @places.append(found)
+    @surveyed.push(position)
   }
 
-  @keep_only(view.grown(memory))
-  true
+  @keep_only(view.grown(memory), backlog.next())
+  late
 }
 
-fn Atlas.keep_only(edit self, area: Area) {
+// The heights round the backlog's next tile are kept too, since its neighbors share most of them.
+fn Atlas.keep_only(edit self, area: Area, next: Cell?) {
   kept = Set.of(area.in_blocks(tile_size))
   @tiles.retain(tile => kept.has(tile.position))
   @surveyed.retain(position => kept.has(position))
   @places.retain(place => kept.has(place.anchor.block(tile_size)))
-  @grounds.retain((position, _) => area.grown(2 * tile_size).covers(area_of(position)))
+  @grounds.retain((position, _) => {
+    area.grown(2 * tile_size).covers(area_of(position))
+      or (next is some(tile) and Area.around(tile, 5).has(position))
+  })
 }
 
 // Pieces the ground together from whole tiles, so that each height is only generated once.

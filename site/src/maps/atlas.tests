@@ -1,5 +1,8 @@
+import random
+
 fn places_in(edit atlas: Atlas, view: Area) -> List<Place> {
-  while atlas.work_toward(view) {}
+  var backlog = Backlog()
+  while atlas.work_toward(view, edit backlog) is not none {}
   in_order(atlas.places.filter(place => view.has(place.anchor)))
 }
 
@@ -17,4 +20,32 @@ test "wherever it has been, the atlas has just what a fresh survey finds, and st
       .all(position => atlas.tiles.count(tile => tile.position == position) == 1)
     expect atlas.tiles.size <= 49 and atlas.grounds.size <= 81
   }
+}
+
+test "however far the survey falls behind, it finds just what was wholly in view" {
+  set_time_limit(2m)
+  var dice = random.new(each(0..4)), atlas = Atlas(7), backlog = Backlog()
+  var views = List<Area>(), noticed = List<Place>(), geese = Cell { x: 0, y: 0 }
+  for step in 1..=25 {
+    geese = geese.moved(Cell { x: dice.below(161) - 80, y: dice.below(161) - 80 })
+    view = Area.around(geese, 15 + dice.below(20))
+    views.push(view)
+    noticed.extend(atlas.places.filter(place => view.covers(place.bounds)))
+    atlas.defer(view, edit backlog)
+    for _ in 0..if step == 25 { 1000 } else { dice.below(40) } {
+      late = atlas.work_toward(view, edit backlog) else break
+      expect late.all(sighting => views.has(sighting.view))
+      noticed.extend(late.map(sighting => sighting.place))
+    }
+
+    expect atlas.tiles.size <= 49 and atlas.grounds.size <= 81 + 121
+  }
+
+  seen = views.flat_map(view => {
+    survey.survey(generate(7, view.grown(reach)), view).filter(place => view.covers(place.bounds))
+  })
+
+  expect backlog.next() is none and seen.size >= 20
+  expect in_order(Set.of(noticed).keys()) == in_order(Set.of(seen).keys())
+  expect Set.of(atlas.places).size == atlas.places.size
 }

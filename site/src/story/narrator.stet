@@ -80,6 +80,13 @@ pub fn Narrator.notice(edit self, nearby: [Place]) {
   }
 }
 
+// He takes in places that were in view before the survey had found them.
+pub fn Narrator.recall(edit self, late: [Sighting]) {
+  claim @glimpses == old @glimpses + late and @view == old @view
+
+  @glimpses.extend(late)
+}
+
 // Hands over what he has noticed and since left behind, to be written down.
 pub fn Narrator.take_passed(edit self) -> List<Sighting> {
   claim every glimpse in old @glimpses { result.has(glimpse) or @glimpses.has(glimpse) }
