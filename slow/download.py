@@ -29,7 +29,7 @@ def postscripts(entries):
     sizes, records = {}, []
     for entry in entries:
         size, earlier = entry["place"]["size"], sizes.setdefault(entry["place"]["kind"], [])
-        records.append((earlier and size > max(earlier), earlier and size < min(earlier)))
+        records.append((size > max(earlier, default=size), size < min(earlier, default=size)))
         earlier.append(size)
 
     for entry, (was_greatest, was_least) in zip(entries, records):
@@ -61,6 +61,7 @@ def download_and_open(profile, book):
         browser.visit(file.as_uri())
         browser.until(lambda: browser.run("location.protocol == 'file:' && document.readyState == 'complete'"))
         assert browser.run("document.querySelector('.chart .coast').getBBox().width") > 0
+        assert browser.run("document.querySelectorAll('article svg').length") == 500
         names, captions, words, notes = (browser.texts(f"article {tag}") for tag in ["h2", "small", "p", "em"])
         assert names == [entry["name"] for entry in entries]
         for number, entry in enumerate(entries):
@@ -81,8 +82,18 @@ def a_full_book(profile):
     download_and_open(profile, book)
 
 
+def a_full_book_from_far_and_wide(profile):
+    """Made-up peaks, whose views are dotted all over the chart, so that it's as busy as can be."""
+    def peak(number):
+        x, y = number % 112 * 140 - 8000, number // 112 * 140 - 9999
+        return {"kind": "peak", "anchor": {"x": x, "y": y}, "spot": {"x": x, "y": y}, "size": 400 + number * 37 % 900,
+                "bounds": {"left": x - 7, "top": y - 7, "right": x + 7, "bottom": y + 7}}
+
+    download_and_open(profile, book_of([peak(number) for number in range(18_000)]))
+
+
 if __name__ == "__main__":
-    for case in [eleven_thousand_places, a_full_book]:
+    for case in [eleven_thousand_places, a_full_book, a_full_book_from_far_and_wide]:
         with tempfile.TemporaryDirectory(ignore_cleanup_errors=True) as profile:
             case(profile)
         print("ok:", case.__name__.replace("_", " "), flush=True)

@@ -13,6 +13,10 @@ import ./route
 
 const width = 960
 
+// Seen from far enough, contours are so busy that a sheet full of them would take 150 MB. Its
+// coasts alone take about a tenth of that.
+const most_contour_bytes = 30_000_000
+
 // The sheet is taller for a journey that runs north and south.
 pub fn frame_for(log: Travelogue, legs: Map<Text, Leg>, geese: Vector) -> Frame {
   whole = whole_journey(log.entries, legs, geese)
@@ -28,7 +32,8 @@ pub fn picture(
 ) -> Html {
   furniture = Furniture(frame, log.entries.size.with_noun("place", "places"))
   edges = land.map(patch => edge(patch, frame))
-  washes = land.map(patch => wash(patch, frame))
+  is_plain = land.sum(patch => patch.inks.sum(ink => ink.path.size)) > most_contour_bytes
+  washes = land.map(patch => wash(patch, frame, is_plain))
   lines = drawn(
     [furniture.grid] + route.draw(legs, frame) + [birds(frame.pixel_of(geese))] + furniture.inks
   )
@@ -55,11 +60,12 @@ fn edge(patch: Patch, frame: Frame) -> Html {
   "<g transform='{patch.square.placement(frame)}'>{drawn([patch.edge()])}</g>"
 }
 
-fn wash(patch: Patch, frame: Frame) -> Html {
+fn wash(patch: Patch, frame: Frame, is_plain: Bool) -> Html {
+  inks = patch.inks.filter(ink => not is_plain or ink.role is "sea" | "coast")
   (x, y) = (patch.square.position.x, patch.square.position.y)
   """
     <g transform="{patch.square.placement(frame)}"><clipPath id="mask_{x}_{y}"><path d="{patch.mask}"/></clipPath>
-    <g clip-path="url(#mask_{x}_{y})"><g class="wash" transform="scale({patch.square.ink_scale()})">{drawn(patch.inks)}</g></g></g>
+    <g clip-path="url(#mask_{x}_{y})"><g class="wash" transform="scale({patch.square.ink_scale()})">{drawn(inks)}</g></g></g>
     """
 }
 

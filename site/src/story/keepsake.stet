@@ -7,7 +7,18 @@ import ./travelogue { Travelogue }
 
 const style: Html = embed "keepsake_style.html"
 
+// A map takes up to about 90 KB, and the whole file has to stay under 100 MB.
+const most_maps = 500
+
+pub fn has_map(index: Int) -> Bool { index < most_maps }
+
 pub fn document(chart: Html, articles: List<Html>) -> Html {
+  note: Html = if articles.size > most_maps {
+    "<p class='subtitle'>Only the first {most_maps} entries have maps.</p>"
+  } else {
+    ""
+  }
+
   """
     <!doctype html>
     <html lang="en">
@@ -17,7 +28,7 @@ pub fn document(chart: Html, articles: List<Html>) -> Html {
     {style}
     <h1>A Turtle’s Travelogue</h1>
     <p class="subtitle">Being a true account of {articles.size.with_noun("place", "places")}, as seen from between two geese</p>
-    {chart}
+    {note}{chart}
     {articles}
     </html>
     """
@@ -26,8 +37,9 @@ pub fn document(chart: Html, articles: List<Html>) -> Html {
 pub fn article(log: Travelogue, index: Int) -> Html {
   entry = log.entries[index]
   postscript = remarks.postscript(log.entries, index) else ""
+  map: Html = if has_map(index) { small_map(Inset(log.seed, entry.place), index) } else { "" }
   """
-    <article>{small_map(Inset(log.seed, entry.place), index)}<div>
+    <article>{map}<div>
     <h2>{entry.name}</h2>
     <small>{remarks.caption(entry, index)}</small>
     <p>{remarks.as_written(log.entries, index)}</p>

@@ -14,7 +14,8 @@ import ../story/travelogue { Travelogue }
 
 var percent_done = 0
 
-// The maps take a moment each, so the flight is let go on between them.
+// A map takes a moment, and so do the words of a few entries, so the flight is let go on between
+// them.
 action download() {
   skip if running
 
@@ -28,7 +29,7 @@ action download() {
   for index in 0..log.entries.size {
     @percent_done = 100 * index / log.entries.size
     articles.push(keepsake.article(log, index))
-    await sleep(1ms)
+    if keepsake.has_map(index) or index % 8 == 0 { await sleep(1ms) }
   }
 
   Files.download(File([keepsake.document(chart, articles).text()], "travelogue.html"))

@@ -34,11 +34,13 @@ test "any book is downloaded as one file of under 100 MB, with the chart and all
 
   parts = file.text().split_text("<article>").list()
   expect parts.size == count + 1 and parts[0].contains(`class="coast" d="M`)
+  expect parts[0].contains("Only the first 500 entries have maps.") == (count > 500)
+  expect parts[0].contains(`class="height" d="M`) == (spacing == 20)
   for index, article in parts[1..] {
     expect article.contains("<h2>{log[index].name}</h2>")
       and article.contains(remarks.caption(log[index], index))
       and article.contains(remarks.as_written(log, index))
       and article.contains(remarks.postscript(log, index) else "")
-    if count <= 500 { expect article.starts_with("<svg") }
+    expect article.starts_with("<svg") == (index < 500)
   }
 }
