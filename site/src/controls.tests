@@ -1,5 +1,5 @@
-import test_tabs { css, wait }
-import ./playing { land_shift, take_off }
+import test_tabs { BrowserTab, css, wait }
+import ./playing { book_a, hold_key, hover_with_book, land_shift, take_off }
 
 with test_tabs
 
@@ -88,4 +88,32 @@ test "a key that's let go in another window doesn't stay held" {
   stopped = land_shift(tab)
   wait(1s)
   expect land_shift(tab).1.is_near(stopped.1, 0.1)
+}
+
+fn comes_to_rest(tab: BrowserTab) -> Bool {
+  wait(3s)
+  stopped = land_shift(tab)
+  wait(500ms)
+  land_shift(tab).0.is_near(stopped.0, 0.1)
+}
+
+test "a key that's let go over an open list stops steering, and steers when it's held again" {
+  set_time_limit(4m)
+  (key, list, is_chosen) =
+    each(("right", "Kind", false), ("d", "Order", false), ("right", "Order", true))
+  tab = hover_with_book(book_a())
+  if list == "Order" { tab.type("Kind", "Peaks") }
+  tab.focus(css(".sky"))
+  tab.key_down(key)
+  tab.click(list)
+  tab.key_up(key)
+  if is_chosen { tab.press("down") }
+  tab.press(if is_chosen { "enter" } else { "escape" })
+  expect comes_to_rest(tab) and tab.is_visible("Fly on")
+  if is_chosen { expect tab.value(list) == "greatest" }
+
+  (start, choice) = (land_shift(tab), tab.value(list))
+  hold_key(tab, key, 1s)
+  expect comes_to_rest(tab) and (start.0 - land_shift(tab).0).is_near(312.0, 32.0)
+  expect tab.value(list) == choice
 }
