@@ -117,3 +117,47 @@ test "a key that's let go over an open list stops steering, and steers when it's
   expect comes_to_rest(tab) and (start.0 - land_shift(tab).0).is_near(312.0, 32.0)
   expect tab.value(list) == choice
 }
+
+// Left to themselves the geese make 5 cells a second at most, and a key makes it 24.
+fn is_steered(tab: BrowserTab) -> Bool {
+  wait(2s)
+  start = land_shift(tab)
+  wait(500ms)
+  (land_shift(tab).0 - start.0).abs() > 4.0 * 13.0
+}
+
+test "whichever control is clicked while a key is held, the key doesn't steer once it's let go" {
+  set_time_limit(8m)
+  tab = hover_with_book(book_a())
+  controls = css("button, input, select, summary, a[href]")
+  for index in 0..100 {
+    tab.reload()
+    tab.click("Hover")
+    tab.type("Kind", "Passes")
+    box = tab.bounding_boxes(controls).get(index) else {
+      expect index >= 12
+      break
+    }
+
+    tab.focus(css(".sky"))
+    tab.key_down("right")
+    tab.point_at(css("main"), box.x + box.width / 2.0, box.y + box.height / 2.0)
+    tab.pointer_down()
+    tab.pointer_up()
+
+    // A dialog may have a list of its own.
+    if tab.count(css("dialog select")) > 0 { tab.click(css("dialog select")) }
+    tab.key_up("right")
+    for _ in 0..2 { tab.press("escape") }
+    expect (index, is_steered(tab)) == (index, false)
+  }
+}
+
+test "a key stops steering when the browser takes the keyboard, since its release may not be heard" {
+  set_time_limit(2m)
+  tab = hover_with_book(book_a())
+  tab.key_down("right")
+  expect is_steered(tab)
+  if each(true, false) { tab.right_click(css(".wish")) } else { tab.key_down("meta") }
+  expect not is_steered(tab)
+}
