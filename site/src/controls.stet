@@ -9,6 +9,9 @@ var held_keys = Set<Text>()
 var pointers = gestures.Pointers.new()
 var flick = gestures.Flick.new()
 
+// A list took the focus while a key was steering, and that key's release hasn't been heard.
+var is_interrupted = false
+
 // The place whose mark or name is being pressed.
 var pressed: Place? = none
 
@@ -31,19 +34,45 @@ fn sum_of(codes: Set<Text>) -> Vector {
 }
 
 pub fn press_key(event: KeyEvent) {
-  if event.in_text_field or event.ctrl or event.meta or event.alt { return }
-  if direction_of(event.code) is none { return }
+  release_for_command(event)
+  if event.ctrl or event.meta or event.alt or direction_of(event.code) is none { return }
+  if event.in_text_field {
+    if not @is_interrupted { return }
+
+    // The list has closed, and kept the focus, but the keys are still meant for the geese.
+    Window.focus("sky")
+  }
+
   event.prevent_default()
   @held_keys.add(event.code)
 }
 
-pub fn lift_key(event: KeyEvent) { @held_keys.swap_remove(event.code) }
+pub fn lift_key(event: KeyEvent) {
+  release_for_command(event)
+  if direction_of(event.code) is not none { @is_interrupted = false }
+  @held_keys.swap_remove(event.code)
+}
 
-// A key that's let go while another window has the focus is never reported.
+// A Mac doesn't report a key that's let go while Command is down.
+fn release_for_command(event: KeyEvent) {
+  if event.key == "Meta" { @held_keys.clear() }
+}
+
+// A key that's let go is never reported while another window, a menu, a dragged text or an input
+// method has the keyboard.
 task release_keys {
   loop {
-    await Window.wait_for(["blur"])
-    @held_keys = Set<Text>()
+    await Window.wait_for(["blur", "contextmenu", "dragstart", "compositionstart"])
+    @held_keys.clear()
+  }
+}
+
+// Nor is it while a list is open. A list opens with no event, but it has to take the focus first.
+task release_keys_to_lists {
+  loop {
+    await Window.wait_for(["focusin"])
+    @is_interrupted = not @held_keys.is_empty() and not Window.find("select:focus", "").is_empty()
+    if @is_interrupted { @held_keys.clear() }
   }
 }
 

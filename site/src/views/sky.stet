@@ -26,6 +26,7 @@ pub view Sky() {
     - journey.screen.corner(journey.geese.position)
 
   <div
+    id="sky"
     class="sky"
     class.held={controls.is_holding}
     tabindex="0"
