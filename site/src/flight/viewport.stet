@@ -25,6 +25,14 @@ pub data Viewport {
 // Leaves room for the title, the turtle and the travelogue. A notice takes its room from the map
 // alone, so that it moves nothing else.
 pub fn Viewport.new(window: (Int, Int), has_notice: Bool = false) -> Viewport {
+  // In any window of 640 by 300 or more, the speech ends on the screen, and the map holds 30 whole
+  // cells each way, which is the widest landform with its shore.
+  claim if window.0 >= 640 and window.1 >= 300 {
+    title_height + result.notice_height + result.height + result.speech_height <= window.1
+      and result.width <= window.0
+      and min(result.width, result.height) >= 31 * result.scale
+  }
+
   (window_width, window_height) = window
   (is_beside_book, is_short) = (window_width >= 900, window_height < 500)
   book_width = if is_beside_book { (window_width * 32 / 100).clamp(350, 500) } else { 0 }
@@ -82,7 +90,8 @@ pub fn Viewport.point_at(self, middle: Vector, pixel: Vector) -> Vector {
 }
 
 test "the widest landform fits in the view on any screen" {
-  window = each((320, 480), (390, 800), (844, 390), (900, 600), (1280, 800), (3840, 2160))
+  window =
+    each((320, 480), (390, 800), (640, 300), (844, 390), (900, 600), (1280, 800), (3840, 2160))
   view = Viewport(window).view(vec2(-7.3, 1000.9))
   expect min(view.width(), view.height()) >= 42 and view.span() <= 170
 }

@@ -1,5 +1,5 @@
 import test_tabs { BrowserTab, css, open_blank_tab, wait }
-import ../playing { headline, spoken }
+import ../playing { click_cell, give_name, headline, hover_at_start, spoken }
 
 with test_tabs
 
@@ -28,4 +28,31 @@ test "on a phone that's on its side, all that he says of Pebbleley Tor is on the
   expect headline(tab) == "Pebbleley Tor"
     and spoken(tab).ends_with("a light lunch and forty years.")
   expect can_be_read(tab, width, height) and not tab.overflows_horizontally(css("html, main"))
+}
+
+test "in any window of 640 by 300 or more, each word of even his longest remark can be read" {
+  set_time_limit(4m)
+
+  // He says the second name twice, and the first once.
+  (first, second) = each(
+    ("Professor Winifred’s Nightcap", "Admiral Cornelius’s Pudding"),
+    ("M".repeat(40), "W".repeat(40)),
+  )
+
+  tab = hover_at_start()
+  wait(1s)
+  give_name(tab, first, :peak)
+  click_cell(tab, 21, 6)
+  give_name(tab, second, :peak)
+  click_cell(tab, -1, 10)
+
+  // These lie on both sides of each size at which the layout changes.
+  for width in [640, 699, 700, 899, 900, 1149, 1150] {
+    for height in [300, 339, 340, 499, 500] {
+      tab.resize(width, height)
+      expect headline(tab) == second and spoken(tab).contains(first)
+      expect (width, height, can_be_read(tab, width, height)) == (width, height, true)
+      expect not tab.overflows_horizontally(css("html, main"))
+    }
+  }
 }
