@@ -38,9 +38,13 @@ pub fn Viewport.new(window: (Int, Int), has_notice: Bool = false) -> Viewport {
   book_width = if is_beside_book { (window_width * 32 / 100).clamp(350, 500) } else { 0 }
   book_height = if is_beside_book or is_short { 0 } else { book_peek }
   width = window_width - book_width
-  speech_height = if width < 540 { 190 } else if is_short and width >= 700 { 104 } else { 148 }
+  room = window_height - title_height - book_height
+
+  // In a very short window the speech gives up room first, and then the map a little.
+  full_speech = if width < 540 { 190 } else if is_short and width >= 700 { 104 } else { 148 }
+  speech_height = (room - 180).clamp(72, full_speech)
   notice_height = if not has_notice { 0 } else if width < 540 { 84 } else { 48 }
-  height = max(180, window_height - title_height - speech_height - book_height) - notice_height
+  height = max(172, room - speech_height) - notice_height
 
   // The widest landform has to fit both ways, with some room to spare.
   scale = min(min(width, height) / 44, max(13, width / 100))

@@ -1,4 +1,5 @@
 // What the turtle is saying. It's below the map, where it can't hide what he's talking about.
+import browser
 import ../book
 import ../journey
 import ../story/remarks
@@ -18,13 +19,22 @@ pub view Speech() {
 
   live words = @remark.words.words().list()
 
-  // A given name may be one word that takes several lines.
-  live is_crowded = @words.any(word => word.char_count() > 20)
+  // How much room the words take depends on the device's fonts, so it has to be measured.
+  task shrink_to_fit {
+    restart on @remark, journey.screen
+
+    await next_draw()
+    lines = document.get_element_by_id("lines") else return
+    for percent in reverse 32..=100 by 4 {
+      lines.style.set_property("font-size", "{percent}%")
+      if lines.scroll_height <= lines.client_height { break }
+    }
+  }
 
   <section class="speech" style.height="{journey.screen.speech_height}px" aria-label="The turtle">
     <Portrait key={@cue} mood={@remark.mood}/>
     <div class="bubble">
-      <div class="lines" class.crowded={@is_crowded} role="status">
+      <div id="lines" class="lines" role="status">
         <h2>{@remark.headline}</h2>
         <p key={@cue}>
           for index, word in @words key index {
