@@ -155,3 +155,23 @@ test "a drag that starts on a question mark moves the land, and doesn't ask abou
   click_cell(tab, 30, 20)
   expect headline(tab) == "Ah, there you are."
 }
+
+fn loops(path: Str?) -> Int { (path else "").bytes.count(byte => byte == 'M') }
+
+test "a gorge has one red outline on the map, in its entry and in the download" {
+  set_time_limit(2m)
+  (x, y, depth) = each((5, 1, 427), (-97, -10, 525))
+  tab = hover_over(Cell { x, y })
+  wait(1s)
+  click_cell(tab, 0, 0)
+  wait(1s)
+  expect spoken(tab).contains("At {depth} m it is the only gorge")
+  expect (headline(tab) == "Mossford Ravine") == (x == 5)
+  expect loops(tab.attribute(css(".pen"), "d")) == 1
+  expect loops(tab.attribute(css("[aria-label='Map of {headline(tab)}'] .figure"), "d")) == 1
+
+  tab.click("Download the travelogue")
+  wait(1s)
+  figures = tab.downloads()[0].text().split_text(`class="figure" d="`).list()
+  expect figures.size == 3 and loops(figures[2].cut('"').0) == 1
+}
