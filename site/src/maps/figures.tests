@@ -1,3 +1,5 @@
+import random
+import ../land/grid { sides_and_corners }
 import ../land/terrain { generate }
 import ../landforms/survey { reach }
 
@@ -52,5 +54,66 @@ test "a crater's line goes round just the cells that its water would cover" {
     expect place.bounds.grown(2)
       .cells()
       .all(cell => is_inside(path, cell, place.bounds) == water.cells.has(cell))
+  }
+}
+
+// How many separate things the region encloses. What's round water is taken to join at its sides,
+// and what's round land at its corners too.
+fn enclosed_count(region: Region, is_water: Bool) -> Int {
+  steps = sides_and_corners.filter(step => not is_water or step.x == 0 or step.y == 0)
+  var rest = Set.of(region.bounds.grown(1).cells().filter(cell => not region.cells.has(cell)))
+  var pieces = 0
+  while not rest.is_empty() {
+    pieces += 1
+    var waiting: List<Cell> = [rest.key_at(0)]
+    while waiting.pop() is some(cell) {
+      if rest.swap_remove(cell) { waiting.extend(steps.map(step => cell.moved(step))) }
+    }
+  }
+
+  // One piece is the outside.
+  pieces - 1
+}
+
+fn expect_one_outline(path: Str, region: Region, is_water: Bool, frame: Area) {
+  expect path.bytes.count(byte => byte == 'Z') == 1 + enclosed_count(region, is_water)
+  expect region.bounds.grown(1)
+    .cells()
+    .all(cell => is_inside(path, cell, frame) == region.cells.has(cell))
+}
+
+test "any piece of land or water has one outline, and a ring round each thing that it encloses" (
+  seed: u64,
+  is_water: Bool,
+) {
+  var dice = random.new(seed)
+  middle = Cell { x: 0, y: 0 }
+  frame = Area.around(middle, 4)
+  ground = Ground(frame.grown(2), cell => {
+    is_alike = cell == middle or (frame.has(cell) and dice.chance(0.6))
+    if is_alike == is_water { -dice.below(200) } else { 1 + dice.below(200) }
+  })
+
+  region = waters.trace_body(ground, middle) else panic("it's small enough to trace")
+  expect_one_outline(shore(ground, region, frame), region, is_water, frame)
+}
+
+test "a real place has one outline, and a ring round each thing that it encloses" {
+  set_time_limit(2m)
+  county = Area.around(Cell { x: 0, y: 0 }, 120)
+  seed: u32 = each(1, 2018)
+  for place in survey.survey(generate(seed, county.grown(reach)), county) {
+    ground = generate(seed, place.bounds.grown(margin))
+    (traced, is_water) = match place.kind {
+      :lake | :nested_pond => (waters.trace_body(ground, place.anchor), true)
+      :island | :lake_island => (waters.trace_body(ground, place.anchor), false)
+      :peninsula => (peninsulas.trace_head(ground, place), false)
+      :gorge => (some(gorges.trace_floor(ground, place.anchor)), true)
+      :crater => (waters.trace_body(relief.filled(ground, place), place.anchor), true)
+      :peak | :pass => continue
+    }
+
+    region = traced else panic("it can be traced")
+    expect_one_outline(figure(ground, place, place.bounds), region, is_water, place.bounds)
   }
 }
