@@ -9,8 +9,9 @@ const north = Cell { x: 0, y: -1 }
 
 // The outline of all the ground that's above `level`, with (0, 0) at the top left corner of
 // `frame`. The ground's outermost cells count as low, so that every outline closes. So it has to
-// reach a few cells beyond the frame, where that can't be seen.
-pub fn outline(ground: Ground, level: Int, frame: Area) -> Text {
+// reach a few cells beyond the frame, where that can't be seen. High cells that meet only at a
+// corner are drawn apart, as land is, unless `joins_corners` is set.
+pub fn outline(ground: Ground, level: Int, frame: Area, joins_corners: Bool = false) -> Text {
   var path = "", traced = Set<Cell>()
   inner = ground.area.grown(-1)
   for x in inner.left..=inner.right {
@@ -19,7 +20,7 @@ pub fn outline(ground: Ground, level: Int, frame: Area) -> Text {
       cell = Cell { x, y }
       is_high = ground.height(cell) > level
       if is_high and not was_high and not traced.has(cell) {
-        path.add(smooth_loop(walk_round(ground, level, cell, frame, edit traced)))
+        path.add(smooth_loop(walk_round(ground, level, cell, frame, joins_corners, edit traced)))
       }
 
       was_high = is_high
@@ -36,6 +37,7 @@ fn walk_round(
   level: Int,
   start: Cell,
   frame: Area,
+  joins_corners: Bool,
   edit traced: Set<Cell>,
 ) -> List<(Int, Int)> {
   inner = ground.area.grown(-1)
@@ -46,13 +48,14 @@ fn walk_round(
 
     forward = outward.turned()
     (ahead, corner) = (cell.moved(forward), cell.moved(forward).moved(outward))
-    if not inner.has(ahead) or ground.height(ahead) <= level {
-      outward = forward
-    } else if not inner.has(corner) or ground.height(corner) <= level {
-      cell = ahead
-    } else {
+    is_high_ahead = inner.has(ahead) and ground.height(ahead) > level
+    if (is_high_ahead or joins_corners) and inner.has(corner) and ground.height(corner) > level {
       cell = corner
       outward = forward.turned().turned()
+    } else if is_high_ahead {
+      cell = ahead
+    } else {
+      outward = forward
     }
 
     if cell == start and outward == north { return points }

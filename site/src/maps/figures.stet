@@ -38,7 +38,8 @@ fn shore(ground: Ground, traced: Region?, frame: Area) -> Text {
     if region.cells.has(cell) { from_shore } else { 1 - from_shore }
   })
 
-  outline(raised, 0, frame)
+  // Water is all one piece even where its cells meet only at a corner.
+  outline(raised, 0, frame, joins_corners: ground.is_wet(region.first()))
 }
 
 fn ring(middle: Cell, cells: Int, frame: Area) -> Text {
