@@ -66,15 +66,15 @@ fn area_of(edges: (Int, Int, Int, Int)) -> Area {
   Area { left: edges.0, top: edges.1, right: edges.2, bottom: edges.3 }
 }
 
-pub fn hover_with_book(saved: Str) -> BrowserTab {
+pub fn hover_with_book(saved: Str, window: (Int, Int) = (1280, 800)) -> BrowserTab {
   tab = open_blank_tab()
   tab.store(:local, "travelogue", saved)
-  hover_in(tab)
+  hover_in(tab, window)
 }
 
 // Opens the page in a blank tab.
-pub fn hover_in(tab: BrowserTab) -> BrowserTab {
-  tab.resize(1280, 800)
+pub fn hover_in(tab: BrowserTab, window: (Int, Int) = (1280, 800)) -> BrowserTab {
+  tab.resize(window.0, window.1)
   tab.visit("/")
   tab.set_frame_rate(10)
   tab.click("Hover")

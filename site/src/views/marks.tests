@@ -22,8 +22,7 @@ fn places_in(view: Area, seed: u32 = 2018) -> List<Place> {
 fn hover_among(named: [Place], view: Area, window: (Int, Int), seed: u32 = 2018) -> BrowserTab {
   var log = Travelogue(seed)
   for place in named { log.record(Sighting { place, view }) }
-  tab = hover_with_book(json.encode(log))
-  tab.resize(window.0, window.1)
+  tab = hover_with_book(json.encode(log), window)
   wait(1s)
   tab
 }
