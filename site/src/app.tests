@@ -4,7 +4,7 @@ import ./flight/viewport { Viewport }
 import ./land/grid { Area, Cell }
 import ./land/terrain
 import ./landforms/survey
-import ./playing { headline, take_off }
+import ./playing { headline, take_off, take_off_in }
 import ./story/travelogue { Sighting, Travelogue }
 
 with test_tabs
@@ -36,7 +36,7 @@ test "a journey carries on where it left off, even ten million kilometers out" {
 
   tab = open_blank_tab()
   tab.store(:local, "travelogue", json.encode(log))
-  tab.visit("/")
+  _ = take_off_in(tab)
   (sky, mark) = (tab.bounding_box(css(".sky")), tab.bounding_box(css(".pin .symbol")))
   expect (mark.x + mark.width / 2.0).is_near(sky.x + sky.width / 2.0, 1.0)
   expect (mark.y + mark.height / 2.0).is_near(sky.y + sky.height / 2.0, 1.0)

@@ -1,7 +1,8 @@
 import test_tabs { BrowserTab, css, role, wait }
 import ./chart_reading { open_chart }
 import ./playing {
-  Texts, hold_key, hover_at_start, hover_in, kill_browser, leg_key, saved_log, stored_texts,
+  Texts, hold_key, hover_at_start, hover_in, kill_browser, leg_key, saved_log, set_off,
+  stored_texts,
 }
 
 with test_tabs
@@ -45,8 +46,7 @@ test "two windows add to one chart, which a new country throws away for good" {
   }
 
   on_disk = stored_texts(east)
-  east.click("New country")
-  east.click("Set off")
+  set_off(east)
   wait(2s)
   west.close()
   restarted = hover_in(kill_browser(east, on_disk))

@@ -4,16 +4,13 @@ import test_tabs { BrowserTab, css, wait }
 import vectors { vec2 }
 import ./flight/flight { Vector, middle_of }
 import ./land/grid { Cell }
-import ./playing { land_shift }
+import ./playing { geese_position }
 
 // `geese` is where they were on the map, in cells.
 pub data Reading { tab: BrowserTab, geese: Vector }
 
-// The geese have to be within 50 km of the start.
 pub fn open_chart(tab: BrowserTab) -> Reading {
-  (sky, shift) = (tab.bounding_box(css(".sky")), land_shift(tab))
-  scale = if sky.width == 390.0 { 8.0 } else if sky.height == 548.0 { 12.0 } else { 13.0 }
-  geese = vec2(sky.width / 2.0 - shift.0, sky.height / 2.0 - shift.1) / scale
+  geese = geese_position(tab)
   tab.press_in("Chart", "enter")
   wait(1s)
   Reading { tab, geese }

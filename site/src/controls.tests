@@ -1,5 +1,8 @@
 import test_tabs { BrowserTab, css, wait }
-import ./playing { book_a, hold_key, hover_with_book, land_shift, take_off }
+import ./playing {
+  book_a, cell_pixels, click_at, comes_to_rest, hold_key, hover_at_start, hover_with_book,
+  land_shift, take_off,
+}
 
 with test_tabs
 
@@ -9,37 +12,32 @@ test "the geese fly by themselves, until they're told to hover" {
   start = land_shift(tab)
   wait(1s)
 
-  // With seven places to name they dawdle at 0.52 cells a second, which is 6.5 pixels to the east.
-  expect land_shift(tab).0.is_near(start.0 - 6.5, 0.1)
+  // With seven places to name they dawdle at 0.52 cells a second, which is half a cell to the east.
+  expect land_shift(tab).0.is_near(start.0 - 0.5 * cell_pixels, 0.1)
 
   tab.click("Hover")
-  wait(3s)
-  stopped = land_shift(tab)
-  wait(1s)
-  expect land_shift(tab).0.is_near(stopped.0, 0.1)
+  expect comes_to_rest(tab)
 
+  stopped = land_shift(tab)
   tab.click("Fly on")
   wait(2s)
   expect land_shift(tab).0 < stopped.0 - 5.0
 }
 
 test "a held key steers, even while hovering, and only until it's let go" {
-  tab = take_off()
-  tab.click("Hover")
+  tab = hover_at_start()
   start = land_shift(tab)
   key = each("up", "w")
-  tab.key_down(key)
-  wait(1s)
-  tab.key_up(key)
+  hold_key(tab, key, 1s)
   wait(3s)
 
   // That's a second at 24 cells a second, give or take a frame.
-  expect land_shift(tab).0 == start.0 and (land_shift(tab).1 - start.1).is_near(312.0, 32.0)
+  expect land_shift(tab).0 == start.0
+    and (land_shift(tab).1 - start.1).is_near(24.0 * cell_pixels, 32.0)
 }
 
 test "the land follows a drag exactly, and stays put while it's held" {
-  tab = take_off()
-  tab.click("Hover")
+  tab = hover_at_start()
   wait(3s)
   tab.point_at(css(".sky"), 300.0, 300.0)
   tab.pointer_down()
@@ -54,17 +52,14 @@ test "the land follows a drag exactly, and stays put while it's held" {
 
 test "a click on empty sea turns the geese toward it" {
   tab = take_off()
-  tab.point_at(css(".sky"), 20.0, 200.0)
-  tab.pointer_down()
-  tab.pointer_up()
+  click_at(tab, css(".sky"), 20.0, 200.0)
   start = land_shift(tab)
   wait(2s)
   expect land_shift(tab).0 > start.0 and land_shift(tab).1 > start.1
 }
 
 test "a flick sends the land coasting on the same way" {
-  tab = take_off()
-  tab.click("Hover")
+  tab = hover_at_start()
   tab.point_at(css(".sky"), 300.0, 300.0)
   tab.pointer_down()
   for step in 1..=5 {
@@ -79,22 +74,11 @@ test "a flick sends the land coasting on the same way" {
 }
 
 test "a key that's let go in another window doesn't stay held" {
-  tab = take_off()
-  tab.click("Hover")
+  tab = hover_at_start()
   tab.key_down("up")
   tab.hide()
   tab.show()
-  wait(3s)
-  stopped = land_shift(tab)
-  wait(1s)
-  expect land_shift(tab).1.is_near(stopped.1, 0.1)
-}
-
-fn comes_to_rest(tab: BrowserTab) -> Bool {
-  wait(3s)
-  stopped = land_shift(tab)
-  wait(500ms)
-  land_shift(tab).0.is_near(stopped.0, 0.1)
+  expect comes_to_rest(tab)
 }
 
 test "a key that's let go over an open list stops steering, and steers when it's held again" {
@@ -114,7 +98,7 @@ test "a key that's let go over an open list stops steering, and steers when it's
 
   (start, choice) = (land_shift(tab), tab.value(list))
   hold_key(tab, key, 1s)
-  expect comes_to_rest(tab) and (start.0 - land_shift(tab).0).is_near(312.0, 32.0)
+  expect comes_to_rest(tab) and (start.0 - land_shift(tab).0).is_near(24.0 * cell_pixels, 32.0)
   expect tab.value(list) == choice
 }
 
@@ -123,7 +107,7 @@ fn is_steered(tab: BrowserTab) -> Bool {
   wait(2s)
   start = land_shift(tab)
   wait(500ms)
-  (land_shift(tab).0 - start.0).abs() > 4.0 * 13.0
+  (land_shift(tab).0 - start.0).abs() > 4.0 * cell_pixels
 }
 
 test "whichever control is clicked while a key is held, the key doesn't steer once it's let go" {
@@ -141,9 +125,7 @@ test "whichever control is clicked while a key is held, the key doesn't steer on
 
     tab.focus(css(".sky"))
     tab.key_down("right")
-    tab.point_at(css("main"), box.x + box.width / 2.0, box.y + box.height / 2.0)
-    tab.pointer_down()
-    tab.pointer_up()
+    click_at(tab, css("main"), box.x + box.width / 2.0, box.y + box.height / 2.0)
 
     // A dialog may have a list of its own.
     if tab.count(css("dialog select")) > 0 { tab.click(css("dialog select")) }

@@ -2,7 +2,7 @@ import json
 import test_tabs { BrowserTab, becomes_true, css, open_blank_tab, role, wait }
 import ./playing {
   Texts, click_cell, drag_geese, headline, hover_at_start, hover_in, hover_with_book, kill_browser,
-  saved_log, spoken, stored_texts,
+  saved_log, set_off, spoken, stored_texts,
 }
 import ./story/samples { everywhere, place_at }
 import ./story/travelogue { Sighting, Travelogue }
@@ -48,8 +48,8 @@ test "places keep their numbers across a crash, and the flight resumes from the 
   expect spoken(restarted).starts_with("There is dear old Lake Copperstow again!")
 }
 
-// Two places in country 7.
-fn older_book() -> Travelogue {
+// A book of country 7.
+fn two_peaks() -> Travelogue {
   var book = Travelogue(7)
   for x in [900, 910] {
     book.record(Sighting { place: place_at(x, :peak, x), view: everywhere })
@@ -58,16 +58,11 @@ fn older_book() -> Travelogue {
   book
 }
 
-fn set_off(tab: BrowserTab) {
-  tab.click("New country")
-  tab.click("Set off")
-}
-
 test "a crash doesn't bring back a book that was thrown away" {
   set_time_limit(2m)
-  tab = hover_with_book(json.encode(older_book()))
+  tab = hover_with_book(json.encode(two_peaks()))
   on_disk = stored_texts(tab)
-  expect tab.texts(css(".entry h3")) == older_book().entries.reversed().map(entry => entry.name)
+  expect tab.texts(css(".entry h3")) == two_peaks().entries.reversed().map(entry => entry.name)
   set_off(tab)
   wait(2s)
   new_book = saved_log(tab)
@@ -90,7 +85,7 @@ type Event = place_named | new_country | reloaded | crashed
 test "whatever came before a crash, and however old the disk's texts, the book is as it was" {
   set_time_limit(8m)
   blank = open_blank_tab()
-  blank.store(:local, "travelogue", each(none, some(json.encode(older_book()))))
+  blank.store(:local, "travelogue", each(none, some(json.encode(two_peaks()))))
   var history: List<Texts> = [stored_texts(blank)]
   var tab = hover_in(blank)
 
@@ -145,8 +140,8 @@ test "two windows that open after a crash share the whole book, and enter no pla
 
 test "a place that's saved as the page closes, too late for the spare, is still in the book" {
   set_time_limit(2m)
-  tab = hover_with_book(json.encode(older_book()))
-  var longer = older_book()
+  tab = hover_with_book(json.encode(two_peaks()))
+  var longer = two_peaks()
   longer.record(Sighting { place: place_at(920), view: everywhere })
   tab.close()
   expect saved_log(hover_with_book(json.encode(longer))) == longer
@@ -154,14 +149,14 @@ test "a place that's saved as the page closes, too late for the spare, is still 
 
 test "a book that's thrown away stays away, even if another window saves it at that moment" {
   set_time_limit(2m)
-  tab = hover_with_book(json.encode(older_book()))
+  tab = hover_with_book(json.encode(two_peaks()))
   set_off(tab)
   new_book = saved_log(tab)
   always(
     () => shows_all_or_nothing(tab, new_book),
     () => {
-      tab.store_file("book/spare/7", json.encode(older_book()).bytes)
-      tab.store(:local, "travelogue", json.encode(older_book()))
+      tab.store_file("book/spare/7", json.encode(two_peaks()).bytes)
+      tab.store(:local, "travelogue", json.encode(two_peaks()))
       wait(1s)
     },
   )
@@ -195,7 +190,7 @@ test "the page says so while it can't keep a spare" {
 }
 
 test "a book that's erased while the page is open doesn't come back from its spare" {
-  tab = hover_with_book(json.encode(older_book()))
+  tab = hover_with_book(json.encode(two_peaks()))
   tab.store(:local, "travelogue", none)
   wait(1s)
   tab.reload()

@@ -2,7 +2,7 @@ import json
 import test_tabs { BrowserTab, css, open_blank_tab, role, wait }
 import ./flight/viewport { Viewport }
 import ./playing {
-  Texts, headline, hover_at_start, hover_in, hover_with_book, kill_browser, saved_log,
+  Texts, headline, hover_at_start, hover_in, hover_with_book, kill_browser, saved_log, set_off,
 }
 import ./story/samples { log_of }
 import ./story/travelogue { Saved }
@@ -171,8 +171,7 @@ test "a first visit, a sound book, a new country and an erased book bring no not
     () => {
       wait(6s)
       tab.reload()
-      tab.click("New country")
-      tab.click("Set off")
+      set_off(tab)
       tab.reload()
       tab.store(:local, "travelogue", none)
       wait(1s)

@@ -4,7 +4,7 @@ import test_tabs { BrowserTab, css, wait }
 import ./land/grid { Area, Cell }
 import ./land/terrain
 import ./landforms/survey
-import ./playing { hover_at_start, saved_log }
+import ./playing { hover_at_start, pull_geese, saved_log, set_off }
 
 with test_tabs
 
@@ -55,8 +55,7 @@ test "nothing that was flicked past gets into the book of a new country" {
   tab = hover_at_start()
   wait(6s)
   flick(tab, 12)
-  tab.click("New country")
-  tab.click("Set off")
+  set_off(tab)
   wait(15s)
   log = saved_log(tab)
   expect log.seed != 2018 and log.entries.all(entry => entry.view.middle() == Cell { x: 0, y: 0 })
@@ -80,10 +79,7 @@ fn dash_about(tab: BrowserTab, seed: u64) -> List<Area> {
   for step in 0..12 {
     if step > 0 { tab.pointer_up() }
     move = Cell { x: dice.below(90) - 30, y: dice.below(70) - 30 }
-    (across, down) = (F64(move.x) * 6.5, F64(move.y) * 6.5)
-    tab.point_at(css(".sky"), 435.5 + across, 298.0 + down)
-    tab.pointer_down()
-    tab.point_at(css(".sky"), 435.5 - across, 298.0 - down)
+    pull_geese(tab, move.x, move.y)
     wait([0ms, 0ms, 10ms, 40ms][dice.below(4)])
     geese = geese.moved(move)
     views.push(view_over(geese))

@@ -3,7 +3,8 @@ import ./land/grid { Area }
 import ./land/terrain
 import ./landforms/survey
 import ./playing {
-  click_cell, drag_geese, headline, hover_at_start, hover_over, saved_log, spoken, take_off,
+  cell_pixels, click_at, click_cell, drag_geese, headline, hold_key, hover_at_start, hover_over,
+  saved_log, spoken, take_off,
 }
 
 with test_tabs
@@ -43,9 +44,7 @@ test "a click on a place asks about it, and a second click doesn't name it twice
   tab = hover_at_start()
   wait(1s)  // The country is surveyed in the first moments.
   for _ in 0..2 {
-    tab.point_at(css(".sky"), 190.0, 90.0)
-    tab.pointer_down()
-    tab.pointer_up()
+    click_at(tab, css(".sky"), 190.0, 90.0)
     expect spoken(tab)
       .starts_with("Look, a peninsula, to the northwest! I name it Rumplestow Head.")
   }
@@ -87,9 +86,7 @@ test "after a fast flight, the book has every place along the way and no other" 
   set_time_limit(8m)
   tab = hover_at_start()
   wait(1s)
-  tab.key_down("right")
-  wait(25s)
-  tab.key_up("right")
+  hold_key(tab, "right", 25s)
   wait(11s)
 
   strip = Area { left: -32, top: -22, right: 500, bottom: 22 }
@@ -109,8 +106,8 @@ test "a question mark turns into a name, and the red line is drawn round the pla
 
   // The summit is 21 cells east and 6 south of the geese, who are in the middle of the map.
   (sky, ring) = (tab.bounding_box(css(".sky")), tab.bounding_box(css(".pen")))
-  expect (ring.x + ring.width / 2.0).is_near(sky.x + sky.width / 2.0 + 21.0 * 13.0, 1.0)
-  expect (ring.y + ring.height / 2.0).is_near(sky.y + sky.height / 2.0 + 6.0 * 13.0, 1.0)
+  expect (ring.x + ring.width / 2.0).is_near(sky.x + sky.width / 2.0 + 21.0 * cell_pixels, 1.0)
+  expect (ring.y + ring.height / 2.0).is_near(sky.y + sky.height / 2.0 + 6.0 * cell_pixels, 1.0)
 }
 
 test "left alone, he has time to describe what lies ahead, and notes the peninsula that's behind" {
@@ -125,9 +122,7 @@ test "left alone, he has time to describe what lies ahead, and notes the peninsu
 test "a place that has just gone by is remembered even if the page is closed at once" {
   tab = hover_at_start()
   wait(1s)
-  tab.key_down("right")
-  wait(1s)
-  tab.key_up("right")
+  hold_key(tab, "right", 1s)
   expect tab.texts(css(".tally")) == ["0 places"]
   wait(1s)
   tab.reload()
@@ -137,9 +132,7 @@ test "a place that has just gone by is remembered even if the page is closed at 
 test "the geese wait at the edge of his subject until he has finished" {
   tab = take_off()
   wait(7s)
-  tab.point_at(css(".sky"), 145.0, 105.0)
-  tab.pointer_down()
-  tab.pointer_up()
+  click_at(tab, css(".sky"), 145.0, 105.0)
   wait(7500ms)
   expect headline(tab) == "Rumplestow Head"
 }

@@ -1,6 +1,6 @@
 import test_tabs { BrowserTab, wait }
 import ./land/grid { Cell }
-import ./playing { book_a, drag_geese, hold_key, hover_at_start, hover_with_book, leg_key }
+import ./playing { book_a, drag_geese, hold_key, hover_at_start, hover_with_book, leg_key, set_off }
 
 with test_tabs
 
@@ -61,12 +61,7 @@ test "a chart's files go with its book, whether that's thrown away or erased" {
   tab = hover_with_book(book_a())
   key = leg_key(tab)
   expect tab.stored_file(key) is not none
-  if each(true, false) {
-    tab.click("New country")
-    tab.click("Set off")
-  } else {
-    tab.store(:local, "travelogue", none)
-  }
+  if each(true, false) { set_off(tab) } else { tab.store(:local, "travelogue", none) }
 
   wait(3s)
   tab.reload()

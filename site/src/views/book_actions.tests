@@ -1,6 +1,6 @@
 import test_tabs { css, wait }
 import ../playing {
-  as_read, book_a, headline, hold_key, hover_at_start, hover_with_book, saved_log, spoken,
+  as_read, book_a, headline, hold_key, hover_at_start, hover_with_book, saved_log, set_off, spoken,
 }
 
 with test_tabs
@@ -27,8 +27,7 @@ test "a new country needs a yes, and then starts an empty book" {
   expect tab.texts(css(".tally")) == ["1 place"]
 
   old_land = tab.attribute(css(".tile:first-child path:nth-child(4)"), "d")
-  tab.click("New country")
-  tab.click("Set off")
+  set_off(tab)
   wait(1s)
   expect headline(tab) == "We’re off!" and tab.count(css(".pin .name")) == 0
   expect saved_log(tab).entries.is_empty() and saved_log(tab).seed != 2018
@@ -39,8 +38,7 @@ test "another tab follows to the new country, and stops talking about the old on
   set_time_limit(2m)
   (leader, follower) = (hover_at_start(), hover_at_start())
   wait(6s)
-  leader.click("New country")
-  leader.click("Set off")
+  set_off(leader)
   wait(1s)
   expect headline(follower) == "We’re off!" and follower.texts(css(".tally")) == ["0 places"]
 }

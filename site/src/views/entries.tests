@@ -1,6 +1,6 @@
 import test_tabs { css, wait }
 import ../maps/insets { Inset }
-import ../playing { headline, hover_at_start, saved_log, spoken }
+import ../playing { headline, hold_key, hover_at_start, saved_log, spoken }
 
 with test_tabs
 
@@ -25,9 +25,7 @@ test "each remark is written in the travelogue, newest first, beside a map of it
 test "a map flies the geese back, and he greets the place by its old name" {
   tab = hover_at_start()
   wait(6s)
-  tab.key_down("left")
-  wait(1500ms)
-  tab.key_up("left")
+  hold_key(tab, "left", 1500ms)
   tab.click("Fly back to Pebbleley Tor")
   tab.click("Fly back to Pebbleley Tor")
   expect headline(tab) == "About turn, geese!"

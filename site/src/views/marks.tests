@@ -6,7 +6,8 @@ import ../land/grid { Area }
 import ../landforms/place { Kind }
 import ../landforms/survey
 import ../playing {
-  click_cell, drag_geese, headline, hover_over, hover_with_book, land_shift, saved_log, spoken,
+  click_at, click_cell, drag_geese, headline, hover_over, hover_with_book, land_shift, pixel_at,
+  saved_log, spoken,
 }
 import ../story/travelogue { Sighting, Travelogue }
 
@@ -82,9 +83,7 @@ test "whatever has been named, and however small the map, nothing covers a quest
 // Clicks this share of the way along the target, from its left.
 fn click_along(tab: BrowserTab, target: Str, share: F64) {
   box = tab.bounding_box(target)
-  tab.point_at(target, box.width * share, box.height / 2.0)
-  tab.pointer_down()
-  tab.pointer_up()
+  click_at(tab, target, box.width * share, box.height / 2.0)
 }
 
 test "on a phone, a click on the start of a lake's name asks about the lake" {
@@ -145,7 +144,7 @@ test "a drag that starts on a question mark moves the land, and doesn't ask abou
   start = land_shift(tab)
   tab.point_at(css("{pin_at(Cell { x: 21, y: 6 }, 13)} .unnamed"), 10.0, 10.0)
   tab.pointer_down()
-  tab.point_at(css(".sky"), 535.5, 298.0)
+  tab.point_at(css(".sky"), pixel_at(0, 0).x + 100.0, pixel_at(0, 0).y)
   wait(1s)
   tab.pointer_up()
   expect land_shift(tab).0.is_near(start.0 + 100.0, 1.0)

@@ -1,7 +1,7 @@
 import test_tabs { css, role, wait }
 import ../playing {
-  book_a, give_name, headline, hold_key, hover_at_start, hover_with_book, land_shift, saved_log,
-  take_off, waiting_name,
+  book_a, comes_to_rest, give_name, headline, hold_key, hover_at_start, hover_with_book, land_shift,
+  pixel_at, saved_log, take_off, waiting_name,
 }
 
 with test_tabs
@@ -63,10 +63,7 @@ test "a key that's let go while the box is open doesn't stay held" {
   tab.click("Name one")
   tab.key_up("up")
   tab.press("escape")
-  wait(3s)
-  stopped = land_shift(tab)
-  wait(1s)
-  expect land_shift(tab).1.is_near(stopped.1, 0.1)
+  expect comes_to_rest(tab)
 }
 
 test "a finger that was on a question mark does nothing once the box is open" {
@@ -74,7 +71,8 @@ test "a finger that was on a question mark does nothing once the box is open" {
   tab = hover_at_start()
   wait(1s)
   before = land_shift(tab)
-  tab.finger_down(css(".sky"), 708.5, 376.0)
+  mark = pixel_at(21, 6)
+  tab.finger_down(css(".sky"), mark.x, mark.y)
   tab.press_in("Name one", "enter")
   if each(true, false) { tab.finger_move(role(:dialog), 10.0, 10.0) }
   tab.finger_up()

@@ -1,6 +1,7 @@
 import test_tabs { BrowserTab, css, wait }
 import ../playing {
-  book_a, click_cell, headline, hover_at_start, hover_with_book, land_shift, spoken,
+  book_a, click_cell, headline, hold_key, hover_at_start, hover_with_book, land_shift, set_off,
+  spoken,
 }
 
 with test_tabs
@@ -28,11 +29,7 @@ test "typing doesn't steer the geese" {
   expect found(tab) == "Nothing matches" and listed(tab) == [] and tab.count(css(".blank")) == 0
   for field in ["Search by name", "Kind"] {
     tab.focus(field)
-    for key in ["d", "down"] {
-      tab.key_down(key)
-      wait(500ms)
-      tab.key_up(key)
-    }
+    for key in ["d", "down"] { hold_key(tab, key, 500ms) }
   }
 
   expect land_shift(tab) == start
@@ -81,10 +78,7 @@ test "one press clears the search and the kind, and so does a reload or a new co
   match each(0..3) {
     0 => tab.click("Clear")
     1 => tab.reload()
-    else => {
-      tab.click("New country")
-      tab.click("Set off")
-    }
+    else => set_off(tab)
   }
 
   expect tab.value("Search by name") == "" and tab.value("Kind") == "" and found(tab) == ""

@@ -1,4 +1,4 @@
-import test_tabs { BrowserTab, css, open_blank_tab, wait }
+import test_tabs { BrowserTab, css, wait }
 import ../playing { click_cell, give_name, headline, hover_at_start, spoken }
 
 with test_tabs
@@ -19,11 +19,7 @@ fn can_be_read(tab: BrowserTab, width: Int, height: Int) -> Bool {
 test "on a phone that's on its side, all that he says of Pebbleley Tor is on the screen" {
   set_time_limit(2m)
   (width, height) = each((915, 340), (800, 300), (667, 331))
-  tab = open_blank_tab()
-  tab.resize(width, height)
-  tab.visit("/")
-  tab.set_frame_rate(10)
-  tab.click("Hover")
+  tab = hover_at_start((width, height))
   wait(6s)
   expect headline(tab) == "Pebbleley Tor"
     and spoken(tab).ends_with("a light lunch and forty years.")

@@ -1,6 +1,8 @@
-import test_tabs { BoundingBox, BrowserTab, css, open_blank_tab, role, wait }
+import test_tabs { BoundingBox, BrowserTab, css, role, wait }
 import ../chart_reading { open_chart }
-import ../playing { click_cell, give_name, headline, hover_at_start, spoken, waiting_name }
+import ../playing {
+  click_cell, give_name, headline, hover_at_start, hover_by_touch, spoken, waiting_name,
+}
 
 with test_tabs
 
@@ -13,21 +15,11 @@ fn is_inside(inner: BoundingBox, outer: BoundingBox) -> Bool {
     and inner.y + inner.height <= outer.y + outer.height
 }
 
-fn hover_on_phone(width: Int, height: Int) -> BrowserTab {
-  tab = open_blank_tab()
-  tab.add_touch_screen()
-  tab.resize(width, height)
-  tab.visit("/")
-  tab.set_frame_rate(10)
-  tab.tap("Hover")
-  tab
-}
-
 test "on each screen, all of a waiting name shows, and it takes no room from the map" {
   set_time_limit(2m)
   (width, height) = each((390, 780), (568, 320), (844, 390), (900, 600))
   window = BoundingBox { x: 0.0, y: 0.0, width: F64(width), height: F64(height) }
-  tab = hover_on_phone(width, height)
+  tab = hover_by_touch((width, height))
   sky = tab.bounding_box(css(".sky"))
   tab.tap("Name one")
   expect is_inside(tab.bounding_box(role(:dialog)), window)
@@ -46,7 +38,7 @@ test "on each screen, all of a waiting name shows, and it takes no room from the
 
 test "on a phone, the widest name can be read wherever he uses it" {
   set_time_limit(2m)
-  tab = hover_on_phone(390, 780)
+  tab = hover_by_touch((390, 780))
   give_name(tab, widest, :peak)
   wait(6s)
   expect headline(tab) == widest and tab.texts(css(".entry h3")) == [widest]
