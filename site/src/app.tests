@@ -2,8 +2,7 @@ import json
 import test_tabs { css, open_blank_tab, wait }
 import ./flight/viewport { Viewport }
 import ./land/grid { Area, Cell }
-import ./land/terrain
-import ./landforms/survey
+import ./landforms/real_places { places_anchored_in }
 import ./playing { headline, take_off, take_off_in }
 import ./story/travelogue { Sighting, Travelogue }
 
@@ -30,7 +29,7 @@ test "a damaged save starts a fresh journey" {
 
 test "a journey carries on where it left off, even ten million kilometers out" {
   far_off = Area.around(Cell { x: 100_000_000, y: -100_000_000 }, 60)
-  place = survey.survey(terrain.generate(5, far_off.grown(survey.reach)), far_off)[0]
+  place = places_anchored_in(far_off, seed: 5)[0]
   var log = Travelogue(5)
   log.record(Sighting { place, view: Area.around(place.spot, 30) })
 

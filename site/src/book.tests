@@ -3,8 +3,8 @@ import test_tabs { BrowserTab, css, wait }
 import ./land/grid { Area, Cell }
 import ./land/terrain
 import ./landforms/place { Kind, Place }
+import ./landforms/real_places { places_anchored_in }
 import ./landforms/relief
-import ./landforms/survey
 import ./maps/figures
 import ./maps/insets { Inset }
 import ./playing {
@@ -205,8 +205,7 @@ test "a book that's thrown away in another window doesn't get its places back" {
 test "an older entry's island is an open-water island, and flying back doesn't enter it again" {
   set_time_limit(4m)
   around = Area.around(Cell { x: 71, y: -33 }, 22)
-  island = survey.survey(terrain.generate(2018, around.grown(survey.reach)), around)
-      .first_where(place => place.spot == around.middle())
+  island = places_anchored_in(around).first_where(place => place.spot == around.middle())
     else panic("there's no island")
   var book = Travelogue(2018)
   for index in 0..13 {

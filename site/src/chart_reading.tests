@@ -4,6 +4,7 @@ import test_tabs { BrowserTab, css, wait }
 import vectors { vec2 }
 import ./flight/flight { Vector, middle_of }
 import ./land/grid { Cell }
+import ./maps/paths { numbers_in }
 import ./playing { geese_position }
 
 // `geese` is where they were on the map, in cells.
@@ -14,15 +15,6 @@ pub fn open_chart(tab: BrowserTab) -> Reading {
   tab.press_in("Chart", "enter")
   wait(1s)
   Reading { tab, geese }
-}
-
-pub fn numbers_in(text: Str) -> List<F64> {
-  var spaced = ""
-  for c in text.chars {
-    spaced.push_char(if c is '0'..='9' | '.' | '-' { c } else { ' ' })
-  }
-
-  spaced.words().list().filter_map(word => word.to_float())
 }
 
 fn Reading.numbers(self, selector: Str, attribute: Str) -> List<F64> {

@@ -2,8 +2,7 @@
 import random
 import test_tabs { BrowserTab, css, wait }
 import ./land/grid { Area, Cell }
-import ./land/terrain
-import ./landforms/survey
+import ./landforms/real_places { places_wholly_in }
 import ./playing { hover_at_start, pull_geese, saved_log, set_off }
 
 with test_tabs
@@ -108,11 +107,7 @@ test "wherever the land is dragged, the book gets all that went by in full view,
   }
 
   wait(10s)
-  seen = views.flat_map(view => {
-    survey.survey(terrain.generate(2018, view.grown(survey.reach)), view)
-      .filter(place => view.covers(place.bounds))
-  })
-
+  seen = views.flat_map(view => places_wholly_in(view))
   gone_by = seen.filter(place => not views[views.size - 1].has(place.spot))
   entries = saved_log(tab).entries
   expect gone_by.size >= 10

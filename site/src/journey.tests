@@ -1,7 +1,6 @@
 import test_tabs { css, open_blank_tab, wait }
 import ./land/grid { Area }
-import ./land/terrain
-import ./landforms/survey
+import ./landforms/real_places { places_wholly_in }
 import ./playing {
   cell_pixels, click_at, click_cell, drag_geese, headline, hold_key, hover_at_start, hover_over,
   saved_log, spoken, take_off,
@@ -90,8 +89,7 @@ test "after a fast flight, the book has every place along the way and no other" 
   wait(11s)
 
   strip = Area { left: -32, top: -22, right: 500, bottom: 22 }
-  ground = terrain.generate(2018, strip.grown(survey.reach))
-  passed = survey.survey(ground, strip).filter(place => strip.covers(place.bounds))
+  passed = places_wholly_in(strip)
   logged = saved_log(tab).entries.filter(entry => entry.place.bounds.right <= strip.right)
   expect passed.size > 20 and logged.size == passed.size
   expect passed.filter(place => not logged.any(entry => entry.place == place)) == []
@@ -192,8 +190,7 @@ test "however and whenever the page is left, all that has gone by is saved" {
   }
 
   start = Area { left: -32, top: -22, right: 32, bottom: 22 }
-  gone = survey.survey(terrain.generate(2018, start.grown(survey.reach)), start)
-    .filter(place => start.covers(place.bounds) and place.spot.x < start.left + 30)
+  gone = places_wholly_in(start).filter(place => place.spot.x < start.left + 30)
   saved = saved_log(open_blank_tab())
   expect gone.size >= 2 and gone.filter(place => saved.find(place) is none) == []
 }

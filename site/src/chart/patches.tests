@@ -1,5 +1,5 @@
-import ../chart_reading { numbers_in }
 import ../land/terrain
+import ../maps/paths { is_inside, numbers_in }
 
 data Glance { x: i8, y: i8, radius: u8 }
 
@@ -35,22 +35,6 @@ test "at a close zoom, a patch has the map's own contours, right into its margin
     == Sheet.all
       .map(sheet => outline(ground, sheet.level, square.area()))
       .filter(path => path != "")
-}
-
-// How often the path, taken as straight lines, crosses the line that runs east from the point.
-fn is_inside(path: Str, x: F64, y: F64) -> Bool {
-  var crossings = 0
-  for ring in path.split('M') {
-    points = numbers_in(ring).chunks(2).map(pair => (pair[0], pair[1]))
-    for index in 1..points.size {
-      (a, b) = (points[index - 1], points[index])
-      if (a.1 > y) != (b.1 > y) and a.0 + (y - a.1) / (b.1 - a.1) * (b.0 - a.0) > x {
-        crossings += 1
-      }
-    }
-  }
-
-  crossings % 2 == 1
 }
 
 test "Lake Copperstow is water with an island in it, even when it's drawn more coarsely" {

@@ -1,6 +1,7 @@
 import random
+import ../landforms/real_places { places_anchored_in, places_wholly_in }
 
-fn places_in(edit atlas: Atlas, view: Area) -> List<Place> {
+fn surveyed_in(edit atlas: Atlas, view: Area) -> List<Place> {
   var backlog = Backlog()
   while atlas.work_toward(view, edit backlog) is not none {}
   in_order(atlas.places.filter(place => view.has(place.anchor)))
@@ -14,8 +15,7 @@ test "wherever it has been, the atlas has just what a fresh survey finds, and st
   var atlas = Atlas(7)
   for x in [0, 30, 70, 500, 60, -45, 0] {
     view = Area.around(Cell { x, y: -x }, 35)
-    fresh = survey.survey(generate(7, view.grown(reach)), view)
-    expect places_in(edit atlas, view) == in_order(fresh)
+    expect surveyed_in(edit atlas, view) == in_order(places_anchored_in(view, seed: 7))
     expect view.in_blocks(tile_size)
       .all(position => atlas.tiles.count(tile => tile.position == position) == 1)
     expect atlas.tiles.size <= 49 and atlas.grounds.size <= 81
@@ -41,10 +41,7 @@ test "however far the survey falls behind, it finds just what was wholly in view
     expect atlas.tiles.size <= 49 and atlas.grounds.size <= 81 + 121
   }
 
-  seen = views.flat_map(view => {
-    survey.survey(generate(7, view.grown(reach)), view).filter(place => view.covers(place.bounds))
-  })
-
+  seen = views.flat_map(view => places_wholly_in(view, seed: 7))
   expect backlog.next() is none and seen.size >= 20
   expect in_order(Set.of(noticed).keys()) == in_order(Set.of(seen).keys())
   expect Set.of(atlas.places).size == atlas.places.size

@@ -1,12 +1,13 @@
 import random
 import ../land/grid { sides_and_corners }
 import ../land/terrain { generate }
-import ../landforms/survey { reach }
+import ../landforms/real_places { places_anchored_in }
+import ./paths { is_inside }
 
 test "every place has a figure, which starts inside its bounds" {
   county = Area.around(Cell { x: 0, y: 0 }, 90)
   seed: u32 = each(1, 2, 3, 4)
-  for place in survey.survey(generate(seed, county.grown(reach)), county) {
+  for place in places_anchored_in(county, seed) {
     path = figure(generate(seed, place.bounds.grown(margin)), place, place.bounds)
     (x, rest) = path[1..].cut(' ')
     after = rest else ""
@@ -16,35 +17,16 @@ test "every place has a figure, which starts inside its bounds" {
   }
 }
 
-// Whether a line due west from the middle of the cell crosses the path an odd number of times. Each
-// of the path's curves is taken to be straight.
-fn is_inside(path: Str, cell: Cell, frame: Area) -> Bool {
-  (x, y) = (F64(20 * (cell.x - frame.left) + 10), F64(20 * (cell.y - frame.top) + 10))
-  var crossings = 0
-  for closed in path.replace("M", "").split('Z') {
-    if closed.is_empty() { continue }
-    ends = closed.split('Q').list().map(curve => {
-      numbers = curve.words().list().filter_map(word => word.to_float())
-      (numbers[numbers.size - 2], numbers[numbers.size - 1])
-    })
-
-    for index in 1..ends.size {
-      (from, to) = (ends[index - 1], ends[index])
-      if (from.1 > y) != (to.1 > y)
-          and from.0 + (to.0 - from.0) * (y - from.1) / (to.1 - from.1) < x {
-        crossings += 1
-      }
-    }
-  }
-
-  crossings % 2 == 1
+// Whether the path goes round the middle of the cell.
+fn has_cell(path: Str, cell: Cell, frame: Area) -> Bool {
+  is_inside(path, F64(20 * (cell.x - frame.left) + 10), F64(20 * (cell.y - frame.top) + 10))
 }
 
 test "a crater's line goes round just the cells that its water would cover" {
   set_time_limit(2m)
   county = Area.around(Cell { x: 60, y: 60 }, 100)
   seed: u32 = each(1, 4, 2018)
-  for place in survey.survey(generate(seed, county.grown(reach)), county) {
+  for place in places_anchored_in(county, seed) {
     if place.kind != :crater { continue }
     ground = generate(seed, place.bounds.grown(margin))
     brim = ground.height(place.anchor) + place.size
@@ -53,7 +35,7 @@ test "a crater's line goes round just the cells that its water would cover" {
     path = figure(ground, place, place.bounds)
     expect place.bounds.grown(2)
       .cells()
-      .all(cell => is_inside(path, cell, place.bounds) == water.cells.has(cell))
+      .all(cell => has_cell(path, cell, place.bounds) == water.cells.has(cell))
   }
 }
 
@@ -79,7 +61,7 @@ fn expect_one_outline(path: Str, region: Region, is_water: Bool, frame: Area) {
   expect path.bytes.count(byte => byte == 'Z') == 1 + enclosed_count(region, is_water)
   expect region.bounds.grown(1)
     .cells()
-    .all(cell => is_inside(path, cell, frame) == region.cells.has(cell))
+    .all(cell => has_cell(path, cell, frame) == region.cells.has(cell))
 }
 
 test "any piece of land or water has one outline, and a ring round each thing that it encloses" (
@@ -102,7 +84,7 @@ test "a real place has one outline, and a ring round each thing that it encloses
   set_time_limit(2m)
   county = Area.around(Cell { x: 0, y: 0 }, 120)
   seed: u32 = each(1, 2018)
-  for place in survey.survey(generate(seed, county.grown(reach)), county) {
+  for place in places_anchored_in(county, seed) {
     ground = generate(seed, place.bounds.grown(margin))
     (traced, is_water) = match place.kind {
       :lake | :nested_pond => (waters.trace_body(ground, place.anchor), true)

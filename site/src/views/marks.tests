@@ -4,7 +4,8 @@ import ../flight/flight
 import ../flight/viewport
 import ../land/grid { Area }
 import ../landforms/place { Kind }
-import ../landforms/survey
+import ../landforms/real_places { places_wholly_in }
+import ../maps/paths { loop_count }
 import ../playing {
   click_at, click_cell, drag_geese, headline, hover_over, hover_with_book, land_shift, pixel_at,
   saved_log, spoken,
@@ -12,12 +13,6 @@ import ../playing {
 import ../story/travelogue { Sighting, Travelogue }
 
 with test_tabs
-
-// The places that are wholly within `view`, in this country.
-fn places_in(view: Area, seed: u32 = 2018) -> List<Place> {
-  survey.survey(terrain.generate(seed, view.grown(survey.reach)), view)
-    .filter(place => view.covers(place.bounds))
-}
 
 // The geese hover over the middle of `view`, with just these places in the book.
 fn hover_among(named: [Place], view: Area, window: (Int, Int), seed: u32 = 2018) -> BrowserTab {
@@ -46,7 +41,7 @@ test "the name of a lake is on top of the geese that hover over it" {
 
 test "nothing covers a place's question mark or its name, when the geese are right over it" {
   set_time_limit(4m)
-  spot = places_in(Area { left: -32, top: -22, right: 32, bottom: 22 })[each(0..7)].spot
+  spot = places_wholly_in(Area { left: -32, top: -22, right: 32, bottom: 22 })[each(0..7)].spot
   tab = hover_over(spot)
   wait(1s)
   pin = pin_at(spot, 13)
@@ -59,7 +54,7 @@ test "nothing covers a place's question mark or its name, when the geese are rig
 test "on a phone, the name of the first pass isn't written across the gorge's question mark" {
   set_time_limit(2m)
   view = Area.around(Cell { x: 0, y: 0 }, 20)
-  tab = hover_among(places_in(view).filter(place => place.kind == :pass), view, (390, 664))
+  tab = hover_among(places_wholly_in(view).filter(place => place.kind == :pass), view, (390, 664))
   name = tab.bounding_box(css(".pin .name"))
   marks = tab.bounding_boxes(css(".unnamed"))
   expect marks.size >= 3 and marks.filter(mark => mark.overlaps(name)) == []
@@ -71,7 +66,7 @@ test "whatever has been named, and however small the map, nothing covers a quest
   screen = viewport.Viewport(window)
   view = screen.view(flight.middle_of(Cell { x: 0, y: 0 }))
   kinds: List<Kind> = each([:peak, :gorge], [:pass, :lake, :lake_island])
-  places = places_in(view)
+  places = places_wholly_in(view)
   tab = hover_among(places.filter(place => kinds.has(place.kind)), view, window)
   unnamed = places.filter(place => not kinds.has(place.kind))
   expect tab.count(css(".unnamed")) == unnamed.size
@@ -89,7 +84,7 @@ fn click_along(tab: BrowserTab, target: Str, share: F64) {
 test "on a phone, a click on the start of a lake's name asks about the lake" {
   set_time_limit(2m)
   view = Area.around(Cell { x: 10, y: -9 }, 22)
-  tab = hover_among(places_in(view).filter(place => place.kind == :lake), view, (390, 664))
+  tab = hover_among(places_wholly_in(view).filter(place => place.kind == :lake), view, (390, 664))
   click_along(tab, css(".pin .name", text: "Lake Copperstow"), 0.05)
   expect headline(tab) == "Lake Copperstow"
 }
@@ -97,7 +92,8 @@ test "on a phone, a click on the start of a lake's name asks about the lake" {
 test "a lake and a gorge that are marked on one cell can each be asked about" {
   set_time_limit(2m)
   view = Area.around(Cell { x: -40, y: 58 }, 22)
-  lake = places_in(view, seed: 6).filter(place => place.kind == :lake and place.spot.x == -40)
+  lake =
+    places_wholly_in(view, seed: 6).filter(place => place.kind == :lake and place.spot.x == -40)
   tab = hover_among(lake, view, (1280, 800), seed: 6)
   click_along(tab, css("{pin_at(view.middle(), 13)} .unnamed"), 0.5)
   expect spoken(tab).contains("it is the only gorge")
@@ -108,7 +104,7 @@ test "every question mark, and each end of every name, answers for its own place
   window = each((390, 800), (1280, 800))
   screen = viewport.Viewport(window)
   view = screen.view(flight.middle_of(Cell { x: 8, y: -4 }))
-  places = places_in(view)
+  places = places_wholly_in(view)
   tab = hover_among(places[..1], view, window)
   for place in places[1..] {
     click_along(tab, css("{pin_at(place.spot, screen.scale)} .unnamed"), 0.5)
@@ -126,7 +122,7 @@ test "every question mark, and each end of every name, answers for its own place
 test "a click on the name of a lake that's partly out of view turns the geese toward it" {
   set_time_limit(2m)
   view = Area.around(Cell { x: 19, y: 0 }, 30)
-  tab = hover_among(places_in(view).filter(place => place.kind == :lake), view, (1280, 800))
+  tab = hover_among(places_wholly_in(view).filter(place => place.kind == :lake), view, (1280, 800))
   click_along(tab, css(".pin .name", text: "Lake Copperstow"), 0.05)
   expect headline(tab) == "Ah, there you are."
 
@@ -154,8 +150,6 @@ test "a drag that starts on a question mark moves the land, and doesn't ask abou
   expect headline(tab) == "Ah, there you are."
 }
 
-fn loops(path: Str?) -> Int { (path else "").bytes.count(byte => byte == 'M') }
-
 test "a gorge has one red outline on the map, in its entry and in the download" {
   set_time_limit(2m)
   (x, y, depth) = each((5, 1, 427), (-97, -10, 525))
@@ -165,11 +159,12 @@ test "a gorge has one red outline on the map, in its entry and in the download" 
   wait(1s)
   expect spoken(tab).contains("At {depth} m it is the only gorge")
   expect (headline(tab) == "Mossford Ravine") == (x == 5)
-  expect loops(tab.attribute(css(".pen"), "d")) == 1
-  expect loops(tab.attribute(css("[aria-label='Map of {headline(tab)}'] .figure"), "d")) == 1
+  expect loop_count(tab.attribute(css(".pen"), "d") else "") == 1
+  small_map = css("[aria-label='Map of {headline(tab)}'] .figure")
+  expect loop_count(tab.attribute(small_map, "d") else "") == 1
 
   tab.click("Download the travelogue")
   wait(1s)
   figures = tab.downloads()[0].text().split_text(`class="figure" d="`).list()
-  expect figures.size == 3 and loops(figures[2].cut('"').0) == 1
+  expect figures.size == 3 and loop_count(figures[2].cut('"').0) == 1
 }

@@ -8,7 +8,7 @@ with test_tabs
 
 const widest = "W".repeat(40)
 
-fn is_inside(inner: BoundingBox, outer: BoundingBox) -> Bool {
+fn fits_in(inner: BoundingBox, outer: BoundingBox) -> Bool {
   outer.x <= inner.x
     and inner.x + inner.width <= outer.x + outer.width
     and outer.y <= inner.y
@@ -22,14 +22,14 @@ test "on each screen, all of a waiting name shows, and it takes no room from the
   tab = hover_by_touch((width, height))
   sky = tab.bounding_box(css(".sky"))
   tab.tap("Name one")
-  expect is_inside(tab.bounding_box(role(:dialog)), window)
+  expect fits_in(tab.bounding_box(role(:dialog)), window)
   tab.type("Name", widest)
   tab.type("Kind of place", "open-water island")
   tab.tap("Give it to him")
 
   expect waiting_name(tab) == "Next open-water island: {widest}"
   words = tab.bounding_box(css(".waiting-name p"))
-  expect is_inside(words, window) and not words.overlaps(sky)
+  expect fits_in(words, window) and not words.overlaps(sky)
   expect tab.bounding_box(css(".sky")) == sky
   expect not tab.overflows_horizontally(css("html, main, .title-bar, .waiting-name p"))
   tab.tap("Take the name back")
@@ -43,10 +43,10 @@ test "on a phone, the widest name can be read wherever he uses it" {
   wait(6s)
   expect headline(tab) == widest and tab.texts(css(".entry h3")) == [widest]
   for part in [".lines h2", ".lines p"] {
-    expect is_inside(tab.bounding_box(css(part)), tab.bounding_box(css(".bubble")))
+    expect fits_in(tab.bounding_box(css(part)), tab.bounding_box(css(".bubble")))
   }
 
-  expect is_inside(tab.bounding_box(css(".pin .name")), tab.bounding_box(css(".sky")))
+  expect fits_in(tab.bounding_box(css(".pin .name")), tab.bounding_box(css(".sky")))
   expect not tab.overflows_horizontally(css("html, main, .lines, .entry"))
   tab.click("Chart")
   tab.press_in(css(".chart-pin"), "enter")
