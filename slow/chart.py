@@ -4,17 +4,15 @@
     stet build && python3 -B slow/chart.py site/tmp/site
 """
 import json
-import tempfile
 import time
 import zlib
 
+from books import area_round, book_of, made_up_peak
 from chromium import Browser
-from crash import leave_text, open_page
+from playing import hover, leave_text, run_cases, set_off, tally
 
-
-def hover(browser):
-    open_page(browser)
-    browser.click("Hover")
+# Pixels to a cell on the map, at 1280 by 800.
+cell_pixels = 13
 
 
 def fly(browser, code, seconds):
@@ -25,9 +23,9 @@ def fly(browser, code, seconds):
 
 def grounds(browser, cells):
     """Opens the chart, and says how the picture of it looks at each cell."""
-    geese = browser.run("""{
+    geese = browser.run(f"""{{
         const [sky, land] = [".sky", ".country"].map(it => document.querySelector(it).getBoundingClientRect());
-        [(sky.x + sky.width / 2 - land.x) / 13, (sky.y + sky.height / 2 - land.y) / 13] }""")
+        [(sky.x + sky.width / 2 - land.x) / {cell_pixels}, (sky.y + sky.height / 2 - land.y) / {cell_pixels}] }}""")
     browser.click("Chart")
     browser.until(lambda: browser.texts(".chart"))
     browser.click("Zoom out")
@@ -71,9 +69,7 @@ def two_windows_and_a_new_country(profile):
         fly(browser, "ArrowLeft", 10)
         hover(browser)
         assert grounds(browser, [(120, 0), (-120, 0)]) == ["charted", "charted"]
-        browser.click("New country")
-        browser.until(lambda: browser.texts("dialog[open]"))
-        browser.click("Set off")
+        set_off(browser)
         time.sleep(2)
 
     with Browser(profile) as browser:
@@ -88,23 +84,18 @@ def long_journey(row_length):
         row, along = divmod(distance, row_length)
         return (row_length - along if row % 2 else along), 50 * row + along % 200 // 40
 
-    def area(x, y, across, down):
-        return {"left": x - across, "top": y - down, "right": x + across, "bottom": y + down}
-
     def entry(number):
         x, y = position(22 * number)
-        spot = {"x": x, "y": y + number * 7 % 29 - 14}
-        place = {"kind": "peak", "anchor": spot, "spot": spot, "bounds": area(x, spot["y"], 7, 7),
-                 "size": 400 + number * 37 % 900}
-        return {"place": place, "name": f"Tor No. {number}", "view": area(x, y, 33, 22)}
+        place = made_up_peak(x, y + number * 7 % 29 - 14, 400 + number * 37 % 900)
+        return {"place": place, "name": f"Tor No. {number}", "view": area_round(x, y, 33, 22)}
 
     def leg(start):
         points = [position(distance) for distance in range(start, start + 801, 4)]
-        body = json.dumps({"views": [area(x, y, 33, 22) for x, y in points],
+        body = json.dumps({"views": [area_round(x, y, 33, 22) for x, y in points],
                            "strokes": [{"is_flight_back": False, "points": [[100 * x, 100 * y] for x, y in points]}]})
         return f"{zlib.crc32(body.encode())} {body}"
 
-    book = json.dumps({"seed": 2018, "entries": [entry(number) for number in range(18_000)]}, separators=",:")
+    book = book_of([entry(number) for number in range(18_000)])
     return book, [leg(start) for start in range(0, 22 * 18_000, 800)]
 
 
@@ -146,7 +137,7 @@ def a_full_book(profile, row_length):
         total = lambda: sum(int(text) if text.isdigit() else 1 for text in browser.texts(".chart-pin"))
         timed(browser, "hover", "")
         timed(browser, "open", press("#chart-button"))
-        assert total() == int(browser.texts(".tally")[0].split()[0].replace(",", "")) >= 18_000
+        assert total() == tally(browser) >= 18_000
         assert not any("chart" in alert for alert in browser.texts("[role=alert]"))
         timed(browser, "search", search("tor no. 17"))
         assert total() == 1111 and browser.texts(".found")[0].startswith("1,111 of 18,0")
@@ -166,8 +157,5 @@ def a_full_book_that_covers_the_sheet(profile):
 
 
 if __name__ == "__main__":
-    for case in [a_flight_and_a_crash, two_windows_and_a_new_country, a_full_book_in_one_line,
-                 a_full_book_that_covers_the_sheet]:
-        with tempfile.TemporaryDirectory(ignore_cleanup_errors=True) as profile:
-            case(profile)
-        print("ok:", case.__name__.replace("_", " "), flush=True)
+    run_cases(a_flight_and_a_crash, two_windows_and_a_new_country, a_full_book_in_one_line,
+              a_full_book_that_covers_the_sheet)

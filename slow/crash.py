@@ -3,61 +3,29 @@
 
     stet build && python3 -B slow/crash.py site/tmp/site
 """
-import json
-import sys
-import tempfile
 import time
 
-from chromium import Browser, serve
-
-site = serve(sys.argv[1])
-
-
-def open_page(browser):
-    """Returns his first words."""
-    browser.visit(site)
-    browser.until(lambda: browser.texts(".lines p"))
-    return browser.texts(".lines p")[0]
+from books import area_round, book_of, made_up_peak
+from chromium import Browser
+from playing import leave_text, open_page, run_cases, saved_book, set_off, site, tally
 
 
-def saved_book(browser):
-    return json.loads(browser.run("localStorage.travelogue") or '{"entries": []}')
-
-
-def leave_text(profile, text):
-    """Leaves the browser as a page with no spare copies did."""
-    # Chromium doesn't always write a large text to disk, even as it quits.
-    for _ in range(5):
-        with Browser(profile) as browser:
-            browser.visit(f"{site}/licenses.txt")
-            if browser.run("localStorage.travelogue") == text:
-                return
-            browser.run(f"void (localStorage.travelogue = {json.dumps(text)})")
-            time.sleep(1)
-            browser.quit()
-
-    raise AssertionError("the text never reached the disk")
-
-
-def book_of(seed, size):
-    """Made-up peaks, each as long to write as a real entry that's far from the start."""
+def far_off_peaks(seed, count):
+    """A book of made-up peaks, each as long to write as a real entry that's far from the start."""
     def entry(number):
         x, y = 100_000 + 15 * number, -20_000
-        area = lambda reach: {"left": x - reach, "top": y - reach, "right": x + reach, "bottom": y + reach}
-        place = {"kind": "peak", "anchor": {"x": x, "y": y}, "spot": {"x": x, "y": y}, "bounds": area(7),
-                 "size": 400 + number % 900, "facing": {"x": 0, "y": 0}}
-        return {"place": place, "name": f"Tor No. {number}", "view": area(22), "is_glimpse": True}
+        place = {**made_up_peak(x, y, 400 + number % 900), "facing": {"x": 0, "y": 0}}
+        return {"place": place, "name": f"Tor No. {number}", "view": area_round(x, y, 22, 22), "is_glimpse": True}
 
-    return json.dumps({"seed": seed, "entries": [entry(number) for number in range(size)]}, separators=",:")
+    return book_of([entry(number) for number in range(count)], seed)
 
 
 def fly_and_crash(profile, more):
     with Browser(profile) as browser:
         open_page(browser)
-        tally = lambda: int(browser.texts(".tally")[0].split()[0].replace(",", ""))
-        goal = tally() + more
+        goal = tally(browser) + more
         browser.hold_key("ArrowRight")
-        browser.until(lambda: tally() >= goal)
+        browser.until(lambda: tally(browser) >= goal)
         noted = saved_book(browser)["entries"]
         assert len(noted) >= goal and not browser.texts("[role=alert]")
         time.sleep(2)
@@ -74,12 +42,12 @@ def a_first_flight(profile):
 
 
 def a_book_that_is_nearly_full(profile):
-    leave_text(profile, book_of(2018, 17_000))
+    leave_text(profile, far_off_peaks(2018, 17_000))
     fly_and_crash(profile, 10)
 
 
 def a_given_name_in_a_book_that_is_nearly_full(profile):
-    leave_text(profile, book_of(2018, 17_000))
+    leave_text(profile, far_off_peaks(2018, 17_000))
     with Browser(profile) as browser:
         open_page(browser)
         browser.click("Name one")
@@ -102,13 +70,11 @@ def a_given_name_in_a_book_that_is_nearly_full(profile):
 
 
 def a_new_country(profile):
-    leave_text(profile, book_of(7, 3))
+    leave_text(profile, far_off_peaks(7, 3))
     with Browser(profile) as browser:
         open_page(browser)
         assert browser.texts(".entry h3") == ["Tor No. 2", "Tor No. 1", "Tor No. 0"]
-        browser.click("New country")
-        browser.until(lambda: browser.texts("dialog[open]"))
-        browser.click("Set off")
+        set_off(browser)
         time.sleep(2)
         new_book = saved_book(browser)
 
@@ -118,7 +84,7 @@ def a_new_country(profile):
 
 
 def a_damaged_book_that_fills_the_storage(profile):
-    leave_text(profile, book_of(7, 17_000)[:-9])
+    leave_text(profile, far_off_peaks(7, 17_000)[:-9])
     with Browser(profile) as browser:
         open_page(browser)
         browser.until(lambda: browser.texts(".entry h3") == ["Pebbleley Tor"])
@@ -146,7 +112,7 @@ def a_reload_straight_after_a_dismissal(profile):
 
 
 def data_that_is_erased_while_the_page_is_open(profile):
-    leave_text(profile, book_of(7, 3))
+    leave_text(profile, far_off_peaks(7, 3))
     with Browser(profile) as browser:
         open_page(browser)
         time.sleep(1)
@@ -161,9 +127,6 @@ def data_that_is_erased_while_the_page_is_open(profile):
 
 
 if __name__ == "__main__":
-    for case in [a_first_flight, a_book_that_is_nearly_full, a_given_name_in_a_book_that_is_nearly_full,
-                 a_new_country, a_damaged_book_that_fills_the_storage, a_reload_straight_after_a_dismissal,
-                 data_that_is_erased_while_the_page_is_open]:
-        with tempfile.TemporaryDirectory(ignore_cleanup_errors=True) as profile:
-            case(profile)
-        print("ok:", case.__name__.replace("_", " "), flush=True)
+    run_cases(a_first_flight, a_book_that_is_nearly_full, a_given_name_in_a_book_that_is_nearly_full,
+              a_new_country, a_damaged_book_that_fills_the_storage, a_reload_straight_after_a_dismissal,
+              data_that_is_erased_while_the_page_is_open)

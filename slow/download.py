@@ -3,25 +3,24 @@
 
     stet build && python3 -B slow/download.py site/tmp/site
 """
-import json
 import pathlib
-import tempfile
 import time
 
+from books import book_of, made_up_peak, survey
 from chromium import Browser
-from crash import leave_text, open_page, saved_book
-from flicks import survey
+from playing import hover, leave_text, run_cases, saved_book
 
 real_places = survey({"left": -1650, "top": -1650, "right": 1650, "bottom": 1650})
 
 
-def book_of(places):
+def journey_past(places):
+    """The book that he might write of these places."""
     def entry(number, place):
         x, y = place["spot"]["x"], place["spot"]["y"]
         view = {"left": x - 32, "top": y - 30, "right": x + 33, "bottom": y + 30}
         return {"place": place, "name": f"Place {number}", "view": view, "is_glimpse": number % 4 > 0}
 
-    return json.dumps({"seed": 2018, "entries": [entry(*pair) for pair in enumerate(places)]}, separators=",:")
+    return book_of([entry(*pair) for pair in enumerate(places)])
 
 
 def postscripts(entries):
@@ -46,8 +45,7 @@ def download_and_open(profile, book):
     folder = pathlib.Path(profile, "downloads")
     with Browser(profile) as browser:
         browser.call("Browser.setDownloadBehavior", behavior="allow", downloadPath=str(folder))
-        open_page(browser)
-        browser.click("Hover")
+        hover(browser)
         entries = saved_book(browser)["entries"]
         start = time.monotonic()
         browser.click("Download the travelogue")
@@ -72,12 +70,12 @@ def download_and_open(profile, book):
 
 
 def eleven_thousand_places(profile):
-    download_and_open(profile, book_of(real_places[:11_000]))
+    download_and_open(profile, journey_past(real_places[:11_000]))
 
 
 def a_full_book(profile):
     count = len(real_places)
-    while len(book := book_of(real_places[:count])) > 5_240_000:
+    while len(book := journey_past(real_places[:count])) > 5_240_000:
         count -= (len(book) - 5_240_000) // 250 + 1
     download_and_open(profile, book)
 
@@ -85,15 +83,10 @@ def a_full_book(profile):
 def a_full_book_from_far_and_wide(profile):
     """Made-up peaks, whose views are dotted all over the chart, so that it's as busy as can be."""
     def peak(number):
-        x, y = number % 112 * 140 - 8000, number // 112 * 140 - 9999
-        return {"kind": "peak", "anchor": {"x": x, "y": y}, "spot": {"x": x, "y": y}, "size": 400 + number * 37 % 900,
-                "bounds": {"left": x - 7, "top": y - 7, "right": x + 7, "bottom": y + 7}}
+        return made_up_peak(number % 112 * 140 - 8000, number // 112 * 140 - 9999, 400 + number * 37 % 900)
 
-    download_and_open(profile, book_of([peak(number) for number in range(18_000)]))
+    download_and_open(profile, journey_past([peak(number) for number in range(18_000)]))
 
 
 if __name__ == "__main__":
-    for case in [eleven_thousand_places, a_full_book, a_full_book_from_far_and_wide]:
-        with tempfile.TemporaryDirectory(ignore_cleanup_errors=True) as profile:
-            case(profile)
-        print("ok:", case.__name__.replace("_", " "), flush=True)
+    run_cases(eleven_thousand_places, a_full_book, a_full_book_from_far_and_wide)

@@ -3,27 +3,11 @@
 
     stet build && python3 -B slow/flicks.py site/tmp/site
 """
-import json
-import subprocess
-import tempfile
 import time
 
+from books import survey
 from chromium import Browser
-from crash import open_page, saved_book
-
-
-def survey(area):
-    """Every place of the first country that's wholly inside the area."""
-    edges = [str(area[edge]) for edge in ["left", "top", "right", "bottom"]]
-    lines = subprocess.check_output(["stet", "run", "slow/places.stet", "--", *edges], text=True).splitlines()
-    return [json.loads(line) for line in lines]
-
-
-def hover(browser, width, height, slowdown):
-    browser.resize(width, height)
-    open_page(browser)
-    browser.click("Hover")
-    browser.call("Emulation.setCPUThrottlingRate", rate=slowdown)
+from playing import hover, run_cases, saved_book
 
 
 def flick(browser, times, seconds, pause):
@@ -43,7 +27,9 @@ def flick(browser, times, seconds, pause):
 def flick_and_check(profile, width, height, slowdown, seconds, pause):
     """Returns each entry's kind, figure and spot."""
     with Browser(profile) as browser:
-        hover(browser, width, height, slowdown)
+        browser.resize(width, height)
+        hover(browser)
+        browser.call("Emulation.setCPUThrottlingRate", rate=slowdown)
         flick(browser, 12, seconds, pause)
         stopped, entries, took = time.monotonic(), [], 0
         while time.monotonic() < stopped + 60:
@@ -80,7 +66,4 @@ def a_slow_large_window(profile):
 
 
 if __name__ == "__main__":
-    for case in [a_slow_phone, a_large_window, a_slow_large_window]:
-        with tempfile.TemporaryDirectory(ignore_cleanup_errors=True) as profile:
-            case(profile)
-        print("ok:", case.__name__.replace("_", " "), flush=True)
+    run_cases(a_slow_phone, a_large_window, a_slow_large_window)
