@@ -1,7 +1,7 @@
 import test_tabs { BrowserTab, css, wait }
 import ./playing {
-  book_a, cell_pixels, click_at, comes_to_rest, hold_key, hover_at_start, hover_with_book,
-  land_shift, take_off,
+  book_a, cell_pixels, click_at, comes_to_rest, geese_position, hold_key, hover_at_start,
+  hover_with_book, land_shift, take_off,
 }
 
 with test_tabs
@@ -142,4 +142,26 @@ test "a key stops steering when the browser takes the keyboard, since its releas
   expect is_steered(tab)
   if each(true, false) { tab.right_click(css(".wish")) } else { tab.key_down("meta") }
   expect not is_steered(tab)
+}
+
+test "two arrows steer along a diagonal, no faster than one does along a straight line" {
+  set_time_limit(2m)
+  tab = hover_with_book(book_a())
+  start = geese_position(tab)
+  tab.key_down("right")
+  hold_key(tab, "down", 2s)
+  tab.key_up("right")
+  expect comes_to_rest(tab)
+
+  // That's 48 cells in all, give or take a frame.
+  gone = geese_position(tab) - start
+  expect gone.x.is_near(34.0, 2.0) and gone.y.is_near(gone.x, 0.01)
+}
+
+test "opposite arrows don't move the geese, and nor does an arrow with Ctrl" {
+  tab = hover_with_book(book_a())
+  start = land_shift(tab)
+  tab.key_down(each("left", "control"))
+  hold_key(tab, "right", 2s)
+  expect land_shift(tab) == start
 }

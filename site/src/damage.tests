@@ -2,7 +2,8 @@ import json
 import test_tabs { BrowserTab, css, open_blank_tab, role, wait }
 import ./flight/viewport { Viewport }
 import ./playing {
-  Texts, headline, hover_at_start, hover_in, hover_with_book, kill_browser, saved_log, set_off,
+  Texts, book_a, headline, hover_at_start, hover_in, hover_with_book, kill_browser, saved_log,
+  set_off,
 }
 import ./story/samples { log_of }
 import ./story/travelogue { Saved }
@@ -141,6 +142,24 @@ test "if both copies are damaged, each is offered in turn" {
   }
 
   expect notices(tab) == [] and texts.has([0xFF, 0x00]) and texts.has(cut_short.bytes)
+}
+
+test "if the book and the chart are both damaged, the book's notice comes first" {
+  set_time_limit(2m)
+  earlier = hover_with_book(book_a())
+
+  // A test can reach the browser's files only through an open page, which doesn't hear of this one.
+  earlier.store_file("chart/2018/torn", "not a leg".bytes)
+  expect notices(earlier) == []
+  earlier.close()
+
+  tab = hover_with_book(book_a().first_bytes(200))
+  expect notices(tab) == [recovered]
+  tab.click("Dismiss")
+  expect notices(tab)
+    == ["The saved chart couldn’t be read, so some of it may be missing. The book is unharmed."]
+  tab.click("Dismiss")
+  expect tab.count(role(:alert)) == 0
 }
 
 test "a damaged book is offered, and stays where it is, while nothing can be stored" {

@@ -2,8 +2,8 @@ import test_tabs { css, open_blank_tab, wait }
 import ./land/grid { Area }
 import ./landforms/real_places { places_wholly_in }
 import ./playing {
-  cell_pixels, click_at, click_cell, drag_geese, headline, hold_key, hover_at_start, hover_over,
-  saved_log, spoken, take_off,
+  book_a, cell_pixels, click_at, click_cell, drag_geese, geese_position, headline, hold_key,
+  hover_at_start, hover_over, hover_with_book, land_shift, saved_log, spoken, take_off, take_off_in,
 }
 
 with test_tabs
@@ -209,4 +209,31 @@ test "an island in a lake that he can measure is a lake island" {
   click_cell(tab, 0, 0)
   expect tab.texts(css(".entry h3"))[0] == "Quinceby Holm"
   expect tab.texts(css(".entry .facts"))[0] == "No. 2 · lake island · 30 ha"
+}
+
+test "if the browser asks for reduced motion, the geese hover from the start, and he still talks" {
+  blank = open_blank_tab()
+  blank.set_reduced_motion(true)
+  tab = take_off_in(blank)
+  start = land_shift(tab)
+  wait(7s)
+  expect tab.is_visible("Fly on") and land_shift(tab) == start
+  expect headline(tab) == "Pebbleley Tor"
+}
+
+test "a flight back waits while the chart or the box for a name is open, and then goes on" {
+  set_time_limit(2m)
+  tab = hover_with_book(book_a())
+  tab.click("Field guide")
+  tab.click("Fly back to Puddlebeck Island")
+  wait(300ms)
+  on_the_way = geese_position(tab)
+  expect -250.0 < on_the_way.y < -50.0
+
+  tab.click(each("Chart", "Name one"))
+  wait(10s)
+  tab.press("escape")
+  expect geese_position(tab) == on_the_way and headline(tab) == "About turn, geese!"
+  wait(3s)
+  expect spoken(tab).starts_with("There is dear old Puddlebeck Island again!")
 }

@@ -115,3 +115,15 @@ test "Escape closes the chart wherever the focus is, and leaves the search as it
     expect tab.count(css(".chart")) == 0 and tab.value("Search by name") == "island"
   }
 }
+
+test "it zooms out only to half of its first scale, and opens at that first scale again" {
+  set_time_limit(2m)
+  tab = hover_with_book(book_a())
+  chart = open_chart(tab)
+  first = chart.pixels_a_km()
+  for _ in 0..10 { tab.click("Zoom out") }
+  expect chart.pixels_a_km().is_near(first / 2.0, 0.02)
+
+  tab.click("Chart")
+  expect open_chart(tab).pixels_a_km() == first
+}

@@ -22,8 +22,9 @@ fn peaks(count: Int, spacing: Int) -> List<Entry> {
 test "any book is downloaded as one file of under 100 MB, with the chart and all of its words" {
   set_time_limit(10m)
 
-  // The first has the most maps that are promised, and the second has the busiest chart.
-  (count, spacing) = each((500, 20), (2200, 400))
+  // The first two are on each side of the most maps that are promised, and the last has the busiest
+  // chart.
+  (count, spacing) = each((500, 20), (501, 20), (2200, 400))
   tab = hover_with_book(json.encode(Saved { seed: 2018, entries: peaks(count, spacing) }))
   tab.set_frame_rate(1)
   log = saved_log(tab).entries

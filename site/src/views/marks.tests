@@ -5,7 +5,7 @@ import ../flight/viewport
 import ../land/grid { Area }
 import ../landforms/place { Kind }
 import ../landforms/real_places { places_wholly_in }
-import ../maps/paths { loop_count }
+import ../maps/paths { is_inside, loop_count, numbers_in }
 import ../playing {
   click_at, click_cell, drag_geese, headline, hover_over, hover_with_book, land_shift, pixel_at,
   saved_log, spoken,
@@ -167,4 +167,16 @@ test "a gorge has one red outline on the map, in its entry and in the download" 
   wait(1s)
   figures = tab.downloads()[0].text().split_text(`class="figure" d="`).list()
   expect figures.size == 3 and loop_count(figures[2].cut('"').0) == 1
+}
+
+test "a gorge that encloses something has one red outline, with one ring inside it" {
+  set_time_limit(2m)
+  (x, y, depth) = each((548, 110, 522), (381, -185, 178))
+  tab = hover_over(Cell { x, y })
+  wait(1s)
+  click_cell(tab, 0, 0)
+  expect spoken(tab).contains("At {depth} m it is the only gorge")
+  loops = (tab.attribute(css(".pen"), "d") else "").split('Z').list()
+  [outline, ring, ""] = loops[..] else panic("there should be two loops")
+  expect numbers_in(ring).chunks(2).all(point => is_inside(outline, point[0], point[1]))
 }
