@@ -3,7 +3,7 @@ import test_tabs { css, open_blank_tab, wait }
 import ./flight/viewport { Viewport }
 import ./land/grid { Area, Cell }
 import ./landforms/real_places { places_anchored_in }
-import ./playing { headline, take_off, take_off_in }
+import ./playing { take_off, take_off_in }
 import ./story/travelogue { Sighting, Travelogue }
 
 with test_tabs
@@ -18,13 +18,6 @@ test "on each screen, all that he takes to be in view shows, with his words belo
   expect sky.x == 0.0 and sky.width <= F64(width) and sky.y + sky.height == speech.y
   expect speech.y + speech.height <= F64(height)
   expect not tab.overflows_horizontally(css("main"))
-}
-
-test "a damaged save starts a fresh journey" {
-  tab = open_blank_tab()
-  tab.store(:local, "travelogue", `{"seed": 5, "entries": [{"name": 3}]}`)
-  tab.visit("/")
-  expect headline(tab) == "We’re off!" and tab.texts(css(".tally")) == ["0 places"]
 }
 
 test "a journey carries on where it left off, even ten million kilometers out" {

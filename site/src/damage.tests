@@ -56,6 +56,7 @@ test "whatever is wrong with a book, it's offered just as it was found" {
   text = each(
     "",
     "null",
+    `{"seed": 5, "entries": [{"name": 3}]}`,
     sound.first_bytes(sound.size - 1),
     "{Char(0xFEFF)} \r\n{sound.first_bytes(200)}\n",
     sound.replace(`"pass"`, `"volcano"`),
@@ -64,7 +65,7 @@ test "whatever is wrong with a book, it's offered just as it was found" {
   )
   tab = hover_with_book(text)
   expect notices(tab) == [begun_anew] and offered(tab) == text.bytes
-  expect headline(tab) == "We’re off!"
+  expect headline(tab) == "We’re off!" and tab.texts(css(".tally")) == ["0 places"]
 }
 
 type Mishap = only_text | set_aside_by_older_page | text | spare | text_while_open | unheard

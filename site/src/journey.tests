@@ -117,16 +117,6 @@ test "left alone, he has time to describe what lies ahead, and notes the peninsu
   expect seen.has((:peninsula, true))
 }
 
-test "a place that has just gone by is remembered even if the page is closed at once" {
-  tab = hover_at_start()
-  wait(1s)
-  hold_key(tab, "right", 1s)
-  expect tab.texts(css(".tally")) == ["0 places"]
-  wait(1s)
-  tab.reload()
-  expect saved_log(tab).entries.any(entry => entry.name == "Rumplestow Head" and entry.is_glimpse)
-}
-
 test "the geese wait at the edge of his subject until he has finished" {
   tab = take_off()
   wait(7s)
@@ -165,24 +155,27 @@ test "a crater isn't spoken of, or noted in passing, unless all its water would 
     == is_whole
 }
 
-test "a place that has just gone by is saved when the tab is hidden, since it may never wake" {
-  set_time_limit(2m)
-  tab = hover_at_start()
-  wait(1s)
-  drag_geese(tab, 30, 0)
-  tab.hide()
-  expect (tab.stored(:local, "travelogue") else "").contains("Rumplestow Head")
-}
-
 type Leaving = hide | close | reload
 
 test "however and whenever the page is left, all that has gone by is saved" {
-  set_time_limit(4m)
+  set_time_limit(8m)
   tab = hover_at_start()
 
-  // He's saying hello, or else describing the first peak.
-  wait(each(1s, 6s))
-  drag_geese(tab, 30, 0)
+  // He's saying hello, or else describing the first peak. After a key, the geese are still
+  // coasting.
+  (time, is_by_key) = each((1s, false), (6s, false), (1s, true))
+  wait(time)
+  before = tab.texts(css(".tally"))
+  if is_by_key {
+    hold_key(tab, "right", 1s)
+    wait(1s)
+  } else {
+    drag_geese(tab, 30, 0)
+  }
+
+  // He has written none of it down yet.
+  expect tab.texts(css(".tally")) == before
+  flown = if is_by_key { 20 } else { 30 }
   match each(Leaving.all) {
     :hide => tab.hide()
     :close => tab.close()
@@ -190,9 +183,10 @@ test "however and whenever the page is left, all that has gone by is saved" {
   }
 
   start = Area { left: -32, top: -22, right: 32, bottom: 22 }
-  gone = places_wholly_in(start).filter(place => place.spot.x < start.left + 30)
+  gone = places_wholly_in(start).filter(place => place.spot.x < start.left + flown)
   saved = saved_log(open_blank_tab())
   expect gone.size >= 2 and gone.filter(place => saved.find(place) is none) == []
+  expect saved.entries.any(entry => entry.name == "Rumplestow Head" and entry.is_glimpse)
 }
 
 test "an island in a lake that's too wide to measure is an open-water island" {

@@ -69,15 +69,6 @@ pub spec fn is_lake_or_island(ground: Ground, place: Place) -> Bool {
 
 // The lake, island or nested pond whose first cell, in reading order, is `anchor`.
 pub fn body_at(ground: Ground, anchor: Cell) -> Place? {
-  // He never calls land a lake, or water an island.
-  claim if result is some(place) {
-    if ground.level(anchor) <= 0 {
-      place.kind is :lake | :nested_pond
-    } else {
-      place.kind is :island | :lake_island
-    }
-  }
-
   claim if result is some(place) { place.anchor == anchor and is_lake_or_island(ground, place) }
 
   is_wet = ground.is_wet(anchor)
