@@ -23,11 +23,11 @@ test "on each screen, all that he takes to be in view shows, with his words belo
 test "a journey carries on where it left off, even ten million kilometers out" {
   far_off = Area.around(Cell { x: 100_000_000, y: -100_000_000 }, 60)
   place = places_anchored_in(far_off, seed: 5)[0]
-  var log = Travelogue(5)
-  log.record(Sighting { place, view: Area.around(place.spot, 30) })
+  var saved = Travelogue(5)
+  saved.record(Sighting { place, view: Area.around(place.spot, 30) })
 
   tab = open_blank_tab()
-  tab.store(:local, "travelogue", json.encode(log))
+  tab.store(:local, "travelogue", json.encode(saved))
   _ = take_off_in(tab)
   (sky, mark) = (tab.bounding_box(css(".sky")), tab.bounding_box(css(".pin .symbol")))
   expect (mark.x + mark.width / 2.0).is_near(sky.x + sky.width / 2.0, 1.0)

@@ -25,7 +25,7 @@ var opened: Seed? = none
 pub live is_open = @opened == @saved.value.seed
 
 // Until it's open, what's saved may be only part of the book, or one that was thrown away.
-pub live log = if @is_open { @saved.value } else { Travelogue(first_seed) }
+pub live travelogue = if @is_open { @saved.value } else { Travelogue(first_seed) }
 
 // What this tab has written in each country. A browser has no lock on its storage, so another tab
 // that saves at the same moment can leave some of it out.
@@ -97,7 +97,7 @@ fn turn_to(seed: Seed) {
 }
 
 pub fn record(seed: Seed, sightings: [Sighting]) {
-  fresh = @log.lacking(sightings)
+  fresh = @travelogue.lacking(sightings)
   if fresh.is_empty() { return }
   @written.get_or_insert(seed, []).append(fresh)
   save_written()
@@ -109,8 +109,8 @@ pub fn record(seed: Seed, sightings: [Sighting]) {
 
 fn save_written() {
   if not @is_open { return }
-  seed = @log.seed
-  missing = @log.lacking(@written.get(seed) else return)
+  seed = @travelogue.seed
+  missing = @travelogue.lacking(@written.get(seed) else return)
   if missing.is_empty() { return }
 
   // Another tab may just have begun a new book, and a place from the old country mustn't get in.
@@ -121,7 +121,7 @@ fn save_written() {
 }
 
 fn keep_spare() {
-  if @is_open { spares.keep(@log) }
+  if @is_open { spares.keep(@travelogue) }
 }
 
 fn catch_up() {

@@ -8,7 +8,7 @@ import ./landforms/relief
 import ./maps/figures
 import ./maps/insets { Inset }
 import ./playing {
-  as_read, click_cell, drag_geese, headline, hover_at_start, hover_with_book, saved_log, spoken,
+  as_read, click_cell, drag_geese, headline, hover_at_start, hover_with_book, saved_book, spoken,
 }
 import ./story/plain_words { plain_comparison, plain_postscript, plain_record }
 import ./story/samples { everywhere, place_at }
@@ -30,7 +30,7 @@ const older_book = `{"seed": 2018, "entries": [`
 test "an older book opens as written, and flying back to a place doesn't enter it again" {
   set_time_limit(4m)
   tab = hover_with_book(older_book)
-  before = saved_log(tab).entries
+  before = saved_book(tab).entries
   expect tab.texts(css(".entry h3")) == ["Ploverdale Point", "Cousin Horace’s Eggcup"]
   expect tab.texts(css(".entry .facts")) == ["No. 2 · peninsula · 59 ha", "No. 1 · crater · 136 m"]
 
@@ -46,7 +46,7 @@ test "an older book opens as written, and flying back to a place doesn't enter i
   expect headline(tab) != entry.name
   drag_geese(tab, 0, -40)
   tab.reload()
-  after = saved_log(tab).entries
+  after = saved_book(tab).entries
   expect after.size > 2 and after[..2] == before
   expect after.count(other => other.place.spot == entry.place.spot) == 1
 }
@@ -125,7 +125,7 @@ test "his speech, the entries, the field guide and the download all go by the wh
   tab = hover_with_book(json.encode(long_book(first_peak, last_peak)))
   wait(1s)
   click_cell(tab, 21, 6)
-  entries = saved_log(tab).entries
+  entries = saved_book(tab).entries
   expect entries.size == 61 and spoken(tab).contains("At 1,253 m it is {verdict}")
   expect spoken(tab).contains(as_read(plain_comparison(entries[60], entries)))
 
@@ -167,7 +167,7 @@ test "a place stays in the book when another window saves at the same moment" {
   wait(6s)
   save_over(tab, Travelogue(2018))
   wait(1s)
-  expect headline(tab) == "Pebbleley Tor" and saved_log(tab).entries.size == 2
+  expect headline(tab) == "Pebbleley Tor" and saved_book(tab).entries.size == 2
 }
 
 test "whichever of its saves another window misses, the book ends up with all that both wrote" {
@@ -176,17 +176,17 @@ test "whichever of its saves another window misses, the book ends up with all th
   wait(1s)
   var saves: List<Travelogue> = [Travelogue(2018)]
   click_cell(tab, 21, 6)
-  saves.push(saved_log(tab))
+  saves.push(saved_book(tab))
 
   // The next save has places that went by, as well as the one that he's asked about.
   drag_geese(tab, 19, -9)
   click_cell(tab, 0, 0)
-  saves.push(saved_log(tab))
+  saves.push(saved_book(tab))
 
   // A window that doesn't hear of the other's save finds it when it next has something to write.
   save_over(tab, saves[each(0..3)], is_heard: each(true, false))
   wait(9s)
-  after = saved_log(tab).entries
+  after = saved_book(tab).entries
   expect saves[2].entries.size > 2 and saves[2].entries.filter(entry => not after.has(entry)) == []
   expect after.any(entry => entry.place.anchor.x == 900)
 }
@@ -195,10 +195,10 @@ test "a book that's thrown away in another window doesn't get its places back" {
   set_time_limit(2m)
   tab = hover_at_start()
   wait(6s)
-  peak = saved_log(tab).entries[0]
+  peak = saved_book(tab).entries[0]
   tab.store(:local, "travelogue", each(none, some(json.encode(Travelogue(5)))))
   wait(9s)
-  after = saved_log(tab).entries
+  after = saved_book(tab).entries
   expect after.size > 0 and not after.any(entry => entry.place == peak.place)
 }
 
@@ -219,7 +219,7 @@ test "an older entry's island is an open-water island, and flying back doesn't e
   tab.click("Fly back to Fenneldown Island")
   wait(4s)
   expect spoken(tab).starts_with("There is dear old Fenneldown Island again!")
-  expect saved_log(tab).entries.count(entry => entry.place.is_same(island)) == 1
+  expect saved_book(tab).entries.count(entry => entry.place.is_same(island)) == 1
 
   entries = tab.screen()
   tab.click("Field guide")

@@ -1,7 +1,7 @@
 import test_tabs { BrowserTab, css, role, wait }
 import ./chart_reading { open_chart }
 import ./playing {
-  Texts, hold_key, hover_at_start, hover_in, kill_browser, leg_key, saved_log, set_off,
+  Texts, hold_key, hover_at_start, hover_in, kill_browser, leg_key, saved_book, set_off,
   stored_texts,
 }
 
@@ -81,7 +81,7 @@ test "an open chart follows a flight in another window" {
 test "a damaged chart is told of until that's dismissed, and the entries' views are still charted" {
   set_time_limit(4m)
   tab = fly_east()
-  (key, book) = (leg_key(tab), saved_log(tab))
+  (key, book) = (leg_key(tab), saved_book(tab))
   sound = tab.stored_file(key)?.text() else ""
   tab.store_file(
     key,
@@ -89,7 +89,7 @@ test "a damaged chart is told of until that's dismissed, and the entries' views 
   )
   for _ in 0..2 {
     _ = hover_in(tab)
-    expect tab.has_text(role(:alert), "chart couldn’t be read") and saved_log(tab) == book
+    expect tab.has_text(role(:alert), "chart couldn’t be read") and saved_book(tab) == book
   }
 
   chart = open_chart(tab)

@@ -14,9 +14,10 @@ var moved: Frame? = none
 // These are names, since another window can change an entry's number.
 var chosen_names = Set<Text>()
 
-pub live chosen = finder.matches.filter(index => @chosen_names.has(book.log.entries[index].name))
+pub live chosen =
+  finder.matches.filter(index => @chosen_names.has(book.travelogue.entries[index].name))
 
-live whole = whole_journey(book.log.entries, legs.all, journey.geese.position)
+live whole = whole_journey(book.travelogue.entries, legs.all, journey.geese.position)
 live fitted = Frame.fitted(@whole, journey.screen.width, journey.screen.height)
 
 pub live frame = match @moved {
@@ -44,11 +45,11 @@ pub fn zoom(scale: F64) {
 pub fn choose_pin(pin: Pin) {
   if pin.members.size == 1 or @frame.scale >= closest { return choose(pin.members) }
   @chosen_names.clear()
-  @moved = pin.close_up(book.log.entries, @frame)
+  @moved = pin.close_up(book.travelogue.entries, @frame)
 }
 
 pub fn choose(members: [Int]) {
-  @chosen_names = Set.of(members.map(index => book.log.entries[index].name))
+  @chosen_names = Set.of(members.map(index => book.travelogue.entries[index].name))
   Window.focus("chart-card")
 }
 

@@ -2,7 +2,7 @@ import json
 import test_tabs { BrowserTab, becomes_true, css, open_blank_tab, role, wait }
 import ./playing {
   Texts, click_cell, drag_geese, headline, hover_at_start, hover_in, hover_with_book, kill_browser,
-  saved_log, set_off, spoken, stored_texts,
+  saved_book, set_off, spoken, stored_texts,
 }
 import ./story/samples { everywhere, place_at }
 import ./story/travelogue { Sighting, Travelogue }
@@ -15,13 +15,13 @@ test "a long flight is all there after a crash, and his greeting counts it all" 
   tab.set_frame_rate(4)
   tab.key_down("right")
   wait(10s)
-  while saved_log(tab).entries.size < 50 { wait(1s) }
-  noted = saved_log(tab).entries
+  while saved_book(tab).entries.size < 50 { wait(1s) }
+  noted = saved_book(tab).entries
   wait(2s)
   tab.key_up("right")
 
   restarted = hover_in(kill_browser(tab, Texts()))
-  entries = saved_log(restarted).entries
+  entries = saved_book(restarted).entries
   expect entries.starts_with(noted)
   expect spoken(restarted).starts_with("I have named {entries.size} places so far")
 }
@@ -65,11 +65,11 @@ test "a crash doesn't bring back a book that was thrown away" {
   expect tab.texts(css(".entry h3")) == two_peaks().entries.reversed().map(entry => entry.name)
   set_off(tab)
   wait(2s)
-  new_book = saved_log(tab)
+  new_book = saved_book(tab)
 
   restarted = hover_in(kill_browser(tab, on_disk))
   expect headline(restarted) == "We’re off!" and restarted.count(css(".entry")) == 0
-  expect saved_log(restarted) == new_book and restarted.count(role(:alert)) == 0
+  expect saved_book(restarted) == new_book and restarted.count(role(:alert)) == 0
 }
 
 // He has only his greeting for the whole book, and the tally has only its size.
@@ -113,11 +113,11 @@ test "whatever came before a crash, and however old the disk's texts, the book i
     history.push(stored_texts(tab))
   }
 
-  book = saved_log(tab)
+  book = saved_book(tab)
   for on_disk in history {
     restarted = kill_browser(tab, on_disk)
     always(() => shows_all_or_nothing(restarted, book), () => restarted.visit("/"))
-    expect saved_log(restarted) == book and restarted.count(css(".lines p")) == 1
+    expect saved_book(restarted) == book and restarted.count(css(".lines p")) == 1
     tab = restarted
   }
 }
@@ -128,12 +128,12 @@ test "two windows that open after a crash share the whole book, and enter no pla
   wait(6s)
   on_disk = stored_texts(tab)
   wait(16s)
-  before = saved_log(tab).entries
+  before = saved_book(tab).entries
 
   (first, second) = (kill_browser(tab, on_disk), open_blank_tab())
   for window in [first, second] { _ = hover_in(window) }
   wait(80s)
-  after = saved_log(first).entries
+  after = saved_book(first).entries
   expect before.size == 3 and after.starts_with(before) and after.size == 7
   expect [first, second].all(window => window.texts(css(".tally")) == ["7 places"])
 }
@@ -144,14 +144,14 @@ test "a place that's saved as the page closes, too late for the spare, is still 
   var longer = two_peaks()
   longer.record(Sighting { place: place_at(920), view: everywhere })
   tab.close()
-  expect saved_log(hover_with_book(json.encode(longer))) == longer
+  expect saved_book(hover_with_book(json.encode(longer))) == longer
 }
 
 test "a book that's thrown away stays away, even if another window saves it at that moment" {
   set_time_limit(2m)
   tab = hover_with_book(json.encode(two_peaks()))
   set_off(tab)
-  new_book = saved_log(tab)
+  new_book = saved_book(tab)
   always(
     () => shows_all_or_nothing(tab, new_book),
     () => {
@@ -160,7 +160,7 @@ test "a book that's thrown away stays away, even if another window saves it at t
       wait(1s)
     },
   )
-  expect saved_log(tab) == new_book and tab.texts(css(".tally")) == ["0 places"]
+  expect saved_book(tab) == new_book and tab.texts(css(".tally")) == ["0 places"]
   expect tab.stored_file("book/spare/7") is none
 }
 
@@ -173,9 +173,9 @@ test "a window that couldn't save follows another to a new country" {
   full.set_storage_full(false)
   other = hover_at_start()
   set_off(other)
-  new_book = saved_log(other)
+  new_book = saved_book(other)
   wait(1s)
-  expect full.texts(css(".tally")) == ["0 places"] and saved_log(full) == new_book
+  expect full.texts(css(".tally")) == ["0 places"] and saved_book(full) == new_book
 }
 
 test "the page says so while it can't keep a spare" {

@@ -2,7 +2,7 @@ import json
 import test_tabs { BrowserTab, css, open_blank_tab, role, wait }
 import ./flight/viewport { Viewport }
 import ./playing {
-  Texts, book_a, headline, hover_at_start, hover_in, hover_with_book, kill_browser, saved_log,
+  Texts, book_a, headline, hover_at_start, hover_in, hover_with_book, kill_browser, saved_book,
   set_off,
 }
 import ./story/samples { log_of }
@@ -118,7 +118,7 @@ test "wherever the damage is, it's told of until it's dismissed, through any rel
   }
 
   wait(6s)
-  expect saved_log(tab).entries.starts_with(kept)
+  expect saved_book(tab).entries.starts_with(kept)
 }
 
 test "a second damaged book has its own notice, even if nothing tells it from the first" {

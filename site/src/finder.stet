@@ -4,12 +4,12 @@ import ./story/finding { Search }
 
 pub var search = Search {}
 
-pub live matches = @search.results(book.log.entries)
+pub live matches = @search.results(book.travelogue.entries)
 
 pub live tally: Text? = if @search.is_blank() {
   none
 } else {
-  finding.tally(@matches.size, book.log.entries.size)
+  finding.tally(@matches.size, book.travelogue.entries.size)
 }
 
 pub fn look_for(search: Search) { @search = search }

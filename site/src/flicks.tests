@@ -3,7 +3,7 @@ import random
 import test_tabs { BrowserTab, css, wait }
 import ./land/grid { Area, Cell }
 import ./landforms/real_places { places_wholly_in }
-import ./playing { hover_at_start, pull_geese, saved_log, set_off }
+import ./playing { hover_at_start, pull_geese, saved_book, set_off }
 
 with test_tabs
 
@@ -20,7 +20,7 @@ fn flick(tab: BrowserTab, times: Int) {
 }
 
 fn has_place(tab: BrowserTab, caption: Str, x: Int, y: Int) -> Bool {
-  saved_log(tab).entries.any(entry => {
+  saved_book(tab).entries.any(entry => {
     place = entry.place
     place.spot == Cell { x, y } and "{place.size} {place.kind.noun}" == caption and entry.is_glimpse
   })
@@ -56,8 +56,8 @@ test "nothing that was flicked past gets into the book of a new country" {
   flick(tab, 12)
   set_off(tab)
   wait(15s)
-  log = saved_log(tab)
-  expect log.seed != 2018 and log.entries.all(entry => entry.view.middle() == Cell { x: 0, y: 0 })
+  book = saved_book(tab)
+  expect book.seed != 2018 and book.entries.all(entry => entry.view.middle() == Cell { x: 0, y: 0 })
 }
 
 test "he still catches up on what was flicked past if the geese then fly back" {
@@ -109,7 +109,7 @@ test "wherever the land is dragged, the book gets all that went by in full view,
   wait(10s)
   seen = views.flat_map(view => places_wholly_in(view))
   gone_by = seen.filter(place => not views[views.size - 1].has(place.spot))
-  entries = saved_log(tab).entries
+  entries = saved_book(tab).entries
   expect gone_by.size >= 10
   expect gone_by.filter(place => entries.count(entry => entry.place == place) != 1) == []
   expect entries.filter(entry => not seen.has(entry.place) or not views.has(entry.view)) == []

@@ -47,7 +47,7 @@ pub live in_view = @screen.view(@geese.position)
 tested claim @turtle.view == @in_view
 
 // A name can reach into the view from a place that's outside it.
-pub live named = book.log.entries.filter(entry => @in_view.grown(24).has(entry.place.spot))
+pub live named = book.travelogue.entries.filter(entry => @in_view.grown(24).has(entry.place.spot))
 
 pub live unnamed = @country.places.filter(place => {
   @in_view.covers(place.bounds) and not @named.any(entry => entry.place.is_same(place))
@@ -55,15 +55,15 @@ pub live unnamed = @country.places.filter(place => {
 
 // Moves to the book's country, and to where its last entry was written.
 pub fn resume() {
-  @country = Atlas(book.log.seed)
-  @geese = Flight(book.log.entries.last()?.view.middle() else start)
+  @country = Atlas(book.travelogue.seed)
+  @geese = Flight(book.travelogue.entries.last()?.view.middle() else start)
   @turtle = Narrator(@in_view)
   @backlog = Backlog()
   @errand = none
   @is_chart_open = false
   finder.clear()
   naming.drop()
-  legs.turn_to(book.log.seed)
+  legs.turn_to(book.travelogue.seed)
 }
 
 live has_notice = unread.notice is not none or legs.is_damaged
@@ -145,7 +145,7 @@ fn narrate(seconds: F64) {
   if @errand.take() is some(place) { ask_about(place) }
 
   turn = @turtle.turn
-  @turtle.carry_on(seconds, @country.places, view_ahead(4.0), book.log.entries)
+  @turtle.carry_on(seconds, @country.places, view_ahead(4.0), book.travelogue.entries)
   if @turtle.turn != turn { write_up() }
 }
 
@@ -176,7 +176,7 @@ fn write_up() {
 
 fn ask_about(place: Place) {
   if @turtle.topic.subject() == place { return }
-  @turtle.take_up(topic_for(place, book.log.entries))
+  @turtle.take_up(topic_for(place, book.travelogue.entries))
   write_up()
 }
 

@@ -3,7 +3,8 @@ import ./land/grid { Area }
 import ./landforms/real_places { places_wholly_in }
 import ./playing {
   book_a, cell_pixels, click_at, click_cell, drag_geese, geese_position, headline, hold_key,
-  hover_at_start, hover_over, hover_with_book, land_shift, saved_log, spoken, take_off, take_off_in,
+  hover_at_start, hover_over, hover_with_book, land_shift, saved_book, spoken, take_off,
+  take_off_in,
 }
 
 with test_tabs
@@ -48,20 +49,20 @@ test "a click on a place asks about it, and a second click doesn't name it twice
       .starts_with("Look, a peninsula, to the northwest! I name it Rumplestow Head.")
   }
 
-  expect saved_log(tab).entries.size == 1
+  expect saved_book(tab).entries.size == 1
 }
 
 test "after a reload he remembers, and greets a place by the same name" {
   set_time_limit(8m)
   tab = hover_at_start()
   wait(80s)
-  before = saved_log(tab)
+  before = saved_book(tab)
   tab.reload()
   tab.click("Hover")
   expect spoken(tab).starts_with("I have named 7 places so far")
   wait(6s)
   expect spoken(tab).starts_with("There is dear old Cousin Horace’s Eggcup again!")
-  expect saved_log(tab) == before
+  expect saved_book(tab) == before
 }
 
 test "two tabs that fly at once write one book, with each place in it once" {
@@ -70,7 +71,7 @@ test "two tabs that fly at once write one book, with each place in it once" {
   wait(6s)
   expect headline(first) == "Pebbleley Tor" or headline(second) == "Pebbleley Tor"
   wait(80s)
-  expect saved_log(first).entries.size == 7
+  expect saved_book(first).entries.size == 7
 }
 
 test "he carries on, and remembers, when the browser can't save" {
@@ -90,7 +91,7 @@ test "after a fast flight, the book has every place along the way and no other" 
 
   strip = Area { left: -32, top: -22, right: 500, bottom: 22 }
   passed = places_wholly_in(strip)
-  logged = saved_log(tab).entries.filter(entry => entry.place.bounds.right <= strip.right)
+  logged = saved_book(tab).entries.filter(entry => entry.place.bounds.right <= strip.right)
   expect passed.size > 20 and logged.size == passed.size
   expect passed.filter(place => not logged.any(entry => entry.place == place)) == []
 }
@@ -112,7 +113,7 @@ test "left alone, he has time to describe what lies ahead, and notes the peninsu
   set_time_limit(2m)
   tab = take_off()
   wait(60s)
-  seen = saved_log(tab).entries.map(entry => (entry.place.kind, entry.is_glimpse))
+  seen = saved_book(tab).entries.map(entry => (entry.place.kind, entry.is_glimpse))
   expect seen.has((:pass, false)) and seen.has((:gorge, false)) and seen.has((:lake_island, false))
   expect seen.has((:peninsula, true))
 }
@@ -151,7 +152,7 @@ test "a crater isn't spoken of, or noted in passing, unless all its water would 
 
   drag_geese(tab, -30, 0)
   tab.reload()
-  expect saved_log(tab).entries.any(entry => entry.place.anchor == Cell { x: 154, y: 81 })
+  expect saved_book(tab).entries.any(entry => entry.place.anchor == Cell { x: 154, y: 81 })
     == is_whole
 }
 
@@ -184,7 +185,7 @@ test "however and whenever the page is left, all that has gone by is saved" {
 
   start = Area { left: -32, top: -22, right: 32, bottom: 22 }
   gone = places_wholly_in(start).filter(place => place.spot.x < start.left + flown)
-  saved = saved_log(open_blank_tab())
+  saved = saved_book(open_blank_tab())
   expect gone.size >= 2 and gone.filter(place => saved.find(place) is none) == []
   expect saved.entries.any(entry => entry.name == "Rumplestow Head" and entry.is_glimpse)
 }

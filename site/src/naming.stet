@@ -16,14 +16,15 @@ var meant_for: Place? = none
 pub live unused: Gift? = if @given is some(gift) and not is_used(gift) { gift } else { none }
 
 // Another window may also have put the name on some other place.
-pub live waiting: Gift? = if @unused is some(gift) and book.log.name_like(gift.name) is none {
+pub live waiting: Gift? = if @unused is some(gift)
+    and book.travelogue.name_like(gift.name) is none {
   gift
 } else {
   none
 }
 
 fn is_used(gift: Gift) -> Bool {
-  book.log.entries.any(entry => entry.name == gift.name and entry.place == @meant_for)
+  book.travelogue.entries.any(entry => entry.name == gift.name and entry.place == @meant_for)
 }
 
 pub fn open_box() {
@@ -35,7 +36,7 @@ pub fn close_box() { @is_box_open = false }
 
 // If he refuses the name, nothing changes.
 pub fn give(typed: Str, kind: Kind) {
-  @given = accept(typed, kind, book.log)
+  @given = accept(typed, kind, book.travelogue)
   @meant_for = none
   close_box()
 }

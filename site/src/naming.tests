@@ -2,7 +2,7 @@ import test_tabs { BrowserTab, css, open_blank_tab, wait }
 import ./chart_reading { open_chart }
 import ./playing {
   book_a, click_cell, drag_geese, give_name, headline, hold_key, hover_at_start, hover_in,
-  hover_with_book, saved_log, spoken, waiting_name,
+  hover_with_book, saved_book, spoken, waiting_name,
 }
 import ./story/travelogue { Entry }
 
@@ -58,8 +58,8 @@ test "a peak that he picks himself gets my name, and its entry is otherwise as i
   wait(6s)
   plain = hover_in(open_blank_tab(browser: "another"))
   wait(6s)
-  his = saved_log(plain).entries[0]
-  expect saved_log(tab).entries[0] == Entry { ..his, name: "Mount Alice" }
+  his = saved_book(plain).entries[0]
+  expect saved_book(tab).entries[0] == Entry { ..his, name: "Mount Alice" }
   expect tab.texts(css(".entry .words")).last()
     == spoken(plain).replace("Pebbleley Tor", "Mount Alice")
 }
@@ -88,7 +88,7 @@ test "a place that's noted in passing gets his name, and keeps it when he speaks
   wait(1s)
   hold_key(tab, "right", 2s)
   wait(3s)
-  expect saved_log(tab).entries.any(entry => entry.name == "Quinceby Holm" and entry.is_glimpse)
+  expect saved_book(tab).entries.any(entry => entry.name == "Quinceby Holm" and entry.is_glimpse)
   expect waiting_name(tab) == "Next lake island: Tom’s Cushion"
 
   tab.type("Search by name", "Quinceby")
@@ -126,7 +126,7 @@ test "a new country drops the name" {
   give_name(tab, "Mount Alice", :peak)
   tab.click("New country")
   wait(1s)
-  expect saved_log(tab).seed != 2018 and waiting_name(tab) is none
+  expect saved_book(tab).seed != 2018 and waiting_name(tab) is none
 }
 
 test "a name that's given while he speaks of a peak waits for the next one" {

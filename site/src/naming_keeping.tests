@@ -2,7 +2,7 @@
 import json
 import test_tabs { css, wait }
 import ./playing {
-  Texts, click_cell, give_name, headline, hover_at_start, hover_in, kill_browser, saved_log,
+  Texts, click_cell, give_name, headline, hover_at_start, hover_in, kill_browser, saved_book,
   waiting_name,
 }
 import ./story/samples { everywhere, place_at }
@@ -33,7 +33,7 @@ test "if two windows are given one name, the second says that it's taken and doe
   wait(1s)
   expect waiting_name(second) == "The book already has a place called Mount Alice"
   click_cell(second, -1, 10)
-  expect saved_log(second).entries.map(entry => entry.name) == ["Mount Alice", "Lanternwick Fell"]
+  expect saved_book(second).entries.map(entry => entry.name) == ["Mount Alice", "Lanternwick Fell"]
   second.click("Take the name back")
   expect waiting_name(first) is none and waiting_name(second) is none
 }
@@ -54,12 +54,12 @@ test "my name is put back when another window saves over it, and a newer one goe
   give_name(tab, "Mount Alice", :peak)
   wait(1s)
   click_cell(tab, 21, 6)
-  alice = saved_log(tab).entries[0]
+  alice = saved_book(tab).entries[0]
   has_newer = each(true, false)
   if has_newer { give_name(tab, "Mount Bea", :peak) }
   tab.store(:local, "travelogue", json.encode(far_off_book()))
   wait(1s)
-  expect saved_log(tab).entries == far_off_book().entries + [alice] and alice.name == "Mount Alice"
+  expect saved_book(tab).entries == far_off_book().entries + [alice] and alice.name == "Mount Alice"
   expect waiting_name(tab) == if has_newer { some("Next peak: Mount Bea") } else { none }
 }
 
@@ -69,7 +69,7 @@ test "if another window names the same place at the same moment, my name waits f
   give_name(tab, "Mount Alice", :peak)
   wait(1s)
   click_cell(tab, 21, 6)
-  tab.store(:local, "travelogue", json.encode(saved_log(tab)).replace("Mount Alice", "His Tor"))
+  tab.store(:local, "travelogue", json.encode(saved_book(tab)).replace("Mount Alice", "His Tor"))
   wait(1s)
   expect headline(tab) == "His Tor" and waiting_name(tab) == "Next peak: Mount Alice"
   click_cell(tab, -1, 10)
@@ -82,12 +82,12 @@ test "my name survives a crash, even if the other copy of the book is longer and
   give_name(tab, "Mount Alice", :peak)
   wait(1s)
   click_cell(tab, 21, 6)
-  alice = saved_log(tab).entries[0]
+  alice = saved_book(tab).entries[0]
   wait(2s)
   var on_disk = Texts()
   on_disk["travelogue"] = each(none, some(json.encode(far_off_book())))
   restarted = hover_in(kill_browser(tab, on_disk))
-  expect saved_log(restarted).entries.last() == alice and alice.name == "Mount Alice"
+  expect saved_book(restarted).entries.last() == alice and alice.name == "Mount Alice"
 }
 
 test "my name is used just once, even while the book can't be saved" {
@@ -100,7 +100,7 @@ test "my name is used just once, even while the book can't be saved" {
   expect headline(tab) == "Mount Alice" and waiting_name(tab) is none
   tab.set_storage_full(false)
   click_cell(tab, -1, 10)
-  expect saved_log(tab).entries.map(entry => entry.name) == ["Mount Alice", "Lanternwick Fell"]
+  expect saved_book(tab).entries.map(entry => entry.name) == ["Mount Alice", "Lanternwick Fell"]
 }
 
 test "a name doesn't outlast a book that another window erases or throws away" {

@@ -51,9 +51,9 @@ pub fn hover_with_book(saved: Str, window: (Int, Int) = usual_window) -> Browser
 pub fn hover_over(cell: Cell) -> BrowserTab {
   spot = Cell { ..cell, y: cell.y - 100 }
   place = Place { kind: :peak, anchor: spot, spot, bounds: Area.around(spot, 0), size: 400 }
-  var log = Travelogue(2018)
-  log.record(Sighting { place, view: Area.around(cell, 100) })
-  hover_with_book(json.encode(log))
+  var book = Travelogue(2018)
+  book.record(Sighting { place, view: Area.around(cell, 100) })
+  hover_with_book(json.encode(book))
 }
 
 // Six real places, five near the start and one far to the north, as a page with no chart saved
@@ -172,9 +172,9 @@ pub fn headline(tab: BrowserTab) -> Text { tab.texts(css(".lines h2"))[0] }
 
 pub fn spoken(tab: BrowserTab) -> Text { tab.texts(css(".lines p"))[0] }
 
-pub fn saved_log(tab: BrowserTab) -> Travelogue {
+pub fn saved_book(tab: BrowserTab) -> Travelogue {
   json.try_decode<Travelogue>(tab.stored(:local, "travelogue") else "")
-    else panic("no log is saved")
+    else panic("no book is saved")
 }
 
 // The key of the leg that's being flown, which the page notes down whenever it's hidden.

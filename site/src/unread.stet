@@ -11,9 +11,9 @@ const folder = "unread/"
 pub const leftover_key = "travelogue.unread"
 
 // A dismissal leaves an empty file, since a crash can bring the damaged text back.
-type Standing = begun_anew | recovered | dismissed
+type Status = begun_anew | recovered | dismissed
 
-// A file's key has the hash of its text, and its name is its standing.
+// A file's key has the hash of its text, and its name is its status.
 var files = Map<Text, File>()
 
 live other_tabs = storage.watch(folder, on.outside_change: refresh())
@@ -60,8 +60,8 @@ pub action dismiss(key: Text) {
 
 fn key_for(bytes: [u8]) -> Text { "{folder}{codec.hex(sha256.sha256(bytes))}" }
 
-fn store(key: Str, standing: Standing, bytes: [u8]) -> Bool {
-  file = Files.from_bytes(standing.name, "text/plain", bytes)
+fn store(key: Str, status: Status, bytes: [u8]) -> Bool {
+  file = Files.from_bytes(status.name, "text/plain", bytes)
   @files[key] = file
   show_first()
   await Storage.set_file(key, file)
@@ -70,9 +70,9 @@ fn store(key: Str, standing: Standing, bytes: [u8]) -> Bool {
 fn show_first() {
   @notice = none
   for key, file in @files {
-    standing = Standing.from_name(Files.name(file))
-    if standing == :dismissed { continue }
-    @notice = Notice { key, file, is_recovered: standing == :recovered }
+    status = Status.from_name(Files.name(file))
+    if status == :dismissed { continue }
+    @notice = Notice { key, file, is_recovered: status == :recovered }
     return
   }
 }

@@ -18,19 +18,19 @@ const width = 960
 const most_contour_bytes = 30_000_000
 
 // The sheet is taller for a journey that runs north and south.
-pub fn frame_for(log: Travelogue, legs: Map<Text, Leg>, geese: Vector) -> Frame {
-  whole = whole_journey(log.entries, legs, geese)
+pub fn frame_for(book: Travelogue, legs: Map<Text, Leg>, geese: Vector) -> Frame {
+  whole = whole_journey(book.entries, legs, geese)
   Frame.fitted(whole, width, (width * whole.height() / whole.width()).clamp(600, 1300))
 }
 
 pub fn picture(
-  log: Travelogue,
+  book: Travelogue,
   legs: Map<Text, Leg>,
   geese: Vector,
   frame: Frame,
   land: [Patch],
 ) -> Html {
-  furniture = Furniture(frame, log.entries.size.with_noun("place", "places"))
+  furniture = Furniture(frame, book.entries.size.with_noun("place", "places"))
   edges = land.map(patch => edge(patch, frame))
   is_plain = land.sum(patch => patch.inks.sum(ink => ink.path.size)) > most_contour_bytes
   washes = land.map(patch => wash(patch, frame, is_plain))
@@ -44,7 +44,7 @@ pub fn picture(
   """
     <svg class="chart" viewBox="0 0 {frame.width} {frame.height}" role="img" aria-label="The chart">
     <rect width="100%" height="100%" fill="{paper}"/>{edges}{washes}{lines}{lettering}
-    {marks(log, frame, furniture)}</svg>
+    {marks(book, frame, furniture)}</svg>
     """
 }
 
@@ -74,28 +74,29 @@ fn birds(at: Vector) -> Ink {
   Ink { role: "geese", path: "M{xy(at)}m-22 2{wings}m20 -7{wings}", fill: "#fffdf6", stroke: sepia }
 }
 
-fn marks(log: Travelogue, frame: Frame, furniture: Furniture) -> List<Html> {
-  all = gather(log.entries, List.filled_by(log.entries.size, index => index), frame.scale)
-  stars = starred(log)
-  names: List<Html> = names_for(all, log.entries, frame, furniture.taken).map(name => {
+fn marks(book: Travelogue, frame: Frame, furniture: Furniture) -> List<Html> {
+  all = gather(book.entries, List.filled_by(book.entries.size, index => index), frame.scale)
+  stars = starred(book)
+  names: List<Html> = names_for(all, book.entries, frame, furniture.taken).map(name => {
     """
       <text class="place-name" x="{name.box.left}" y="{name.baseline()}" font-size="{name_size}" textLength="{name.box.width() - 1}" lengthAdjust="spacingAndGlyphs">{name.text}</text>
       """
   })
 
-  names
-    + all.map(pin => mark(pin, log, frame, has_star: stars.has(log.entries[pin.members[0]].place)))
+  names + all.map(
+    pin => mark(pin, book, frame, has_star: stars.has(book.entries[pin.members[0]].place))
+  )
 }
 
 // Nothing can be chosen here, so each pin names its places when it's pointed at.
-fn mark(pin: Pin, log: Travelogue, frame: Frame, has_star: Bool) -> Html {
+fn mark(pin: Pin, book: Travelogue, frame: Frame, has_star: Bool) -> Html {
   star: Html = if has_star { "<text class='star' x='8' y='-3'>★</text>" } else { "" }
   face: Html = if pin.members is [member] {
-    "<circle r='11'/><path d='{signs.strokes(log.entries[member].place.kind)}'/>{star}"
+    "<circle r='11'/><path d='{signs.strokes(book.entries[member].place.kind)}'/>{star}"
   } else {
     "<circle class='count' r='12'/><text dy='.34em' font-size='{pin.digit_size()}'>{pin.members.size}</text>"
   }
 
-  names = pin.members.map(member => log.entries[member].name).join(", ")
-  "<g class='pin' transform='translate({xy(pin.at(log.entries, frame))})'><title>{names}</title>{face}</g>"
+  names = pin.members.map(member => book.entries[member].name).join(", ")
+  "<g class='pin' transform='translate({xy(pin.at(book.entries, frame))})'><title>{names}</title>{face}</g>"
 }

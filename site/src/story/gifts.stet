@@ -25,18 +25,18 @@ pub fn Refusal.reason(self) -> Text {
   }
 }
 
-pub fn accept(typed: Str, kind: Kind, log: Travelogue) -> Gift {
+pub fn accept(typed: Str, kind: Kind, book: Travelogue) -> Gift {
   spec wanted = tidy(typed)
   claim succeeds
     == (not wanted.is_empty()
       and wanted.char_count() <= 400
       and unicode.grapheme_count(wanted) <= 40
-      and every entry in log.entries { not are_alike(entry.name, wanted) })
+      and every entry in book.entries { not are_alike(entry.name, wanted) })
   claim if succeeds { result.kind == kind and result.name == wanted }
 
   // He never promises a name that another place has.
   claim if succeeds {
-    every entry in log.entries { entry.name != result.name }
+    every entry in book.entries { entry.name != result.name }
   }
 
   name = tidy(typed)
@@ -46,7 +46,7 @@ pub fn accept(typed: Str, kind: Kind, log: Travelogue) -> Gift {
     fail Refusal.too_long
   }
 
-  if log.name_like(name) is some(other) { fail Refusal.taken(other) }
+  if book.name_like(name) is some(other) { fail Refusal.taken(other) }
   Gift { kind, name }
 }
 

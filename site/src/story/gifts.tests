@@ -5,8 +5,8 @@ import ./travelogue { Saved }
 // The name that he takes, or else his reason.
 fn answer(typed: Str) -> Text {
   entries = log_of([("Pebbleley Tor", :peak, 1253), ("Zoë’s Gap", :pass, 201)])
-  log = json.try_decode<Travelogue>(json.encode(Saved { seed: 1, entries })) else panic("unsound")
-  gift = accept(typed, :peak, log) catch refusal { return refusal.reason() }
+  book = json.try_decode<Travelogue>(json.encode(Saved { seed: 1, entries })) else panic("unsound")
+  gift = accept(typed, :peak, book) catch refusal { return refusal.reason() }
   gift.name
 }
 

@@ -34,15 +34,15 @@ pub fn document(chart: Html, articles: List<Html>) -> Html {
     """
 }
 
-pub fn article(log: Travelogue, index: Int) -> Html {
-  entry = log.entries[index]
-  postscript = remarks.postscript(log.entries, index) else ""
-  map: Html = if has_map(index) { small_map(Inset(log.seed, entry.place), index) } else { "" }
+pub fn article(book: Travelogue, index: Int) -> Html {
+  entry = book.entries[index]
+  postscript = remarks.postscript(book.entries, index) else ""
+  map: Html = if has_map(index) { small_map(Inset(book.seed, entry.place), index) } else { "" }
   """
     <article>{map}<div>
     <h2>{entry.name}</h2>
     <small>{remarks.caption(entry, index)}</small>
-    <p>{remarks.as_written(log.entries, index)}</p>
+    <p>{remarks.as_written(book.entries, index)}</p>
     <em>{postscript}</em>
     </div></article>
     """

@@ -15,22 +15,22 @@ pub type Mood = content | thrilled | wistful | cross
 
 pub data Remark { headline: Text, words: Text, mood: Mood = :content }
 
-// What he's saying now. It's worked out from the log as it stands, so it can't go stale.
-pub fn speech(topic: Topic, turn: Int, log: Travelogue) -> Remark {
+// What he's saying now. It's worked out from the book as it stands, so it can't go stale.
+pub fn speech(topic: Topic, turn: Int, book: Travelogue) -> Remark {
   // He calls a place by its name in the book, and compares it with every other entry.
-  claim every entry in log.entries {
+  claim every entry in book.entries {
     if topic.subject() is some(place) and entry.place.is_same(place) {
-      result.headline == entry.name and has_true_comparison(result.words, entry.place, log.entries)
+      result.headline == entry.name and has_true_comparison(result.words, entry.place, book.entries)
     }
   }
 
-  claim if topic == :plea { is_true_plea(result.words, log.entries) }
+  claim if topic == :plea { is_true_plea(result.words, book.entries) }
 
   match topic {
-    :greeting => greeting(log.entries.size)
-    :discovery(place) => discovery(entry_for(place, log) else return lost_thread, log.entries)
-    :reunion(place) => reunion(entry_for(place, log) else return lost_thread, log.entries, turn)
-    :plea => plea(log.entries, turn)
+    :greeting => greeting(book.entries.size)
+    :discovery(place) => discovery(entry_for(place, book) else return lost_thread, book.entries)
+    :reunion(place) => reunion(entry_for(place, book) else return lost_thread, book.entries, turn)
+    :plea => plea(book.entries, turn)
     :craning(toward) => Remark {
       headline: "A little {compass_point(toward)}, geese?",
       words: "I never pronounce on anything until I have seen all of it, and my neck only stretches so far.",
@@ -107,7 +107,7 @@ pub fn record_note(log: [Entry], kind: Kind) -> Text? {
 // A place is written down before it's spoken of, but another tab can throw the book away.
 const lost_thread = Remark { headline: "Now, where was I?", words: "" }
 
-fn entry_for(place: Place, log: Travelogue) -> Entry? { log.entries[try log.find(place)] }
+fn entry_for(place: Place, book: Travelogue) -> Entry? { book.entries[try book.find(place)] }
 
 fn greeting(entry_count: Int) -> Remark {
   if entry_count > 0 {

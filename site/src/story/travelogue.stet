@@ -1,4 +1,5 @@
-// The log of every place that the turtle has named in one country.
+// Every place that the turtle has named in one country. A Travelogue is called a book for short. A
+// log is just a list of entries, which may be all of a book's or only the first so many.
 import json { Json }
 import ../land/grid { Area, Cell }
 import ../land/terrain { Seed }

@@ -21,39 +21,39 @@ action download() {
 
   await legs.read()
   if not book.is_open { return }
-  log = copy book.log
+  travelogue = copy book.travelogue
   @percent_done = 0
-  chart = await print_chart(log, copy legs.all, journey.geese.position)
+  chart = await print_chart(travelogue, copy legs.all, journey.geese.position)
 
   var articles = List<Html>()
-  for index in 0..log.entries.size {
-    @percent_done = 100 * index / log.entries.size
-    articles.push(keepsake.article(log, index))
+  for index in 0..travelogue.entries.size {
+    @percent_done = 100 * index / travelogue.entries.size
+    articles.push(keepsake.article(travelogue, index))
     if keepsake.has_map(index) or index % 8 == 0 { await sleep(1ms) }
   }
 
   Files.download(File([keepsake.document(chart, articles).text()], "travelogue.html"))
 }
 
-fn print_chart(log: Travelogue, flown: Map<Text, Leg>, geese: Vector) -> Html {
-  frame = print.frame_for(log, flown, geese)
-  views = views_near(frame, log.entries, flown)
+fn print_chart(travelogue: Travelogue, flown: Map<Text, Leg>, geese: Vector) -> Html {
+  frame = print.frame_for(travelogue, flown, geese)
+  views = views_near(frame, travelogue.entries, flown)
   var land = List<Patch>()
   for square in squares_for(frame) {
     parts = square.parts_of(views)
     if parts.is_empty() { continue }
-    land.push(Patch(log.seed, square, parts))
+    land.push(Patch(travelogue.seed, square, parts))
     await sleep(1ms)
   }
 
-  print.picture(log, flown, geese, frame, land)
+  print.picture(travelogue, flown, geese, frame, land)
 }
 
 action leave_country() {
   skip if running
 
   detail = "This travelogue and its chart will be thrown away, and there’s no flying back. Download it first if you want to keep it."
-  if book.log.entries.is_empty()
+  if book.travelogue.entries.is_empty()
       or await dialog.confirm(
         "Set off for a new country?",
         detail: detail,
@@ -70,7 +70,7 @@ pub view BookActions() {
     class="ghost icon"
     aria-label="Download the travelogue"
     data-tip="Download the travelogue"
-    disabled={book.log.entries.is_empty() or download.running}
+    disabled={book.travelogue.entries.is_empty() or download.running}
     on.click={download()}
   >
     if download.running { "{@percent_done}%" } else { <Icon name={icons.download}/> }

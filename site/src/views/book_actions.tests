@@ -1,6 +1,6 @@
 import test_tabs { css, wait }
 import ../playing {
-  as_read, book_a, headline, hold_key, hover_at_start, hover_with_book, saved_log, set_off, spoken,
+  as_read, book_a, headline, hold_key, hover_at_start, hover_with_book, saved_book, set_off, spoken,
 }
 
 with test_tabs
@@ -30,7 +30,7 @@ test "a new country needs a yes, and then starts an empty book" {
   set_off(tab)
   wait(1s)
   expect headline(tab) == "We’re off!" and tab.count(css(".pin .name")) == 0
-  expect saved_log(tab).entries.is_empty() and saved_log(tab).seed != 2018
+  expect saved_book(tab).entries.is_empty() and saved_book(tab).seed != 2018
   expect tab.attribute(css(".tile:first-child path:nth-child(4)"), "d") != old_land
 }
 
@@ -54,7 +54,7 @@ test "the download begins with the whole chart, and has every entry, whatever th
   wait(1s)
   parts = tab.downloads()[0].text().split_text("<article>").list()
   expect parts.size == 7 and parts[0].split_text("class='pin'").list().size == 7
-  for index, entry in saved_log(tab).entries {
+  for index, entry in saved_book(tab).entries {
     expect parts[0].contains("<title>{entry.name}</title>")
     expect parts[index + 1].contains("<h2>{entry.name}</h2>")
   }

@@ -29,7 +29,7 @@ pub view Chart() {
   // Going through the files would jolt a flight, so other windows are followed only from here.
   live other_tabs = storage.watch(legs.folder, on.outside_change: legs.refresh())
   live frame = charting.frame
-  live subtitle = finder.tally else book.log.entries.size.with_noun("place", "places")
+  live subtitle = finder.tally else book.travelogue.entries.size.with_noun("place", "places")
   live furniture = Furniture(@frame, @subtitle)
   live under_tools = Area {
     left: @frame.width - 140,
@@ -107,7 +107,7 @@ pub view Chart() {
       <p class="unsaved">{warning}</p>
     }
     if charting.chosen.first() is some(first) {
-      mark = @frame.pixel_of(middle_of(book.log.entries[first].place.spot))
+      mark = @frame.pixel_of(middle_of(book.travelogue.entries[first].place.spot))
       <ChartCard
         members={charting.chosen}
         is_at_top={mark.y > F64(@frame.height / 2)}

@@ -2,7 +2,7 @@ import test_tabs { css, wait }
 import vectors { vec2 }
 import ../chart_reading { open_chart }
 import ../playing {
-  book_a, headline, hold_key, hover_at_start, hover_with_book, land_shift, saved_log, spoken,
+  book_a, headline, hold_key, hover_at_start, hover_with_book, land_shift, saved_book, spoken,
   take_off,
 }
 
@@ -22,7 +22,7 @@ test "while the chart is open the geese wait and he names nothing, until Escape"
   tab.press("escape")
   expect land_shift(tab).0.is_near(before.0, 2.0) and tab.is_focused("Chart")
   wait(5s)
-  expect saved_log(tab).entries.size == 1 and headline(tab) == saved_log(tab).entries[0].name
+  expect saved_book(tab).entries.size == 1 and headline(tab) == saved_book(tab).entries[0].name
 }
 
 test "he breaks off from a place while the chart is open, and takes it up again afterwards" {

@@ -17,11 +17,11 @@ pub view ChartCard(members: [Int], is_at_top: Bool, on.choose: Int, on.close) {
     on.keydown.down={event.stop_propagation()}
   >
     if members is [index] {
-      <EntryRow key={index} entry={book.log.entries[index]} index={index}/>
+      <EntryRow key={index} entry={book.travelogue.entries[index]} index={index}/>
     } else {
       <h3>"{members.size.with_commas()} places"</h3>
       for index in members {
-        entry = book.log.entries[index]
+        entry = book.travelogue.entries[index]
         <button class="plain choice" aria-label={entry.name} on.click={on.choose(index)}>
           <Symbol kind={entry.place.kind}/>
           <span>{entry.name}<small>{remarks.caption(entry, index)}</small></span>

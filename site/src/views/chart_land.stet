@@ -12,7 +12,7 @@ pub view ChartLand(frame: Frame) {
   live squares = squares_for(frame)
 
   task fill_in {
-    restart on @squares, book.log.entries.size, legs.all
+    restart on @squares, book.travelogue.entries.size, legs.all
 
     // Patches from another scale stand in until the new ones are ready, unless it's far off.
     (shown, step) = (frame.cells(), @squares[0].step)
@@ -21,7 +21,7 @@ pub view ChartLand(frame: Frame) {
     )
     await sleep(1ms)
 
-    views = views_near(frame, book.log.entries, legs.all)
+    views = views_near(frame, book.travelogue.entries, legs.all)
     for square in @squares {
       parts = square.parts_of(views)
       if @drawn.any(patch => patch.square == square and patch.views == parts) { continue }

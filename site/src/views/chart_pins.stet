@@ -9,11 +9,11 @@ import ./symbols { Symbol }
 
 // `on.press` hears of a pin that may be about to be chosen, though a drag may begin there too.
 pub view ChartPins(frame: Frame, taken: List<Area>, chosen: [Int], on.press: Pin) {
-  live log = book.log.entries
+  live log = book.travelogue.entries
   live scale = frame.scale
   live all = gather(@log, finder.matches, @scale)
   live shown = @all.filter(pin => pin.is_in(@log, frame))
-  live stars = starred(book.log)
+  live stars = starred(book.travelogue)
 
   <div class="pins" style.clip-path="inset({border}px)">
     <svg width={frame.width} height={frame.height} aria-hidden="true">

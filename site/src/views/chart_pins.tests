@@ -3,7 +3,7 @@ import test_tabs { BrowserTab, css, wait }
 import vectors { vec2 }
 import ../chart_reading { open_chart }
 import ../landforms/place { Kind }
-import ../playing { book_a, hold_key, hover_at_start, hover_with_book, saved_log, spoken }
+import ../playing { book_a, hold_key, hover_at_start, hover_with_book, saved_book, spoken }
 import ../story/samples { everywhere, place_at }
 import ../story/travelogue { Sighting, Travelogue }
 
@@ -20,7 +20,7 @@ test "each entry has its mark at its true position, and what isn't in the book h
   expect chart.total() == 5 and tab.count(css(".count")) == 0
 
   sheet = tab.bounding_box(css(".chart"))
-  for entry in saved_log(tab).entries[1..] {
+  for entry in saved_book(tab).entries[1..] {
     mark = tab.bounding_box(pin(entry.name))
     middle = vec2(mark.x + mark.width / 2.0 - sheet.x, mark.y + mark.height / 2.0 - sheet.y)
     expect (middle - chart.pixel(entry.place.spot.x, entry.place.spot.y)).length() < 1.5
@@ -35,14 +35,14 @@ test "the marks are just the matches, including one that another window writes" 
   tab.type("Search by name", " TOR ")
   expect chart.total() == 2 and tab.texts(css(".subtitle")) == ["2 of 6 places"]
 
-  var log = saved_log(tab)
+  var saved = saved_book(tab)
   tab.click("Clear")
   tab.type("Kind", "Peaks")
   for (x, kind) in [(900, Kind.peak), (-900, Kind.lake)] {
-    log.record(Sighting { place: place_at(x, kind, 400), view: everywhere })
+    saved.record(Sighting { place: place_at(x, kind, 400), view: everywhere })
   }
 
-  tab.store(:local, "travelogue", json.encode(log))
+  tab.store(:local, "travelogue", json.encode(saved))
   wait(100ms)
   expect chart.total() == 4
 }
@@ -52,7 +52,7 @@ test "on a crowded chart, no mark, count or name overlaps another" {
   tab = hover_at_start()
   hold_key(tab, "right", 10s)
   chart = open_chart(tab)
-  expect chart.total() == saved_log(tab).entries.size and chart.total() > 15
+  expect chart.total() == saved_book(tab).entries.size and chart.total() > 15
   for _ in 0..2 {
     boxes = tab.bounding_boxes(css(".chart-pin, .place-name"))
     expect tab.count(css(".place-name")) > 2
@@ -63,12 +63,12 @@ test "on a crowded chart, no mark, count or name overlaps another" {
 
 test "a count zooms in, and at the closest zoom lists its places" {
   set_time_limit(2m)
-  var log = Travelogue(2018)
+  var saved = Travelogue(2018)
   for (x, kind) in [(0, Kind.peak), (0, Kind.pass), (50, Kind.peak)] {
-    log.record(Sighting { place: place_at(x, kind), view: everywhere })
+    saved.record(Sighting { place: place_at(x, kind), view: everywhere })
   }
 
-  tab = hover_with_book(json.encode(log))
+  tab = hover_with_book(json.encode(saved))
   chart = open_chart(tab)
   tab.click(pin("3 places"))
   expect chart.total() == 3 and tab.count(css(".chart-card")) == 0
@@ -76,8 +76,8 @@ test "a count zooms in, and at the closest zoom lists its places" {
   expect chart.pixels_a_km() == 160.0 and tab.count(css(".chart-card")) == 0
   tab.click(pin("2 places"))
   expect tab.texts(css(".choice small")) == ["No. 2 · pass · 20 m", "No. 1 · peak · 20 m"]
-  tab.click(log.entries[0].name)
-  expect tab.texts(css(".chart-card h3")) == [log.entries[0].name]
+  tab.click(saved.entries[0].name)
+  expect tab.texts(css(".chart-card h3")) == [saved.entries[0].name]
   tab.click("Close")
   expect tab.count(css(".chart-card")) == 0
 }

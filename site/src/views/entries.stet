@@ -9,14 +9,14 @@ import ./small_map { SmallMap }
 import ./symbols { Symbol }
 
 pub view Entries() {
-  if book.log.entries.is_empty() {
+  if book.travelogue.entries.is_empty() {
     <p class="blank">
       "The first page is blank. It won’t be for long: he has never yet let a view go by in silence."
     </p>
   }
   <div>
-    for index in finder.matches key book.log.entries[index].name row_height 190 {
-      <EntryRow entry={book.log.entries[index]} index={index}/>
+    for index in finder.matches key book.travelogue.entries[index].name row_height 190 {
+      <EntryRow entry={book.travelogue.entries[index]} index={index}/>
     }
   </div>
 }
@@ -26,8 +26,8 @@ pub view EntryRow(entry: Entry, index: Int) {
     title={entry.name}
     kind={entry.place.kind}
     facts={remarks.caption(entry, index)}
-    words={remarks.as_written(book.log.entries, index)}
-    postscript={remarks.postscript(book.log.entries, index)}
+    words={remarks.as_written(book.travelogue.entries, index)}
+    postscript={remarks.postscript(book.travelogue.entries, index)}
   >
     <FlyBack entry={entry}/>
   </Card>
@@ -56,7 +56,7 @@ pub view FlyBack(entry: Entry) {
       Window.scroll_into_view("stage")
     }
   >
-    <SmallMap seed={book.log.seed} entry={entry}/>
+    <SmallMap seed={book.travelogue.seed} entry={entry}/>
     <span>"Fly back"</span>
   </button>
 }

@@ -1,6 +1,6 @@
 import test_tabs { css, wait }
 import ../maps/insets { Inset }
-import ../playing { headline, hold_key, hover_at_start, saved_log, spoken }
+import ../playing { headline, hold_key, hover_at_start, saved_book, spoken }
 
 with test_tabs
 
@@ -16,7 +16,7 @@ test "each remark is written in the travelogue, newest first, beside a map of it
   expect tab.texts(css(".tally")) == ["2 places"] and tab.count(css(".blank")) == 0
   expect tab.texts(css(".wish")) == ["He longs to see a lake."]
 
-  for entry in saved_log(tab).entries {
+  for entry in saved_book(tab).entries {
     drawn = tab.attribute(css("[aria-label='Map of {entry.name}'] .figure"), "d")
     expect drawn == Inset(2018, entry.place).figure
   }

@@ -12,15 +12,15 @@ pub view FieldGuide() {
 }
 
 view KindCard(kind: Kind) {
-  live count = book.log.entries.count(entry => entry.place.kind == kind)
-  live holder = record_holder(book.log.entries, kind)
+  live count = book.travelogue.entries.count(entry => entry.place.kind == kind)
+  live holder = record_holder(book.travelogue.entries, kind)
 
   <Card
     title={kind.heading}
     kind={kind}
     facts={if @count == 0 { "Not seen yet" } else { "{@count.with_commas()} in the book" }}
     words={definition(kind)}
-    postscript={record_note(book.log.entries, kind)}
+    postscript={record_note(book.travelogue.entries, kind)}
   >
     if @holder is some(best) {
       <FlyBack key={best.name} entry={best}/>

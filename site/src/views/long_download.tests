@@ -3,7 +3,7 @@ import json
 import test_tabs { becomes_true }
 import ../land/grid { Area, Cell }
 import ../landforms/place { Place }
-import ../playing { hover_with_book, saved_log }
+import ../playing { hover_with_book, saved_book }
 import ../story/remarks
 import ../story/travelogue { Entry, Saved }
 
@@ -27,7 +27,7 @@ test "any book is downloaded as one file of under 100 MB, with the chart and all
   (count, spacing) = each((500, 20), (501, 20), (2200, 400))
   tab = hover_with_book(json.encode(Saved { seed: 2018, entries: peaks(count, spacing) }))
   tab.set_frame_rate(1)
-  log = saved_log(tab).entries
+  log = saved_book(tab).entries
   tab.click("Download the travelogue")
   expect becomes_true(1m, () => tab.is_enabled("Download the travelogue"))
   [file] = tab.downloads()[..] else panic("there should be one download")

@@ -8,7 +8,7 @@ import ../landforms/real_places { places_wholly_in }
 import ../maps/paths { is_inside, loop_count, numbers_in }
 import ../playing {
   click_at, click_cell, drag_geese, headline, hover_over, hover_with_book, land_shift, pixel_at,
-  saved_log, spoken,
+  saved_book, spoken,
 }
 import ../story/travelogue { Sighting, Travelogue }
 
@@ -16,9 +16,9 @@ with test_tabs
 
 // The geese hover over the middle of `view`, with just these places in the book.
 fn hover_among(named: [Place], view: Area, window: (Int, Int), seed: u32 = 2018) -> BrowserTab {
-  var log = Travelogue(seed)
-  for place in named { log.record(Sighting { place, view }) }
-  tab = hover_with_book(json.encode(log), window)
+  var book = Travelogue(seed)
+  for place in named { book.record(Sighting { place, view }) }
+  tab = hover_with_book(json.encode(book), window)
   wait(1s)
   tab
 }
@@ -108,11 +108,11 @@ test "every question mark, and each end of every name, answers for its own place
   tab = hover_among(places[..1], view, window)
   for place in places[1..] {
     click_along(tab, css("{pin_at(place.spot, screen.scale)} .unnamed"), 0.5)
-    expect saved_log(tab).entries.last() is some(entry) and entry.place == place
+    expect saved_book(tab).entries.last() is some(entry) and entry.place == place
   }
 
   for share in [0.05, 0.95] {
-    for entry in saved_log(tab).entries {
+    for entry in saved_book(tab).entries {
       click_along(tab, css(".pin .name", text: entry.name), share)
       expect headline(tab) == entry.name
     }

@@ -1,7 +1,7 @@
 import test_tabs { css, role, wait }
 import ../playing {
   book_a, comes_to_rest, give_name, headline, hold_key, hover_at_start, hover_with_book, land_shift,
-  pixel_at, saved_log, take_off, waiting_name,
+  pixel_at, saved_book, take_off, waiting_name,
 }
 
 with test_tabs
@@ -30,7 +30,7 @@ test "by keyboard alone, the box holds the geese, gives its reasons and closes a
   tab.press("escape")
   expect tab.count(role(:dialog)) == 0 and waiting_name(tab) is none and tab.is_focused("Name one")
   wait(5s)
-  expect saved_log(tab).entries.size == 1 and land_shift(tab).0 < before.0
+  expect saved_book(tab).entries.size == 1 and land_shift(tab).0 < before.0
 }
 
 test "the keys choose a kind, and Enter gives the name from there too" {

@@ -36,11 +36,11 @@ pub view Notebook() {
     if not journey.screen.is_on_its_side { <WaitingName/> }
     <header>
       <h2>"Travelogue"</h2>
-      <p class="tally">{book.log.entries.size.with_noun("place", "places")}</p>
+      <p class="tally">{book.travelogue.entries.size.with_noun("place", "places")}</p>
       <BookActions/>
     </header>
     <p class="wish">
-      "He longs to see " <strong>{remarks.request(wish_of(book.log.entries))}</strong> "."
+      "He longs to see " <strong>{remarks.request(wish_of(book.travelogue.entries))}</strong> "."
     </p>
     if spares.has_failed {
       <p class="risk" role="alert">

@@ -14,7 +14,7 @@ pub view Speech() {
   live remark = if journey.is_chart_open {
     remarks.over_the_chart
   } else {
-    remarks.speech(@topic, @turn, book.log)
+    remarks.speech(@topic, @turn, book.travelogue)
   }
 
   live words = @remark.words.words().list()
