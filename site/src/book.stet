@@ -12,7 +12,7 @@ import ./story/copies { first_seed, reopen }
 import ./story/travelogue { Sighting, Travelogue }
 import ./unread
 
-const key = "travelogue"
+pub const key = "travelogue"
 
 live saved = storage.slot(key, Travelogue(first_seed), on.outside_change: catch_up())
 
@@ -33,82 +33,78 @@ var written = Map<Seed, List<Sighting>>()
 
 task open_at_start { open() }
 
+// Settles on a book from its text and its spares, once any that can't be read has been set aside.
 action open() {
   restart if running
 
   shelf = await spares.read()
-  await unread.load()
-  var found = await read_spares(shelf)
-  if await set_aside(unread.leftover_key, found) {
-    _ = Storage.set(:local, unread.leftover_key, none)
-  }
+  is_text_set_aside = await set_aside_damage(shelf)
 
-  @saved.read_again()
-  is_set_aside = @saved.is_unreadable and await set_aside(key, found)
-
-  // This is read last, since another tab may have saved during those waits.
-  if json.try_decode<Travelogue>(Storage.get(:local, key) else "") is some(newest) {
-    found.insert(0, newest)
-  }
-
-  book = reopen(found, shelf.thrown_away)
-  for seed, _ in shelf.spares {
+  // Nothing waits from here on, so no other tab's save can be heard in between.
+  book = reopen(sound_copies(take shelf.sound), shelf.thrown_away)
+  for seed in shelf.countries {
     if seed != book.seed { spares.throw_away(seed) }
   }
 
-  // The slot would make a copy of its own, for which there may be no room.
-  if is_set_aside { _ = Storage.set(:local, key, json.encode(book)) }
-  @saved.read_again()
-  if @saved.is_unreadable or @saved.value != book { @saved.set(book) }
+  store(book, is_text_set_aside)
   turn_to(book.seed)
   legs.erase(shelf.thrown_away)
 }
 
-fn read_spares(shelf: Shelf) -> List<Travelogue> {
-  var books = List<Travelogue>()
-  for seed, file in shelf.spares {
-    if shelf.thrown_away.has(seed) { continue }
-    if json.try_decode<Travelogue>(await Files.read_text(file) else "") is some(book) {
-      books.push(book)
-    } else {
-      bytes = await Files.read_bytes(file) else []
-      _ = await unread.keep(bytes, is_recovered: @saved.found?.seed == seed)
-    }
+// Returns true if the book's own text is damaged, and can now be saved over.
+fn set_aside_damage(shelf: Shelf) -> Bool {
+  await unread.load()
+  for seed, bytes in shelf.damaged {
+    _ = await unread.keep(bytes, is_recovered: @saved.found?.seed == seed)
   }
 
-  books
+  await unread.set_aside_leftover(shelf.sound)
+  @saved.read_again()
+  @saved.is_unreadable and await unread.set_aside(key, shelf.sound)
 }
 
-// Returns true if there's a text under this key, and it can now be let go.
-fn set_aside(damaged_key: Str, sound_spares: [Travelogue]) -> Bool {
-  text = Storage.get(:local, damaged_key) else return false
+// The text comes first, since it's the newest. It's read afresh, since the slot may not have heard
+// of the latest save.
+fn sound_copies(take copies: List<Travelogue>) -> List<Travelogue> {
+  if json.try_decode<Travelogue>(Storage.get(:local, key) else "") is some(newest) {
+    copies.insert(0, newest)
+  }
 
-  // A crash can bring back a text that has been dealt with, but then the next book has a spare.
-  if not sound_spares.is_empty() and unread.has(text) { return true }
-  await unread.keep(text, is_recovered: sound_spares.any(book => not book.entries.is_empty()))
+  copies
+}
+
+fn store(book: Travelogue, is_text_set_aside: Bool) {
+  // If the slot found the damaged text there, it would make a copy, for which there may be no room.
+  if is_text_set_aside { _ = Storage.set(:local, key, json.encode(book)) }
+  if @saved.is_unreadable or @saved.value != book { @saved.set(book) }
 }
 
 fn turn_to(seed: Seed) {
   has_moved = @opened != seed
   @opened = seed
   if has_moved { journey.resume() }
-  save_written()
-  keep_spare()
+  save()
 }
 
 pub fn record(seed: Seed, sightings: [Sighting]) {
   fresh = @travelogue.lacking(sightings)
   if fresh.is_empty() { return }
   @written.get_or_insert(seed, []).append(fresh)
-  save_written()
-  keep_spare()
+  save()
 
   // That save may have gone over a text that was damaged while the page was open.
-  if Storage.get(:local, unread.leftover_key) is not none { open() }
+  if unread.has_leftover() { open() }
 }
 
-fn save_written() {
-  if not @is_open { return }
+// Brings the text up to date with what this tab has written, and the spare with the text.
+fn save() {
+  if @is_open { add_written() }
+
+  // That may have turned up another tab's new book, which isn't open yet.
+  if @is_open { spares.keep(@travelogue) }
+}
+
+fn add_written() {
   seed = @travelogue.seed
   missing = @travelogue.lacking(@written.get(seed) else return)
   if missing.is_empty() { return }
@@ -118,10 +114,6 @@ fn save_written() {
     if newest.seed != seed { return }
     for sighting in missing { newest.record(sighting) }
   })
-}
-
-fn keep_spare() {
-  if @is_open { spares.keep(@travelogue) }
 }
 
 fn catch_up() {
@@ -138,8 +130,7 @@ fn catch_up() {
   }
 
   if not @is_open and not open.running { open() }
-  save_written()
-  keep_spare()
+  save()
 }
 
 pub fn begin_another() {

@@ -11,7 +11,14 @@ const folder = "book/"
 const spare_folder = "book/spare/"
 pub const thrown_away_folder = "book/thrown-away/"
 
-pub data Shelf { spares: Map<Seed, File> = Map(), thrown_away: Set<Seed> = Set() }
+// Each of `countries` has a spare, which is either sound or damaged unless its book was thrown
+// away.
+pub data Shelf {
+  thrown_away: Set<Seed>,
+  countries: List<Seed> = [],
+  sound: List<Travelogue> = [],
+  damaged: Map<Seed, List<u8>> = Map(),
+}
 
 var is_unavailable = false
 var has_write_failed = false
@@ -19,13 +26,20 @@ var has_write_failed = false
 pub live has_failed = @is_unavailable or @has_write_failed
 
 pub fn read() -> Shelf {
-  files = await Storage.files(folder)
-  @is_unavailable = files is none
+  listing = await Storage.files(folder)
+  @is_unavailable = listing is none
+  files = listing else []
 
-  var shelf = Shelf {}
-  for (key, file) in files else [] {
-    if seed_in(key, spare_folder) is some(seed) { shelf.spares[seed] = file }
-    if seed_in(key, thrown_away_folder) is some(seed) { shelf.thrown_away.add(seed) }
+  marks = files.filter_map(((key, _)) => seed_in(key, thrown_away_folder))
+  var shelf = Shelf { thrown_away: Set.of(marks) }
+  for (key, file) in files {
+    seed = seed_in(key, spare_folder) else continue
+    shelf.countries.push(seed)
+    if shelf.thrown_away.has(seed) { continue }
+    match json.try_decode<Travelogue>(await Files.read_text(file) else "") {
+      some(book) => shelf.sound.push(book)
+      none => shelf.damaged[seed] = await Files.read_bytes(file) else []
+    }
   }
 
   shelf

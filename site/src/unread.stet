@@ -4,11 +4,13 @@ import browser
 import codec
 import sha256
 import storage
+import ./book
+import ./story/travelogue { Travelogue }
 
 const folder = "unread/"
 
-// A slot copies a text that it can't read to this key, as it saves over it.
-pub const leftover_key = "travelogue.unread"
+// The book's slot copies a text that it can't read to this key, as it saves over it.
+const leftover_key = "{book.key}.unread"
 
 // A dismissal leaves an empty file, since a crash can bring the damaged text back.
 type Status = begun_anew | recovered | dismissed
@@ -39,19 +41,32 @@ action refresh() {
   await load()
 }
 
-pub fn has(bytes: [u8]) -> Bool { @files.has(key_for(bytes)) }
-
 // Returns false if the text couldn't be stored, and so has to stay where it was found.
 pub fn keep(bytes: [u8], is_recovered: Bool) -> Bool {
   await store(key_for(bytes), if is_recovered { :recovered } else { :begun_anew }, bytes)
 }
 
+// Returns true if localStorage has a text under this key, and it can now be let go.
+pub fn set_aside(key: Str, sound_spares: [Travelogue]) -> Bool {
+  text = Storage.get(:local, key) else return false
+
+  // A crash can bring back a text that has been dealt with, but then the next book has a spare.
+  if not sound_spares.is_empty() and @files.has(key_for(text)) { return true }
+  await keep(text, is_recovered: sound_spares.any(spare => not spare.entries.is_empty()))
+}
+
+pub fn has_leftover() -> Bool { Storage.get(:local, leftover_key) is not none }
+
+pub fn set_aside_leftover(sound_spares: [Travelogue]) {
+  if await set_aside(leftover_key, sound_spares) { drop_leftover() }
+}
+
+fn drop_leftover() { _ = Storage.set(:local, leftover_key, none) }
+
 pub action dismiss(key: Text) {
   overlap if running
 
-  if Storage.get(:local, leftover_key) is some(text) and key_for(text) == key {
-    _ = Storage.set(:local, leftover_key, none)
-  }
+  if Storage.get(:local, leftover_key) is some(text) and key_for(text) == key { drop_leftover() }
 
   // A reload can cut a file's write short, and this reminds the next visit to finish it.
   _ = Storage.set(:local, key, "dismissed")
