@@ -3,8 +3,8 @@ import widgets/dialog
 import widgets/tooltips
 import ./book
 import ./charting
-import ./controls
 import ./journey
+import ./keys
 import ./legs
 import ./naming
 import ./unread
@@ -20,10 +20,8 @@ view Page() {
   <main
     class="light"
     class.spread={journey.screen.is_beside_book}
-    on.keydown={
-      if journey.is_chart_open { charting.press_key(event) } else { controls.press_key(event) }
-    }
-    on.keyup={controls.lift_key(event)}
+    on.keydown={if journey.is_chart_open { charting.press_key(event) } else { keys.press(event) }}
+    on.keyup={keys.lift(event)}
   >
     <div id="stage" class="stage" style.width="{journey.screen.width}px">
       <TitleBar/>

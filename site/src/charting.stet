@@ -3,10 +3,10 @@ import extra/gestures { Motion }
 import ./book
 import ./chart/frame { Frame, closest, whole_journey }
 import ./chart/pins { Pin }
-import ./controls
 import ./finder
 import ./journey
 import ./legs
+import ./pointer
 
 // Until it has been moved, the chart stays fitted to the journey, which another window may add to.
 var moved: Frame? = none
@@ -28,7 +28,7 @@ pub live frame = match @moved {
 pub fn open() {
   @moved = none
   @chosen_names.clear()
-  controls.let_go()
+  pointer.let_go()
   journey.unroll_chart()
   legs.refresh()
 }

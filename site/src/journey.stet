@@ -1,16 +1,17 @@
 // The state of the journey: where the geese are, what's below them, and what the turtle is saying.
 import ./book
 import ./chart/leg { Slack, point_of }
-import ./controls
 import ./finder
 import ./flight/flight { Flight, Vector, middle_of }
 import ./flight/viewport { Viewport }
+import ./keys
 import ./land/grid { Area, Cell }
 import ./landforms/place { Place }
 import ./legs
 import ./maps/atlas { Atlas, in_full }
 import ./maps/backlog { Backlog }
 import ./naming
+import ./pointer
 import ./story/copies { first_seed }
 import ./story/narrator { Narrator, topic_for }
 import ./story/travelogue { Sighting }
@@ -126,7 +127,7 @@ task fly {
 }
 
 fn advance(seconds: F64) {
-  if controls.steering is some(direction) { @geese.steer(direction) }
+  if keys.steering is some(direction) { @geese.steer(direction) }
   is_flight_back = @geese.destination is not none
   @geese.advance(seconds, speed())
   look()
@@ -150,8 +151,8 @@ fn narrate(seconds: F64) {
 }
 
 fn speed() -> F64 {
-  if controls.steering is not none { return steered_speed }
-  if @is_hovering or controls.is_holding { return 0.0 }
+  if keys.steering is not none { return steered_speed }
+  if @is_hovering or pointer.is_holding { return 0.0 }
 
   // Left to themselves, the geese are too polite to carry him away from his subject, and the more
   // that he has still to name, the more they dawdle.

@@ -2,12 +2,30 @@ import test_tabs { css, open_blank_tab, wait }
 import ./land/grid { Area }
 import ./landforms/real_places { places_wholly_in }
 import ./playing {
-  book_a, cell_pixels, click_at, click_cell, drag_geese, geese_position, headline, hold_key,
-  hover_at_start, hover_over, hover_with_book, land_shift, saved_book, spoken, take_off,
+  book_a, cell_pixels, click_at, click_cell, comes_to_rest, drag_geese, geese_position, headline,
+  hold_key, hover_at_start, hover_over, hover_with_book, land_shift, saved_book, spoken, take_off,
   take_off_in,
 }
 
 with test_tabs
+
+test "the geese fly by themselves, until they're told to hover" {
+  tab = take_off()
+  wait(3s)
+  start = land_shift(tab)
+  wait(1s)
+
+  // With seven places to name they dawdle at 0.52 cells a second, which is half a cell to the east.
+  expect land_shift(tab).0.is_near(start.0 - 0.5 * cell_pixels, 0.1)
+
+  tab.click("Hover")
+  expect comes_to_rest(tab)
+
+  stopped = land_shift(tab)
+  tab.click("Fly on")
+  wait(2s)
+  expect land_shift(tab).0 < stopped.0 - 5.0
+}
 
 test "he says hello, names what's in view one place at a time, and begs for more" {
   set_time_limit(2m)

@@ -1,7 +1,7 @@
 // The name that the player has given him, which only this window knows of until he uses it.
 import ./book
-import ./controls
 import ./landforms/place { Kind, Place }
+import ./pointer
 import ./story/gifts { Gift, accept }
 import ./story/travelogue { Sighting }
 
@@ -28,7 +28,7 @@ fn is_used(gift: Gift) -> Bool {
 }
 
 pub fn open_box() {
-  controls.let_go()
+  pointer.let_go()
   @is_box_open = true
 }
 

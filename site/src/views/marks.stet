@@ -1,5 +1,4 @@
 // What's written on the map. Everything here is placed in pixels from the cell `origin`.
-import ../controls
 import ../journey
 import ../land/grid { Cell }
 import ../land/terrain
@@ -7,6 +6,7 @@ import ../landforms/place { Place }
 import ../maps/contours { units_per_cell }
 import ../maps/figures
 import ../maps/labels
+import ../pointer
 import ./symbols { Symbol }
 
 live scale = journey.screen.scale
@@ -38,7 +38,7 @@ view Pin(place: Place, origin: Cell, children: view()) {
     class="pin"
     style.left="{(place.spot.x - origin.x) * @scale + @scale / 2}px"
     style.top="{(place.spot.y - origin.y) * @scale + @scale / 2}px"
-    on.pointerdown={controls.press_mark(event, place)}
+    on.pointerdown={pointer.press_mark(event, place)}
   >
     children()
   </div>

@@ -1,11 +1,11 @@
 // The country from above, with the geese in the middle of it.
 import vectors { vec2 }
-import ../controls
 import ../journey
 import ../land/grid { Cell }
 import ../maps/atlas { Tile, tile_size }
 import ../maps/contours { units_per_cell }
 import ../maps/scenery
+import ../pointer
 import ./geese { Geese }
 import ./marks { Marks, RedLine }
 import ./relief { Relief }
@@ -28,16 +28,16 @@ pub view Sky() {
   <div
     id="sky"
     class="sky"
-    class.held={controls.is_holding}
+    class.held={pointer.is_holding}
     tabindex="0"
     role="application"
     aria-label="The country below. Steer with the arrow keys."
     style.width="{journey.screen.width}px"
     style.height="{journey.screen.height}px"
-    on.pointerdown={controls.press(event)}
-    on.pointermove={controls.move(event)}
-    on.pointerup={controls.lift(event)}
-    on.pointercancel={controls.cancel(event)}
+    on.pointerdown={pointer.press(event)}
+    on.pointermove={pointer.move(event)}
+    on.pointerup={pointer.lift(event)}
+    on.pointercancel={pointer.cancel(event)}
   >
     <div
       class="country"

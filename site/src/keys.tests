@@ -1,28 +1,10 @@
 import test_tabs { BrowserTab, css, wait }
 import ./playing {
   book_a, cell_pixels, click_at, comes_to_rest, geese_position, hold_key, hover_at_start,
-  hover_with_book, land_shift, take_off,
+  hover_with_book, land_shift,
 }
 
 with test_tabs
-
-test "the geese fly by themselves, until they're told to hover" {
-  tab = take_off()
-  wait(3s)
-  start = land_shift(tab)
-  wait(1s)
-
-  // With seven places to name they dawdle at 0.52 cells a second, which is half a cell to the east.
-  expect land_shift(tab).0.is_near(start.0 - 0.5 * cell_pixels, 0.1)
-
-  tab.click("Hover")
-  expect comes_to_rest(tab)
-
-  stopped = land_shift(tab)
-  tab.click("Fly on")
-  wait(2s)
-  expect land_shift(tab).0 < stopped.0 - 5.0
-}
 
 test "a held key steers, even while hovering, and only until it's let go" {
   tab = hover_at_start()
@@ -34,43 +16,6 @@ test "a held key steers, even while hovering, and only until it's let go" {
   // That's a second at 24 cells a second, give or take a frame.
   expect land_shift(tab).0 == start.0
     and (land_shift(tab).1 - start.1).is_near(24.0 * cell_pixels, 32.0)
-}
-
-test "the land follows a drag exactly, and stays put while it's held" {
-  tab = hover_at_start()
-  wait(3s)
-  tab.point_at(css(".sky"), 300.0, 300.0)
-  tab.pointer_down()
-  start = land_shift(tab)
-  tab.point_at(css(".sky"), 420.0, 250.0)
-  wait(1s)
-  tab.pointer_up()
-  tab.point_at(css(".sky"), 100.0, 100.0)
-  expect land_shift(tab).0.is_near(start.0 + 120.0, 0.1)
-    and land_shift(tab).1.is_near(start.1 - 50.0, 0.1)
-}
-
-test "a click on empty sea turns the geese toward it" {
-  tab = take_off()
-  click_at(tab, css(".sky"), 20.0, 200.0)
-  start = land_shift(tab)
-  wait(2s)
-  expect land_shift(tab).0 > start.0 and land_shift(tab).1 > start.1
-}
-
-test "a flick sends the land coasting on the same way" {
-  tab = hover_at_start()
-  tab.point_at(css(".sky"), 300.0, 300.0)
-  tab.pointer_down()
-  for step in 1..=5 {
-    wait(16ms)
-    tab.point_at(css(".sky"), 300.0 + 20.0 * F64(step), 300.0)
-  }
-
-  tab.pointer_up()
-  released = land_shift(tab)
-  wait(1s)
-  expect land_shift(tab).0 > released.0 + 100.0
 }
 
 test "a key that's let go in another window doesn't stay held" {
