@@ -23,7 +23,7 @@ main.spread { display: flex; }
 
 .stage { container-type: inline-size; display: flex; flex: none; flex-direction: column; }
 
-.title-bar { display: flex; flex: none; align-items: center; gap: 8px; height: 56px; padding: 0 20px; }
+.title-bar { display: flex; flex: none; align-items: center; gap: 8px; padding: 0 20px; }
 .title-bar h1 { margin: 0 auto 0 0; font-size: clamp(17px, 5.2vw, 26px); font-style: italic; white-space: nowrap; }
 .title-bar > button { flex: none; min-width: 6em; }
 .title-bar [aria-pressed="true"] { background: var(--scarf); color: var(--paper); }

@@ -3,6 +3,7 @@ import widgets/dialog
 import widgets/tooltips
 import ./book
 import ./charting
+import ./flight/viewport { title_height }
 import ./journey
 import ./keys
 import ./legs
@@ -41,9 +42,9 @@ view Page() {
 }
 
 view TitleBar() {
-  <header class="title-bar">
+  <header class="title-bar" style.height="{title_height}px">
     <h1>"The Turtle Who Narrates"</h1>
-    if journey.screen.is_on_its_side { <WaitingName/> }
+    if journey.screen.is_on_its_side() { <WaitingName/> }
     if journey.is_chart_open {
       <p class="hint">
         "Drag the chart, and scroll to zoom."<br/>"Click a mark to read its entry."

@@ -1,5 +1,6 @@
 // The window onto the country. The page gives the map exactly this size, and doesn't measure it, so
-// that what the turtle takes to be in view is what's drawn.
+// that what the turtle takes to be in view is what's drawn. A style that has to agree with these
+// sizes goes by a class that's set from a Viewport, and not by a number of its own.
 import vectors { vec2 }
 import ../land/grid { Area, Cell }
 import ./flight { Vector }
@@ -7,10 +8,40 @@ import ./flight { Vector }
 // Pixels to a cell.
 pub type Scale = Int where 4 <= it <= 40
 
-const title_height = 56
+// A window at least this wide has the travelogue beside the map, with this share of its width.
+const spread_width = 900
+const book_percent = 32
+const least_book_width = 350
+const most_book_width = 500
 
-// On a narrow screen the travelogue is underneath, and this much of it shows if there's room.
+// Otherwise the travelogue is underneath, and this much of it shows unless the window is short.
 const book_peek = 48
+
+// A window is short, or a map narrow, if it's under this size.
+const short_height = 500
+const narrow_width = 540
+
+pub const title_height = 56
+const usual_notice_height = 48
+const narrow_notice_height = 84
+
+// His words take more lines under a narrow map. In a short window they get fewer, if the map is
+// wide enough for that.
+const usual_speech_height = 148
+const narrow_speech_height = 190
+const wide_speech_height = 104
+const wide_width = 700
+
+// In a very short window the speech gives up room first, and then the map a little.
+const least_speech_height = 72
+const wanted_map_height = 180
+const least_map_height = 172
+
+// The widest landform has to fit both ways, with some room to spare. On a large map the cells grow
+// beyond their usual size, so that there aren't too many to survey.
+const least_cells_across = 44
+const most_cells_across = 100
+const usual_scale = 13
 
 pub data Viewport {
   width: Int,
@@ -19,7 +50,8 @@ pub data Viewport {
   speech_height: Int,
   notice_height: Int,
   is_beside_book: Bool,
-  is_on_its_side: Bool,  // It's a phone, with a wide title bar and no room for the travelogue.
+  is_short: Bool,
+  is_narrow: Bool,
 }
 
 // Leaves room for the title, the turtle and the travelogue. A notice takes its room from the map
@@ -34,30 +66,52 @@ pub fn Viewport.new(window: (Int, Int), has_notice: Bool = false) -> Viewport {
   }
 
   (window_width, window_height) = window
-  (is_beside_book, is_short) = (window_width >= 900, window_height < 500)
-  book_width = if is_beside_book { (window_width * 32 / 100).clamp(350, 500) } else { 0 }
+  (is_beside_book, is_short) = (window_width >= spread_width, window_height < short_height)
+  book_width = (window_width * book_percent / 100).clamp(least_book_width, most_book_width)
+  width = if is_beside_book { window_width - book_width } else { window_width }
+  is_narrow = width < narrow_width
+
   book_height = if is_beside_book or is_short { 0 } else { book_peek }
-  width = window_width - book_width
   room = window_height - title_height - book_height
+  speech_height =
+    (room - wanted_map_height).clamp(least_speech_height, full_speech_height(width, is_short))
+  notice_height = if has_notice { notice_height_over(width) } else { 0 }
+  height = max(least_map_height, room - speech_height) - notice_height
 
-  // In a very short window the speech gives up room first, and then the map a little.
-  full_speech = if width < 540 { 190 } else if is_short and width >= 700 { 104 } else { 148 }
-  speech_height = (room - 180).clamp(72, full_speech)
-  notice_height = if not has_notice { 0 } else if width < 540 { 84 } else { 48 }
-  height = max(172, room - speech_height) - notice_height
-
-  // The widest landform has to fit both ways, with some room to spare.
-  scale = min(min(width, height) / 44, max(13, width / 100))
+  scale = scale_for(width, height)
   Viewport {
     width,
     height,
-    scale: scale.clamp(4, 40),
+    scale,
     speech_height,
     notice_height,
     is_beside_book,
-    is_on_its_side: is_short and not is_beside_book and width >= 540,
+    is_short,
+    is_narrow,
   }
 }
+
+fn full_speech_height(width: Int, is_short: Bool) -> Int {
+  if width < narrow_width { return narrow_speech_height }
+  if is_short and width >= wide_width { wide_speech_height } else { usual_speech_height }
+}
+
+fn notice_height_over(width: Int) -> Int {
+  if width < narrow_width { narrow_notice_height } else { usual_notice_height }
+}
+
+fn scale_for(width: Int, height: Int) -> Scale {
+  wanted = max(usual_scale, width / most_cells_across)
+  min(wanted, min(width, height) / least_cells_across).clamp(4, 40)
+}
+
+// It's a phone, with a wide title bar and no room for the travelogue.
+pub fn Viewport.is_on_its_side(self) -> Bool {
+  @is_short and not @is_beside_book and not @is_narrow
+}
+
+// The speech has had to give up so much room that it's lower than any of its full heights.
+pub fn Viewport.is_speech_squeezed(self) -> Bool { @speech_height < wide_speech_height }
 
 // Where the top left corner is when the geese are at `middle`, in pixels from the cell (0, 0).
 pub fn Viewport.corner(self, middle: Vector) -> Vector {

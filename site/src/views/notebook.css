@@ -7,7 +7,4 @@ h2 { margin: 0; font: bold 24px var(--serif); }
 .risk { margin: 6px 20px 0; color: var(--scarf); font-size: 13px; }
 .sections { padding: 0 20px; }
 .pages { margin: 0; padding: 0; }
-
-@media (width >= 900px) {
-  .pages { flex: 1; min-height: 0; overflow-y: auto; }
-}
+.beside .pages { flex: 1; min-height: 0; overflow-y: auto; }

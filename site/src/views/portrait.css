@@ -1,10 +1,6 @@
 .portrait { flex: none; align-self: start; width: min(148px, 21vw); max-height: 100%; }
 .mouth, .leg, .eyes { transform-box: fill-box; transform-origin: 50% 15%; }
 
-@container (height < 104px) {
-  .portrait { width: 100cqh; }
-}
-
 @media (prefers-reduced-motion: no-preference) {
   .mouth { animation: talk 0.16s ease-in-out 22 alternate; }
   .leg { animation: paddle 1.4s ease-in-out infinite alternate; }

@@ -25,20 +25,17 @@ p { margin: 0; line-height: 1.33; }
   .lines { padding: 6px 12px; }
 }
 
-@media (width < 540px) or (height < 500px) {
-  .speech { padding: 0 8px 0 0; }
-  .bubble { margin: 8px 0; }
-  .bubble::before { top: 32px; }
-}
+.snug { padding: 0 8px 0 0; }
+.snug .bubble { margin: 8px 0; }
+.snug .bubble::before { top: 32px; }
 
 /* The headline runs on into his words, which saves a line. */
-@container (height < 104px) {
-  .bubble { margin: 4px 0; border-radius: 12px; }
-  .bubble::before { top: 22px; }
-  .lines { display: block; padding: 2px 10px; line-height: 1.2; }
-  h2, p { display: inline; font-size: 1em; line-height: inherit; }
-  h2 { margin-right: 0.5em; }
-}
+.squeezed .bubble { margin: 4px 0; border-radius: 12px; }
+.squeezed .bubble::before { top: 22px; }
+.squeezed .lines { display: block; padding: 2px 10px; line-height: 1.2; }
+.squeezed h2, .squeezed p { display: inline; font-size: 1em; line-height: inherit; }
+.squeezed h2 { margin-right: 0.5em; }
+.squeezed :global(.portrait) { width: 100cqh; }
 
 @media (prefers-reduced-motion: no-preference) {
   span { animation: speak 0.25s backwards; }

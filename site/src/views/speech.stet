@@ -31,7 +31,13 @@ pub view Speech() {
     }
   }
 
-  <section class="speech" style.height="{journey.screen.speech_height}px" aria-label="The turtle">
+  <section
+    class="speech"
+    class.snug={journey.screen.is_narrow or journey.screen.is_short}
+    class.squeezed={journey.screen.is_speech_squeezed()}
+    style.height="{journey.screen.speech_height}px"
+    aria-label="The turtle"
+  >
     <Portrait key={@cue} mood={@remark.mood}/>
     <div class="bubble">
       <div id="lines" class="lines" role="status">

@@ -5,7 +5,5 @@ p { flex: 1; margin: 0; font-size: 14px; line-height: 1.25; }
   .notice { padding: 0 12px; }
 }
 
-@container (width < 540px) {
-  .notice { flex-wrap: wrap; align-content: center; }
-  p { flex-basis: 100%; }
-}
+.stacked { flex-wrap: wrap; align-content: center; }
+.stacked p { flex-basis: 100%; }

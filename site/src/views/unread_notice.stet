@@ -6,7 +6,7 @@ import ../legs
 import ../unread { Notice }
 
 pub view UnreadNotice(notice: Notice) {
-  <div class="notice" role="alert" style.height="{journey.screen.notice_height}px">
+  <Strip>
     <p>
       if notice.is_recovered {
         "One copy of the travelogue couldn’t be read, so the other has been opened."
@@ -18,12 +18,23 @@ pub view UnreadNotice(notice: Notice) {
       "Download its text"
     </button>
     <button class="small" on.click={unread.dismiss(notice.key)}>"Dismiss"</button>
-  </div>
+  </Strip>
 }
 
 pub view ChartNotice() {
-  <div class="notice" role="alert" style.height="{journey.screen.notice_height}px">
+  <Strip>
     <p>"The saved chart couldn’t be read, so some of it may be missing. The book is unharmed."</p>
     <button class="small" on.click={legs.dismiss_damage()}>"Dismiss"</button>
+  </Strip>
+}
+
+view Strip(children: view()) {
+  <div
+    class="notice"
+    class.stacked={journey.screen.is_narrow}
+    role="alert"
+    style.height="{journey.screen.notice_height}px"
+  >
+    children()
   </div>
 }

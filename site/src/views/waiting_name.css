@@ -5,6 +5,4 @@ strong { color: var(--scarf); }
 button { flex: none; }
 
 /* Three lines fit in the room that a phone has. */
-@media (width < 900px) {
-  p { font-size: 14px; line-height: 1.1; }
-}
+.compact p { font-size: 14px; line-height: 1.1; }
