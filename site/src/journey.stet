@@ -39,9 +39,6 @@ pub var is_chart_open = false
 
 var backlog = Backlog()
 
-// The place that they're flying back to.
-var errand: Place? = none
-
 pub live in_view = @screen.view(@geese.position)
 
 // Whatever moves the geese or resizes the map has to tell the turtle.
@@ -60,7 +57,6 @@ pub fn resume() {
   @geese = Flight(book.travelogue.entries.last()?.view.middle() else start)
   @turtle = Narrator(@in_view)
   @backlog = Backlog()
-  @errand = none
   @is_chart_open = false
   finder.clear()
   naming.drop()
@@ -84,10 +80,10 @@ fn look() {
   @turtle.look(@in_view)
   if not book.is_open or @is_chart_open { return }
   @turtle.notice(@country.places)
-  if @geese.destination is none { @country.defer(@in_view, edit @backlog) }
+  if not @geese.is_flying_back() { @country.defer(@in_view, edit @backlog) }
 }
 
-task chart_country {
+task survey_country {
   run while book.is_open
   restart on @in_view, @country.seed
 
@@ -99,7 +95,7 @@ task chart_country {
   }
 
   // His next remark would write up what he has caught up on, but none may be coming.
-  if not @is_flying or not Window.is_visible() { write_up() }
+  if @is_paused or not Window.is_visible() { write_up() }
 }
 
 // Otherwise whatever has gone by since his last remark would be forgotten. A browser may end a
@@ -111,10 +107,11 @@ task write_up_on_leaving {
   }
 }
 
-live is_flying = book.is_open and not @is_chart_open and not naming.is_box_open
+// Nothing moves the geese while this is so, and he begins no remark. It isn't the same as hovering.
+live is_paused = not book.is_open or @is_chart_open or naming.is_box_open
 
 task fly {
-  run while @is_flying
+  run while not @is_paused
 
   var last_frame = await Window.next_frame()
   loop {
@@ -128,22 +125,22 @@ task fly {
 
 fn advance(seconds: F64) {
   if keys.steering is some(direction) { @geese.steer(direction) }
-  is_flight_back = @geese.destination is not none
+  is_flight_back = @geese.is_flying_back()
   @geese.advance(seconds, speed())
   look()
-  has_arrived = is_flight_back and @geese.destination is none
-  log_position(is_flight_back, if has_arrived { 0 } else { usual_slack })
-  if @geese.destination is none { narrate(seconds) }
+  has_arrived = is_flight_back and not @geese.is_flying_back()
+  record_route(is_flight_back, if has_arrived { 0 } else { usual_slack })
+  if not @geese.is_flying_back() { narrate(seconds) }
 }
 
 // The land isn't drawn in time to be seen on the way back to a place, so it isn't charted.
-fn log_position(is_flight_back: Bool, slack: Slack) {
+fn record_route(is_flight_back: Bool, slack: Slack) {
   legs.pass(point_of(@geese.position), is_flight_back, slack)
-  if @geese.destination is none { legs.see(@in_view, slack) }
+  if not @geese.is_flying_back() { legs.see(@in_view, slack) }
 }
 
 fn narrate(seconds: F64) {
-  if @errand.take() is some(place) { ask_about(place) }
+  if @geese.take_ended_errand() is some(place) { ask_about(place) }
 
   turn = @turtle.turn
   @turtle.carry_on(seconds, @country.places, view_ahead(4.0), book.travelogue.entries)
@@ -183,17 +180,16 @@ fn ask_about(place: Place) {
 
 pub fn fly_back_to(written: Place) {
   place = in_full(@country.seed, written)
-  legs.pass(point_of(@geese.position), @geese.destination is not none, 0)
+  legs.pass(point_of(@geese.position), @geese.is_flying_back(), 0)
   roll_up_chart()
-  @geese.head_for(place.bounds.middle())
-  @errand = place
+  @geese.fly_back_to(place)
   @turtle.take_up(:turning_back)
 }
 
 // Brings the book and the chart right up to date first.
 pub fn unroll_chart() {
   write_up()
-  log_position(@geese.destination is not none, 0)
+  record_route(@geese.is_flying_back(), 0)
   @is_chart_open = true
 }
 
@@ -205,7 +201,7 @@ pub fn toggle_hovering() { @is_hovering = not @is_hovering }
 pub fn drag(pixels: Vector) {
   @geese.drag(pixels / -F64(@screen.scale))
   look()
-  log_position(false, usual_slack)
+  record_route(false, usual_slack)
 }
 
 pub fn fling(pixels_a_second: Vector) { @geese.fling(pixels_a_second / -F64(@screen.scale)) }
