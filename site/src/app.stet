@@ -6,6 +6,7 @@ import ./charting
 import ./flight/viewport { title_height }
 import ./journey
 import ./keys
+import ./layout
 import ./legs
 import ./naming
 import ./unread
@@ -20,11 +21,11 @@ import ./views/waiting_name { WaitingName }
 view Page() {
   <main
     class="light"
-    class.spread={journey.screen.is_beside_book}
+    class.spread={layout.screen.is_beside_book}
     on.keydown={if journey.is_chart_open { charting.press_key(event) } else { keys.press(event) }}
     on.keyup={keys.lift(event)}
   >
-    <div id="stage" class="stage" style.width="{journey.screen.width}px">
+    <div id="stage" class="stage" style.width="{layout.screen.width}px">
       <TitleBar/>
       if unread.notice is some(notice) {
         <UnreadNotice notice={notice}/>
@@ -44,7 +45,7 @@ view Page() {
 view TitleBar() {
   <header class="title-bar" style.height="{title_height}px">
     <h1>"The Turtle Who Narrates"</h1>
-    if journey.screen.is_on_its_side() { <WaitingName/> }
+    if layout.screen.is_on_its_side() { <WaitingName/> }
     if journey.is_chart_open {
       <p class="hint">
         "Drag the chart, and scroll to zoom."<br/>"Click a mark to read its entry."

@@ -5,6 +5,7 @@ import ./chart/frame { Frame, closest, whole_journey }
 import ./chart/pins { Pin }
 import ./finder
 import ./journey
+import ./layout
 import ./legs
 import ./pointer
 
@@ -18,7 +19,7 @@ pub live chosen =
   finder.matches.filter(index => @chosen_names.has(book.travelogue.entries[index].name))
 
 live whole = whole_journey(book.travelogue.entries, legs.all, journey.geese.position)
-live fitted = Frame.fitted(@whole, journey.screen.width, journey.screen.height)
+live fitted = Frame.fitted(@whole, layout.screen.width, layout.screen.height)
 
 pub live frame = match @moved {
   some(frame) => Frame { ..frame, width: @fitted.width, height: @fitted.height }

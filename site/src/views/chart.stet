@@ -13,6 +13,7 @@ import ../finder
 import ../flight/flight { middle_of }
 import ../journey
 import ../land/grid { Area }
+import ../layout
 import ../legs
 import ./chart_card { ChartCard }
 import ./chart_land { ChartLand }
@@ -103,7 +104,7 @@ pub view Chart() {
       />
     </div>
     // The travelogue says this too, but on a phone that's out of sight.
-    if legs.warning is some(warning) and not journey.screen.is_beside_book {
+    if legs.warning is some(warning) and not layout.screen.is_beside_book {
       <p class="unsaved">{warning}</p>
     }
     if charting.chosen.first() is some(first) {

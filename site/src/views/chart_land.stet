@@ -2,8 +2,8 @@
 import ../book
 import ../chart/frame { Frame }
 import ../chart/patches { Patch, Square, squares_for, views_near }
-import ../journey
 import ../legs
+import ../surveying
 import ./inks { Inks }
 
 pub view ChartLand(frame: Frame) {
@@ -27,7 +27,7 @@ pub view ChartLand(frame: Frame) {
       if @drawn.any(patch => patch.square == square and patch.views == parts) { continue }
       @drawn.retain(patch => patch.square != square)
       if parts.is_empty() { continue }
-      @drawn.push(Patch(journey.country.seed, square, parts))
+      @drawn.push(Patch(surveying.country.seed, square, parts))
       await sleep(1ms)
     }
 

@@ -1,34 +1,36 @@
 // What's written on the map. Everything here is placed in pixels from the cell `origin`.
-import ../journey
 import ../land/grid { Cell }
 import ../land/terrain
 import ../landforms/place { Place }
+import ../layout
 import ../maps/contours { units_per_cell }
 import ../maps/figures
 import ../maps/labels
+import ../narration
 import ../pointer
+import ../surveying
 import ./symbols { Symbol }
 
-live scale = journey.screen.scale
-live seed = journey.country.seed
-live subject = journey.turtle.topic.subject()
+live scale = layout.screen.scale
+live seed = surveying.country.seed
+live subject = narration.turtle.topic.subject()
 
 pub view RedLine(origin: Cell) {
   if @subject is some(place) { <Highlight key={place} place={place} origin={origin}/> }
 }
 
 pub view Marks(origin: Cell) {
-  for entry in journey.named key entry.name {
+  for entry in surveying.named key entry.name {
     <Pin place={entry.place} origin={origin}><Symbol kind={entry.place.kind}/></Pin>
   }
-  for label in labels.arrange(journey.named, journey.unnamed.map(place => place.spot), @scale) {
+  for label in labels.arrange(surveying.named, surveying.unnamed.map(place => place.spot), @scale) {
     <Pin place={label.place} origin={origin}>
       <span class="name {label.side.name}">{label.name}</span>
     </Pin>
   }
 
   // These go on top, since on a crowded map a name may have no clear side.
-  for place in journey.unnamed key (place.kind, place.anchor) {
+  for place in surveying.unnamed key (place.kind, place.anchor) {
     <Pin place={place} origin={origin}><span class="unnamed">"?"</span></Pin>
   }
 }

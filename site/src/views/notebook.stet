@@ -1,7 +1,7 @@
 // The book that lies open beside the map.
 import widgets/tabs
 import ../book
-import ../journey
+import ../layout
 import ../legs
 import ../spares
 import ../story/remarks
@@ -27,13 +27,13 @@ pub view Notebook() {
     Window.scroll("sections-panel", 0, 0)
   }
 
-  <aside class="notebook" class.beside={journey.screen.is_beside_book} aria-label="Travelogue">
+  <aside class="notebook" class.beside={layout.screen.is_beside_book} aria-label="Travelogue">
     if not book.is_open {
       <header><h2>"Travelogue"</h2></header>
       <p class="wish">"He is finding his place."</p>
       return
     }
-    if not journey.screen.is_on_its_side() { <WaitingName/> }
+    if not layout.screen.is_on_its_side() { <WaitingName/> }
     <header>
       <h2>"Travelogue"</h2>
       <p class="tally">{book.travelogue.entries.size.with_noun("place", "places")}</p>

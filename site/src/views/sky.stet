@@ -2,10 +2,12 @@
 import vectors { vec2 }
 import ../journey
 import ../land/grid { Cell }
+import ../layout
 import ../maps/atlas { Tile, tile_size }
 import ../maps/contours { units_per_cell }
 import ../maps/scenery
 import ../pointer
+import ../surveying
 import ./geese { Geese }
 import ./marks { Marks, RedLine }
 import ./relief { Relief }
@@ -15,7 +17,7 @@ import ./relief { Relief }
 const origin_spacing = 1024
 
 live origin = Cell { x: snap(journey.in_view.middle().x), y: snap(journey.in_view.middle().y) }
-live scale = journey.screen.scale
+live scale = layout.screen.scale
 
 fn snap(cells: Int) -> Int {
   (cells + origin_spacing / 2).floor_div(origin_spacing) * origin_spacing
@@ -23,7 +25,7 @@ fn snap(cells: Int) -> Int {
 
 pub view Sky() {
   live shift = vec2(F64(@origin.x * @scale), F64(@origin.y * @scale))
-    - journey.screen.corner(journey.geese.position)
+    - layout.screen.corner(journey.geese.position)
 
   <div
     id="sky"
@@ -32,8 +34,8 @@ pub view Sky() {
     tabindex="0"
     role="application"
     aria-label="The country below. Steer with the arrow keys."
-    style.width="{journey.screen.width}px"
-    style.height="{journey.screen.height}px"
+    style.width="{layout.screen.width}px"
+    style.height="{layout.screen.height}px"
     on.pointerdown={pointer.press(event)}
     on.pointermove={pointer.move(event)}
     on.pointerup={pointer.lift(event)}
@@ -43,7 +45,7 @@ pub view Sky() {
       class="country"
       style.transform="translate({@shift.x.round_to(2)}px, {@shift.y.round_to(2)}px)"
     >
-      for tile in journey.country.tiles { <PaintedTile tile={tile}/> }
+      for tile in surveying.country.tiles { <PaintedTile tile={tile}/> }
       <RedLine origin={@origin}/>
     </div>
     <Geese degrees={journey.geese.degrees.round_to(1)} size={70 + 6 * @scale}/>

@@ -2,14 +2,16 @@
 import browser
 import ../book
 import ../journey
+import ../layout
+import ../narration
 import ../story/remarks
 import ./portrait { Portrait }
 
 const ms_per_word = 85
 
 pub view Speech() {
-  live topic = journey.turtle.topic
-  live turn = journey.turtle.turn
+  live topic = narration.turtle.topic
+  live turn = narration.turtle.turn
   live cue = (@turn, journey.is_chart_open)
   live remark = if journey.is_chart_open {
     remarks.over_the_chart
@@ -21,7 +23,7 @@ pub view Speech() {
 
   // How much room the words take depends on the device's fonts, so it has to be measured.
   task shrink_to_fit {
-    restart on @remark, journey.screen
+    restart on @remark, layout.screen
 
     await next_draw()
     lines = document.get_element_by_id("lines") else return
@@ -33,9 +35,9 @@ pub view Speech() {
 
   <section
     class="speech"
-    class.snug={journey.screen.is_narrow or journey.screen.is_short}
-    class.squeezed={journey.screen.is_speech_squeezed()}
-    style.height="{journey.screen.speech_height}px"
+    class.snug={layout.screen.is_narrow or layout.screen.is_short}
+    class.squeezed={layout.screen.is_speech_squeezed()}
+    style.height="{layout.screen.speech_height}px"
     aria-label="The turtle"
   >
     <Portrait key={@cue} mood={@remark.mood}/>

@@ -1,7 +1,7 @@
 // Tells of a book or a chart that couldn't be read. It has its own room above the map, and so
 // covers nothing.
 import browser
-import ../journey
+import ../layout
 import ../legs
 import ../unread { Notice }
 
@@ -31,9 +31,9 @@ pub view ChartNotice() {
 view Strip(children: view()) {
   <div
     class="notice"
-    class.stacked={journey.screen.is_narrow}
+    class.stacked={layout.screen.is_narrow}
     role="alert"
-    style.height="{journey.screen.notice_height}px"
+    style.height="{layout.screen.notice_height}px"
   >
     children()
   </div>

@@ -1,12 +1,12 @@
 // The name that he has been given and hasn't yet used.
 import icons { Icon }
-import ../journey
+import ../layout
 import ../naming
 
 pub view WaitingName() {
   gift = naming.unused else return
 
-  <div class="waiting-name" class.compact={not journey.screen.is_beside_book}>
+  <div class="waiting-name" class.compact={not layout.screen.is_beside_book}>
     <p role="status">
       if naming.waiting is not none {
         "Next {gift.kind.noun}: " <strong>{gift.name}</strong>
