@@ -22,7 +22,7 @@ view Page() {
   <main
     class="light"
     class.spread={layout.screen.is_beside_book}
-    on.keydown={if journey.is_chart_open { charting.press_key(event) } else { keys.press(event) }}
+    on.keydown={if charting.is_open { charting.press_key(event) } else { keys.press(event) }}
     on.keyup={keys.lift(event)}
   >
     <div id="stage" class="stage" style.width="{layout.screen.width}px">
@@ -32,7 +32,7 @@ view Page() {
       } else if legs.is_damaged {
         <ChartNotice/>
       }
-      if journey.is_chart_open { <Chart/> } else { <Sky/> }
+      if charting.is_open { <Chart/> } else { <Sky/> }
       if book.is_open { <Speech/> }
     </div>
     <Notebook/>
@@ -46,7 +46,7 @@ view TitleBar() {
   <header class="title-bar" style.height="{title_height}px">
     <h1>"The Turtle Who Narrates"</h1>
     if layout.screen.is_on_its_side() { <WaitingName/> }
-    if journey.is_chart_open {
+    if charting.is_open {
       <p class="hint">
         "Drag the chart, and scroll to zoom."<br/>"Click a mark to read its entry."
       </p>
@@ -63,9 +63,9 @@ view TitleBar() {
     </button>
     <button
       id="chart-button"
-      aria-pressed={journey.is_chart_open}
+      aria-pressed={charting.is_open}
       disabled={not book.is_open}
-      on.click={if journey.is_chart_open { journey.roll_up_chart() } else { charting.open() }}
+      on.click={if charting.is_open { charting.close() } else { charting.open() }}
     >
       <Icon name={icons.map}/>"Chart"
     </button>

@@ -1,4 +1,4 @@
-// The chart while it's open: what part of it shows, and what has been chosen on it.
+// Whether the chart is open, what part of it shows, and what has been chosen on it.
 import extra/gestures { Motion }
 import ./book
 import ./chart/frame { Frame, closest, whole_journey }
@@ -7,7 +7,12 @@ import ./finder
 import ./journey
 import ./layout
 import ./legs
+import ./narration
 import ./pointer
+import ./tracking
+
+// The chart takes the map's place, so while it's open nothing is in view, and the flight waits.
+pub var is_open = false
 
 // Until it has been moved, the chart stays fitted to the journey, which another window may add to.
 var moved: Frame? = none
@@ -26,13 +31,19 @@ pub live frame = match @moved {
   none => @fitted
 }
 
+// Brings the book and the chart right up to date first.
 pub fn open() {
   @moved = none
   @chosen_names.clear()
   pointer.let_go()
-  journey.unroll_chart()
+  narration.write_up()
+  tracking.finish_route()
+  tracking.finish_view()
+  @is_open = true
   legs.refresh()
 }
+
+pub fn close() { @is_open = false }
 
 // A motion that scales by 0 fits the chart again.
 pub fn follow(motion: Motion) {
@@ -64,7 +75,7 @@ pub fn close_card() {
 pub fn press_key(event: KeyEvent) {
   if event.key == "Escape" {
     event.prevent_default()
-    journey.roll_up_chart()
+    close()
     if not event.in_text_field { Window.focus("chart-button") }
   }
 

@@ -1,5 +1,6 @@
 // What the turtle sees and says, and when he writes it in the book.
 import ./book
+import ./charting
 import ./journey
 import ./land/grid { Area, Cell }
 import ./landforms/place { Place }
@@ -19,7 +20,7 @@ pub fn begin_again() { @turtle = Narrator(journey.in_view) }
 // On the way back to a place, he notices only what the survey finds in time.
 pub fn look() {
   @turtle.look(journey.in_view)
-  if not book.is_open or journey.is_chart_open { return }
+  if not book.is_open or charting.is_open { return }
   @turtle.notice(surveying.country.places)
   if not journey.geese.is_flying_back() { surveying.keep_view() }
 }

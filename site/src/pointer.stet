@@ -3,6 +3,7 @@ import vectors { vec2 }
 import extra/gestures
 import ./journey
 import ./landforms/place { Place }
+import ./taps
 
 var pointers = gestures.Pointers.new()
 var flick = gestures.Flick.new()
@@ -32,7 +33,7 @@ pub fn move(event: PointerEvent) {
 pub fn lift(event: PointerEvent) {
   mark = @pressed.take()
   if @pointers.lift(event) {
-    if mark is some(place) { journey.tap_mark(place) } else { journey.tap(vec2(event.x, event.y)) }
+    taps.answer(vec2(event.x, event.y), mark)
   } else if @flick.speed(event.time_stamp) is some((across, down)) {
     journey.fling(vec2(across, down) * 1000.0)
   }

@@ -3,7 +3,6 @@ import ../land/grid { Area, Cell }
 import ../land/ground { Ground }
 import ../land/terrain { Seed, generate }
 import ../landforms/place { Place }
-import ../landforms/relief { crater_at }
 import ../landforms/survey { reach }
 import ../story/travelogue { Sighting }
 import ./backlog { Backlog }
@@ -116,14 +115,6 @@ fn Atlas.ground(edit self, area: Area) -> Ground {
     index = pieces.find_where(piece => piece.area.has(cell)) else panic("the pieces cover the area")
     pieces[index].height(cell)
   })
-}
-
-// A place from the book, as it's to be shown. An older book may have just the bottom of a crater.
-pub fn in_full(seed: Seed, place: Place) -> Place {
-  if place.kind != :crater { return place }
-
-  // Only a damaged book has a crater that isn't there.
-  crater_at(generate(seed, Area.around(place.anchor, reach)), place.anchor) else place
 }
 
 fn area_of(position: Cell) -> Area {

@@ -1,8 +1,8 @@
 // The small map that goes beside an entry in the travelogue.
 import ../land/grid { Area, cell_meters }
 import ../land/terrain { Seed, generate }
+import ../landforms/older_craters { widen_older_crater }
 import ../landforms/place { Place }
-import ./atlas { in_full }
 import ./contours { units_per_cell }
 import ./figures
 import ./scenery { Layer }
@@ -11,7 +11,7 @@ import ./scenery { Layer }
 pub data Inset { size: Int, layers: List<Layer>, figure: Text, scale_bar: Text }
 
 pub fn Inset.new(seed: Seed, written: Place) -> Inset {
-  place = in_full(seed, written)
+  place = widen_older_crater(seed, written)
   frame = Area.around(place.bounds.middle(), max(11, place.bounds.span() / 2 + 3))
   ground = generate(seed, frame.grown(figures.margin))
   size = frame.width() * units_per_cell

@@ -1,7 +1,7 @@
 // What the turtle is saying. It's below the map, where it can't hide what he's talking about.
 import browser
 import ../book
-import ../journey
+import ../charting
 import ../layout
 import ../narration
 import ../story/remarks
@@ -12,8 +12,8 @@ const ms_per_word = 85
 pub view Speech() {
   live topic = narration.turtle.topic
   live turn = narration.turtle.turn
-  live cue = (@turn, journey.is_chart_open)
-  live remark = if journey.is_chart_open {
+  live cue = (@turn, charting.is_open)
+  live remark = if charting.is_open {
     remarks.over_the_chart
   } else {
     remarks.speech(@topic, @turn, book.travelogue)
