@@ -13,6 +13,7 @@ pub data Ink {
   stroke: Literal = "none",
   width: F64 = 1.0,
   dashes: Literal = "none",
+  is_contour: Bool = false,  // It shows a height or a depth, and not just where the land is.
 }
 
 // `at` is the middle of its baseline.

@@ -222,8 +222,15 @@ fn paint(ground: Ground, frame: Area) -> List<Ink> {
     if path.is_empty() { break }
     inks.push(match sheet.level {
       0 => Ink { role: "coast", path, fill: tint(sheet), stroke: sepia, width: 0.9 }
-      level if level < 0 => Ink { role: "depth", path, fill: tint(sheet) }
-      else => Ink { role: "height", path, fill: tint(sheet), stroke: "#6b4a2450", width: 0.5 }
+      level if level < 0 => Ink { role: "depth", path, fill: tint(sheet), is_contour: true }
+      else => Ink {
+        role: "height",
+        path,
+        fill: tint(sheet),
+        stroke: "#6b4a2450",
+        width: 0.5,
+        is_contour: true,
+      }
     })
   }
 

@@ -1,53 +1,7 @@
-import browser
 import icons { Icon }
-import markup
 import widgets/dialog
 import ../book
-import ../chart/leg { Leg }
-import ../chart/patches { Patch, squares_for, views_near }
-import ../chart/print
-import ../flight/flight { Vector }
-import ../journey
-import ../legs
-import ../story/keepsake
-import ../story/travelogue { Travelogue }
-
-var percent_done = 0
-
-// A map takes a moment, and so do the words of a few entries, so the flight is let go on between
-// them.
-action download() {
-  skip if running
-
-  await legs.read()
-  if not book.is_open { return }
-  travelogue = copy book.travelogue
-  @percent_done = 0
-  chart = await print_chart(travelogue, copy legs.all, journey.geese.position)
-
-  var articles = List<Html>()
-  for index in 0..travelogue.entries.size {
-    @percent_done = 100 * index / travelogue.entries.size
-    articles.push(keepsake.article(travelogue, index))
-    if keepsake.has_map(index) or index % 8 == 0 { await sleep(1ms) }
-  }
-
-  Files.download(File([keepsake.document(chart, articles).text()], "travelogue.html"))
-}
-
-fn print_chart(travelogue: Travelogue, flown: Map<Text, Leg>, geese: Vector) -> Html {
-  frame = print.frame_for(travelogue, flown, geese)
-  views = views_near(frame, travelogue.entries, flown)
-  var land = List<Patch>()
-  for square in squares_for(frame) {
-    parts = square.parts_of(views)
-    if parts.is_empty() { continue }
-    land.push(Patch(travelogue.seed, square, parts))
-    await sleep(1ms)
-  }
-
-  print.picture(travelogue, flown, geese, frame, land)
-}
+import ../download/download
 
 action leave_country() {
   skip if running
@@ -70,10 +24,10 @@ pub view BookActions() {
     class="ghost icon"
     aria-label="Download the travelogue"
     data-tip="Download the travelogue"
-    disabled={book.travelogue.entries.is_empty() or download.running}
-    on.click={download()}
+    disabled={book.travelogue.entries.is_empty() or download.is_running}
+    on.click={download.start()}
   >
-    if download.running { "{@percent_done}%" } else { <Icon name={icons.download}/> }
+    if download.is_running { "{download.percent_done}%" } else { <Icon name={icons.download}/> }
   </button>
   <button
     class="ghost icon"

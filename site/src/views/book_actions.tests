@@ -1,23 +1,7 @@
 import test_tabs { css, wait }
-import ../playing {
-  as_read, book_a, headline, hold_key, hover_at_start, hover_with_book, saved_book, set_off, spoken,
-}
+import ../playing { headline, hover_at_start, saved_book, set_off }
 
 with test_tabs
-
-test "the download has every entry, oldest first, each with a map" {
-  tab = hover_at_start()
-  expect tab.is_disabled("Download the travelogue")
-  wait(14s)
-  tab.click("Download the travelogue")
-  wait(1s)
-  [file] = tab.downloads()[..] else panic("there should be one download")
-  articles = file.text().split_text("<article>").list()
-  expect articles.size == 3 and articles[0].contains("a true account of 2 places")
-  expect articles[1].contains("<h2>Pebbleley Tor</h2>")
-    and as_read(articles[2]).contains(spoken(tab))
-  expect articles[1..].all(article => article.starts_with("<svg"))
-}
 
 test "a new country needs a yes, and then starts an empty book" {
   tab = hover_at_start()
@@ -41,25 +25,4 @@ test "another tab follows to the new country, and stops talking about the old on
   set_off(leader)
   wait(1s)
   expect headline(follower) == "We’re off!" and follower.texts(css(".tally")) == ["0 places"]
-}
-
-test "the download begins with the whole chart, and has every entry, whatever the search" {
-  tab = hover_with_book(book_a())
-  hold_key(tab, "down", 200ms)
-  wait(1s)
-  tab.type("Kind", "Peaks")
-  tab.type("Order", "Greatest first")
-  tab.type("Search by name", "fell")
-  tab.click("Download the travelogue")
-  wait(1s)
-  parts = tab.downloads()[0].text().split_text("<article>").list()
-  expect parts.size == 7 and parts[0].split_text("class='pin'").list().size == 7
-  for index, entry in saved_book(tab).entries {
-    expect parts[0].contains("<title>{entry.name}</title>")
-    expect parts[index + 1].contains("<h2>{entry.name}</h2>")
-  }
-
-  for drawn in [`class="coast" d="M`, `class="route" d="M`, `class="geese"`, ">N<", "km<", "★"] {
-    expect parts[0].contains(drawn)
-  }
 }

@@ -1,7 +1,8 @@
 // The charted ground, which fills in a patch at a time so that the page doesn't freeze.
 import ../book
+import ../chart/drafting { Drafting }
 import ../chart/frame { Frame }
-import ../chart/patches { Patch, Square, squares_for, views_near }
+import ../chart/patches { Patch, Square, squares_for }
 import ../legs
 import ../surveying
 import ./inks { Inks }
@@ -21,16 +22,8 @@ pub view ChartLand(frame: Frame) {
     )
     await sleep(1ms)
 
-    views = views_near(frame, book.travelogue.entries, legs.all)
-    for square in @squares {
-      parts = square.parts_of(views)
-      if @drawn.any(patch => patch.square == square and patch.views == parts) { continue }
-      @drawn.retain(patch => patch.square != square)
-      if parts.is_empty() { continue }
-      @drawn.push(Patch(surveying.country.seed, square, parts))
-      await sleep(1ms)
-    }
-
+    var drafting = Drafting(surveying.country.seed, frame, book.travelogue.entries, legs.all)
+    while drafting.draw_next(edit @drawn) { await sleep(1ms) }
     @drawn.retain(patch => patch.square.step == step)
   }
 

@@ -37,7 +37,9 @@ test "any book is downloaded as one file of under 100 MB, with the chart and all
   expect parts.size == count + 1 and parts[0].contains(`class="coast" d="M`)
   expect parts[0].contains("Only the first 500 entries have maps.") == (count > 500)
   expect parts[0].contains(`class="height" d="M`) == (spacing == 20)
+  expect parts[0].size < most_contour_bytes + other_chart_bytes
   for index, article in parts[1..] {
+    expect article.size < bytes_an_entry + if index < 500 { bytes_a_map } else { 0 }
     expect article.contains("<h2>{log[index].name}</h2>")
       and article.contains(remarks.caption(log[index], index))
       and article.contains(remarks.as_written(log, index))

@@ -1,21 +1,18 @@
 // The whole chart as one SVG picture, for the download.
 import markup
+import ../chart/frame { Frame, whole_journey }
+import ../chart/furniture { Furniture }
+import ../chart/ink { Ink, paper, sepia, xy }
+import ../chart/leg { Leg }
+import ../chart/patches { Patch }
+import ../chart/pins { Pin, gather, name_size, names_for, starred }
+import ../chart/route
 import ../flight/flight { Vector }
 import ../maps/signs
 import ../story/travelogue { Travelogue }
-import ./frame { Frame, whole_journey }
-import ./furniture { Furniture }
-import ./ink { Ink, paper, sepia, xy }
-import ./leg { Leg }
-import ./patches { Patch }
-import ./pins { Pin, gather, name_size, names_for, starred }
-import ./route
+import ./budget
 
 const width = 960
-
-// Seen from far enough, contours are so busy that a sheet full of them would take 150 MB. Its
-// coasts alone take about a tenth of that.
-const most_contour_bytes = 30_000_000
 
 // The sheet is taller for a journey that runs north and south.
 pub fn frame_for(book: Travelogue, legs: Map<Text, Leg>, geese: Vector) -> Frame {
@@ -32,8 +29,8 @@ pub fn picture(
 ) -> Html {
   furniture = Furniture(frame, book.entries.size.with_noun("place", "places"))
   edges = land.map(patch => edge(patch, frame))
-  is_plain = land.sum(patch => patch.inks.sum(ink => ink.path.size)) > most_contour_bytes
-  washes = land.map(patch => wash(patch, frame, is_plain))
+  has_contours = budget.has_room_for_contours(land)
+  washes = land.map(patch => wash(patch, frame, has_contours))
   lines = drawn(
     [furniture.grid] + route.draw(legs, frame) + [birds(frame.pixel_of(geese))] + furniture.inks
   )
@@ -60,8 +57,8 @@ fn edge(patch: Patch, frame: Frame) -> Html {
   "<g transform='{patch.square.placement(frame)}'>{drawn([patch.edge()])}</g>"
 }
 
-fn wash(patch: Patch, frame: Frame, is_plain: Bool) -> Html {
-  inks = patch.inks.filter(ink => not is_plain or ink.role is "sea" | "coast")
+fn wash(patch: Patch, frame: Frame, has_contours: Bool) -> Html {
+  inks = patch.inks.filter(ink => has_contours or not ink.is_contour)
   (x, y) = (patch.square.position.x, patch.square.position.y)
   """
     <g transform="{patch.square.placement(frame)}"><clipPath id="mask_{x}_{y}"><path d="{patch.mask}"/></clipPath>

@@ -2,15 +2,11 @@
 import markup
 import ../maps/insets { Inset }
 import ../maps/scenery
-import ./remarks
-import ./travelogue { Travelogue }
+import ../story/remarks
+import ../story/travelogue { Travelogue }
+import ./budget { has_map, most_maps }
 
 const style: Html = embed "keepsake_style.html"
-
-// A map takes up to about 90 KB, and the whole file has to stay under 100 MB.
-const most_maps = 500
-
-pub fn has_map(index: Int) -> Bool { index < most_maps }
 
 pub fn document(chart: Html, articles: List<Html>) -> Html {
   note: Html = if articles.size > most_maps {
