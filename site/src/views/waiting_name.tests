@@ -1,4 +1,4 @@
-import test_tabs { BoundingBox, BrowserTab, css, role, wait }
+import test_tabs { BoundingBox, css, role, wait }
 import ../chart_reading { open_chart }
 import ../playing {
   click_cell, give_name, headline, hover_at_start, hover_by_touch, spoken, waiting_name,
